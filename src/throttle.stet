@@ -1,0 +1,115 @@
+// Throttle tables, and how a forecast leads from one to the next.
+import json { Json }
+import ./policy { Limits, Mhz, Policy }
+import ./sensor { Celsius }
+
+// A band begins at `from`, and ends just below the next one.
+pub data Band { from: Celsius, mhz: Mhz }
+
+pub type Table {
+  pub readonly forecast: Celsius,
+  // The core's frequency, which is that of the band that the forecast is in.
+  pub readonly mhz: Mhz,
+  pub readonly limits: Limits,
+  pub readonly bands: List<Band>,
+}
+  claim are_in_order(@bands)
+  claim @mhz == mhz_at(@bands, @forecast)
+
+pub Table is Json
+
+// The bands cover the sensor's whole range, and a hotter one never has a higher step.
+fn are_in_order(bands: [Band]) -> Bool {
+  bands.size > 0 and bands[0].from == sensor.coldest and every hot in 0..bands.size {
+    every cool in 0..hot {
+      bands[cool].from < bands[hot].from and bands[cool].mhz >= bands[hot].mhz
+    }
+  }
+}
+
+fn band_index(bands: [Band], forecast: Celsius) -> Size {
+  require are_in_order(bands)
+  claim result < bands.size and bands[result].from <= forecast
+  claim every later in result + 1..bands.size { forecast < bands[later].from }
+
+  bands.find_last_where(band => band.from <= forecast) else panic("the bands cover the range")
+}
+
+fn mhz_at(bands: [Band], forecast: Celsius) -> Mhz {
+  require are_in_order(bands)
+
+  bands[band_index(bands, forecast)].mhz
+}
+
+pub proof fn hotter_is_never_faster(table: Table, cooler: Celsius, hotter: Celsius) {
+  require cooler <= hotter
+  claim mhz_at(table.bands, hotter) <= mhz_at(table.bands, cooler)
+}
+
+// Below the release limit a core gets full speed. From there up it gets at most `ceiling`, and from
+// the throttle limit up each band is another step below full speed.
+fn bands_under(policy: Policy, limits: Limits, ceiling: Mhz) -> List<Band> {
+  require policy.ladder_mhz.has(ceiling)
+  claim are_in_order(result)
+  claim every band in result { policy.ladder_mhz.has(band.mhz) }
+  claim result.size >= 3 and result[1] == Band { from: limits.release, mhz: ceiling }
+  claim result[2].from == limits.throttle and result[2].mhz < policy.fastest()
+
+  var bands: List<Band> = [
+    Band { from: sensor.coldest, mhz: policy.fastest() },
+    Band { from: limits.release, mhz: ceiling },
+  ]
+  var from = limits.throttle
+  for step in reverse 0..policy.ladder_mhz.size - 1 {
+    invariant bands.size == policy.ladder_mhz.size + 1 - step and are_in_order(bands)
+    invariant bands[bands.size - 1].from < from
+    invariant bands[bands.size - 1].mhz >= min(ceiling, policy.ladder_mhz[step])
+    invariant if bands.size == 2 {
+      from == limits.throttle
+    } else {
+      bands[2].from == limits.throttle and bands[2].mhz < policy.fastest()
+    }
+
+    bands.push(Band { from, mhz: min(ceiling, policy.ladder_mhz[step]) })
+    from = Celsius.of(from + policy.band_width) else break
+  }
+
+  bands
+}
+
+// Returns the table for a core that's running at `previous`. Returns none if the core may not speed
+// up and every step is faster than that, which takes a change of ladder.
+pub fn next_table(policy: Policy, limits: Limits, previous: Mhz, forecast: Celsius) -> Table? {
+  claim (result is none) == (forecast >= limits.release and previous < policy.slowest())
+  claim if result is some(table) { table.forecast == forecast and table.limits == limits }
+
+  // Every frequency is a step of the ladder.
+  claim if result is some(table) {
+    policy.ladder_mhz.has(table.mhz)
+      and every band in table.bands { policy.ladder_mhz.has(band.mhz) }
+  }
+
+  // A core only speeds up once its forecast is below the release limit.
+  claim if result is some(table) and forecast >= limits.release { table.mhz <= previous }
+
+  // A hot core never gets full speed.
+  claim if result is some(table) and forecast >= limits.throttle { table.mhz < policy.fastest() }
+
+  // No soak test is slowed for nothing.
+  claim if result is some(table) and forecast < limits.release { table.mhz == policy.fastest() }
+  claim if result is some(table) and limits.release <= forecast < limits.throttle {
+    if policy.ladder_mhz.has(previous) { table.mhz == previous }
+  }
+
+  held: Mhz = if forecast < limits.release {
+    policy.fastest()
+  } else {
+    try policy.ladder_mhz.last_where(step => step <= previous)
+  }
+
+  // The step that this forecast gets is the new ceiling, so the table shows what the next forecast
+  // will get.
+  ceiling = mhz_at(bands_under(policy, limits, held), forecast)
+  bands = bands_under(policy, limits, ceiling)
+  Table { forecast, mhz: mhz_at(bands, forecast), limits, bands }
+}
