@@ -8,6 +8,24 @@ pub const hottest: Degrees = 125
 
 pub type Celsius = Degrees where coldest <= it <= hottest
 
+pub fn to_float(degrees: Degrees) -> F64 { F64(degrees.units) / 100.0 }
+
+pub fn can_read(degrees: F64) -> Bool {
+  claim result == (not degrees.is_nan() and -40.0 <= degrees <= 125.0)
+
+  to_float(coldest) <= degrees <= to_float(hottest)
+}
+
+// Rounds to the nearest hundredth of a degree.
+pub fn from_float(degrees: F64) -> Celsius {
+  require can_read(degrees)
+
+  Degrees.from_float(degrees, :half_even) else panic("a number in the sensor's range fits")
+}
+
+expect from_float(-40.0) == coldest and from_float(125.0) == hottest and from_float(74.996) == 75
+expect not can_read(each(-40.001, 125.001, F64.infinity(), F64.infinity() - F64.infinity()))
+
 // A core's name is also the name of its table's file, so it has to be safe as one.
 pub type Core = Text where is_core_name(it), "must be letters, digits, '-', '_' and '.'"
 

@@ -1,0 +1,1 @@
+{"intercept": 0, "coefficients": [true]}

@@ -1,0 +1,1 @@
+{"intercept": NaN, "coefficients": [1]}
