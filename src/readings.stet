@@ -1,0 +1,67 @@
+// Reads the lines of a sensor log, and keeps each core's latest readings.
+import time
+import ./sensor { Celsius, Core }
+
+pub data Reading { celsius: Celsius, time: Moment }
+
+// The time comes last because a timestamp that's cut short is never valid. So a half-written line
+// can't be mistaken for a reading, as it could if 85.5 were cut to 8.
+const header = "core,celsius,time"
+
+// A reading from the far future would stay in its core's window until then.
+const max_clock_skew = 5m
+
+pub table BadLine | message: LogLine {
+  wrong_fields    | "expected core,celsius,time"
+  bad_core        | "the core's name isn't valid"
+  bad_temperature | "the temperature isn't a number in the sensor's range"
+  bad_time        | "the time isn't in RFC 3339 form"
+  in_the_future   | "the time is in the future"
+}
+
+// time.parse also accepts an offset such as +01, which may be the start of +01:30.
+fn parse_time(text: Str) -> Moment? {
+  if text.get(text.size - 3) is some('+' | '-') { return none }
+  time.parse(text)
+}
+
+// Returns none for a header or a blank line.
+pub fn parse(line: [u8], now: Moment) -> (Core, Reading)? {
+  text = line.trim().utf8() else fail BadLine.wrong_fields
+  if text.is_empty() or text == header { return none }
+  (name, some(rest)) = text.cut(',') else fail BadLine.wrong_fields
+  (number, some(timestamp)) = rest.cut(',') else fail BadLine.wrong_fields
+
+  core = Core.of(name.trim()) else fail BadLine.bad_core
+  degrees = number.trim().to_float() else fail BadLine.bad_temperature
+  if not sensor.can_read(degrees) { fail BadLine.bad_temperature }
+  taken = parse_time(timestamp.trim()) else fail BadLine.bad_time
+  if taken > now + max_clock_skew { fail BadLine.in_the_future }
+  (core, Reading { celsius: sensor.from_float(degrees), time: taken })
+}
+
+// One core's latest readings, oldest first. Logs can land in any order, and more than once.
+pub type Recent { pub readonly readings: List<Reading> = [] }
+
+// Keeps at most `capacity` readings, and returns whether they changed. A reading replaces one that
+// has the same time.
+pub fn Recent.add(edit self, reading: Reading, capacity: Size) -> Bool {
+  at = @readings.partition_point(kept => kept.time < reading.time)
+  if @readings.get(at)?.time == reading.time {
+    return replace(edit @readings[at], reading) != reading
+  }
+
+  if @readings.size - at >= capacity { return false }
+  @readings.insert(at, reading)
+  if @readings.size > capacity { @readings.remove_range(0, @readings.size - capacity) }
+  true
+}
+
+pub data Window { temperatures: List<Celsius>, ends: Moment }
+
+// Returns the latest `size` readings, or none if there aren't that many yet.
+pub fn Recent.window(self, size: Size) -> Window? {
+  if @readings.size < size { return none }
+  latest = @readings.last_items(size)
+  Window { temperatures: latest.map(reading => reading.celsius), ends: (try latest.last()).time }
+}

@@ -1,0 +1,50 @@
+const noon = Moment.from_seconds(1_799_323_200)  // 2027-01-07T12:00:00Z
+
+test "a line has a core, a temperature and a time" {
+  line = each("cpu0,71.5,2027-01-07T12:00:00Z", " cpu0 , 71.499 , 2027-01-07T13:00:00+01:00\r")
+  (core, reading) = parse(line, noon) else panic("it's a reading")
+  expect core == "cpu0" and reading == Reading { celsius: 71.5, time: noon }
+  expect parse(each("", "  ", "core,celsius,time"), noon) is none
+}
+
+test "a bad line says what's wrong" {
+  expect parse("cpu0,71.5", noon) fails :wrong_fields
+  expect parse("../cpu0,71.5,2027-01-07T12:00:00Z", noon) fails :bad_core
+  expect parse(
+    "cpu0,{each("nan", "inf", "125.1", "-41", "")},2027-01-07T12:00:00Z",
+    noon,
+  ) fails :bad_temperature
+  expect parse("cpu0,71.5,noon", noon) fails :bad_time
+  expect parse("cpu0,71.5,2027-01-07T12:05:01Z", noon) fails :in_the_future
+  expect parse("cpu0,71.5,2027-01-07T12:05:00Z", noon) is not none
+}
+
+test "a line that's cut short is never a reading" {
+  line = each("cpu12,85.5,2027-01-07T11:00:00.25Z", "cpu12,85.5,2027-01-07T11:00:00+01:30")
+  for size in 1..line.size { expect parse(line[..size], noon) fails _ }
+}
+
+test "the window has the latest readings, in whatever order they came" (
+  arrivals: List<(u8, Celsius)>,
+  small: u8,
+) {
+  capacity = Size(small % 5 + 1)
+  var recent = Recent {}, by_second = Map<Int, Celsius>()
+  for (byte, celsius) in arrivals {
+    second = Int(byte % 16)
+    before = copy recent.readings
+    has_changed = recent.add(Reading { celsius, time: noon + 1s * second }, capacity)
+    expect has_changed == (recent.readings != before)
+    by_second[second] = celsius
+  }
+
+  seconds = by_second.keys().sorted()
+  if seconds.size < capacity {
+    expect recent.window(capacity) is none
+  } else {
+    expect recent.window(capacity) == Window {
+      temperatures: seconds.last_items(capacity).map(second => by_second[second]),
+      ends: noon + 1s * seconds[seconds.size - 1],
+    }
+  }
+}
