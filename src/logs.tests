@@ -1,0 +1,58 @@
+import io
+import system { FakeDisk, FakeLog }
+
+with Fs, Disk, FileInfo, FileControl = FakeDisk.new(), Log = FakeLog.new()
+
+fn line(celsius: Int) -> Text { "cpu0,{celsius},1970-01-01T00:00:00Z\n" }
+
+// Gives the log these contents, and returns the temperatures that are then read from it.
+fn Logs.see(edit self, contents: Str) -> List<Int> {
+  io.make_folders("lab")
+  io.save("lab/a.csv", contents)
+  var seen = List<Int>()
+  @read_new("lab", "a.csv", (_, reading) => seen.push(reading.celsius.to_int(:down)))
+  seen
+}
+
+test "only what was added is read, however long the log is" {
+  var logs = Logs.new()
+  count = each(1, 141, 142, 1000)
+  start = "\u{feff}core,celsius,time\r\n" + line(50).repeat(count)
+  expect logs.see(start).size == count
+  expect logs.see(start) == []
+  expect logs.see(start + line(51) + line(52)) == [51, 52]
+  expect logs.see(start + line(51) + line(52) + line(53)) == [53]
+  expect Log.lines.is_empty()
+}
+
+test "a log that's rewritten is read from its start" {
+  var logs = Logs.new()
+  expect logs.see(line(50) + line(60)) == [50, 60]
+  expect logs.see(line(51) + line(60)) == [51, 60]
+  expect logs.see(line(52)) == [52]
+  expect logs.see(line(53) + line(54)) == [53, 54]
+}
+
+test "a half-written line is read when it's whole, with or without its newline" {
+  var logs = Logs.new()
+  whole = line(85)
+  expect logs.see(whole[..each(1..whole.size - 1)]) == []
+  expect logs.see(whole.trim_end()) == [85]
+  expect logs.see(whole + line(86)) == [85, 86]
+  expect Log.lines.is_empty()
+}
+
+test "bad lines are skipped, and reported once" {
+  var logs = Logs.new()
+  _ = logs.see(line(50))
+  text = line(50) + line(999) + "nonsense\n" + line(51)
+  expect logs.see(text) == [51] and logs.see(text) == []
+  expect Log.lines
+    == [`"a.csv": line 2: the temperature isn't a number in the sensor's range (lines skipped: 2)`]
+}
+
+test "a log that's gone, or is a folder, has no readings" {
+  var logs = Logs.new()
+  io.make_folders("lab/folder.csv")
+  logs.read_new("lab", each("gone.csv", "folder.csv"), (_, _) => panic("there's no reading"))
+}
