@@ -1,0 +1,62 @@
+import io
+import system { FakeDisk, FakeLog }
+import ./policy { Limits }
+
+with Fs, Disk, FileInfo, FileControl = FakeDisk.new(), Log = FakeLog.new()
+
+const lab = Policy {
+  ladder_mhz: [1200, 1800, 2400, 3000],
+  band_width: 5,
+  limits: Limits { release: 75, throttle: 85 },
+}
+
+fn saved_mhz() -> Int? {
+  :saved(saved) = load("out", "cpu0") else return none
+  saved.table.mhz
+}
+
+fn mhz_after(forecast: Celsius, minute: Int, policy: Policy = lab) -> Int? {
+  io.make_folders("out")
+  update("out", policy, "cpu0", forecast, Moment.epoch() + 1m * minute)
+  saved_mhz()
+}
+
+test "each table follows from the one in the file, and changes of step are logged" {
+  expect mhz_after(80, 1) == 3000 and mhz_after(91, 2) == 1800
+  expect mhz_after(80, 3) == 1800 and mhz_after(70, 4) == 3000
+  expect Log.lines.size == 3 and Log.lines[1] == `"cpu0": 1800 MHz for a forecast of 91.00 C`
+}
+
+test "older readings don't replace a table, but a new forecast from the same ones does" {
+  expect mhz_after(91, 2) == 1800 and mhz_after(50, 1) == 1800 and mhz_after(50, 2) == 3000
+}
+
+test "a core whose table is damaged stays on the slowest step until it's released" {
+  _ = mhz_after(50, 1)
+  io.save("out/cpu0.json", each("", "\{}", "not json"))
+  expect mhz_after(80, 2) == 1200 and mhz_after(70, 3) == 3000
+}
+
+test "a table that can't be read isn't taken for a missing one" {
+  _ = mhz_after(91, 1)
+  Fs.denied = ["out/cpu0.json"]
+  expect mhz_after(80, 2) fails io.Error { reason: :denied, .. }
+  Fs.denied = []
+  expect saved_mhz() == 1800
+}
+
+test "a faster ladder doesn't raise a throttled core" {
+  faster = Policy { ..lab, ladder_mhz: [2000, 4000] }
+  expect mhz_after(91, 1) == 1800
+  expect mhz_after(80, 2, faster) == 1800 and mhz_after(70, 3, faster) == 4000
+}
+
+test "a power cut leaves the old table or the new one, and the next follows from it" {
+  _ = mhz_after(86, 1)
+  Disk.power_loss_after = each(0..10)
+  _ = mhz_after(91, 2) catch _ { none }
+  Disk.restart(each(0..10))
+  survivor = saved_mhz()
+  expect survivor == 2400 or survivor == 1800
+  expect mhz_after(80, 3) == survivor
+}
