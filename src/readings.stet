@@ -43,6 +43,8 @@ pub fn parse(line: [u8], now: Moment) -> (Core, Reading)? {
 // One core's latest readings, oldest first. Logs can land in any order, and more than once.
 pub type Recent { pub readonly readings: List<Reading> = [] }
 
+pub fn Recent.new() -> Recent { Recent {} }
+
 // Keeps at most `capacity` readings, and returns whether they changed. A reading replaces one that
 // has the same time.
 pub fn Recent.add(edit self, reading: Reading, capacity: Size) -> Bool {

@@ -1,0 +1,101 @@
+// The event loop. It reads the logs that have changed, and then updates their cores' tables.
+import error
+import file_watch
+import grants
+import io
+import system
+import tasks
+import unix
+import ./logs { Logs }
+import ./model { Model }
+import ./policy { Policy }
+import ./readings { Recent }
+import ./sensor { Core }
+import ./tables
+import ./weights
+
+pub data Setup { watched: Path, tables: Path, policy: Policy }
+
+const retry_delay = 10s
+
+type Daemon {
+  setup: Setup,
+  model: Model,
+  logs: Logs = Logs.new(),
+  cores: Map<Core, Recent> = Map(),
+  changed_logs: Set<Text> = Set(),
+  // The cores that need a forecast. One stays here for as long as its table can't be saved.
+  due: Set<Core> = Set(),
+}
+
+// Runs until the task is canceled. `readable` is the model's access to the watched folder.
+pub fn run(setup: Setup, readable: grants.Readable) {
+  // The watch begins before the first listing, so that no file can land unseen between the two.
+  var watch = file_watch.watch_tree_filtered(setup.watched, [], skips_subfolders)
+  choice = weights.choose(setup.watched, readable)
+    else fail error.other("the watched folder has no usable weights*.json")
+  var daemon = Daemon { setup, model: Model.load(choice.weights) }
+  Log.line("{choice.name}: using these weights")
+  daemon.notice_all_logs()
+
+  while not tasks.is_canceled() {
+    daemon.read_changed_logs()
+    daemon.update_due_tables()
+    patience = if daemon.due.is_empty() { forever } else { retry_delay }
+    changes = tasks.limit_waits(patience, () => watch.next_skipping(skips_subfolders)) else []
+    for change in changes { daemon.notice(change) }
+  }
+}
+
+fn skips_subfolders(_path: [u8], is_folder: Bool) -> Bool { is_folder }
+
+fn Daemon.notice(edit self, change: unix.Change) {
+  name = system.decode_file_name(change.name)
+  if change.kind is :watch_ended { fail error.other("the watched folder was moved or removed") }
+  if change.kind is :events_lost { @notice_all_logs() }
+  if logs.is_log(name) { @changed_logs.add(name) }
+}
+
+fn Daemon.notice_all_logs(edit self) {
+  for name in io.list_names(@setup.watched) {
+    if logs.is_log(name) { @changed_logs.add(name) }
+  }
+}
+
+fn Daemon.read_changed_logs(edit self) {
+  for name in replace(edit @changed_logs, Set()) {
+    @logs.read_new(@setup.watched, name, (core, reading) => {
+      if @cores.get_or_insert(core, Recent.new()).add(reading, @model.window_size) {
+        @due.add(core)
+      }
+    }) catch e {
+      if tasks.is_canceled() { return }
+      Log.line("a log can't be read: {e}")
+    }
+  }
+}
+
+fn Daemon.update_due_tables(edit self) {
+  for core in replace(edit @due, Set()) {
+    if tasks.is_canceled() { return }
+    @update_table(core) catch e {
+      if tasks.is_canceled() { return }
+      match e {
+        model.Problem(problem) => Log.line("{core}: keeping its table, since {problem}")
+        io.Error(cause) => {
+          Log.line("{core}: will try its table again in {retry_delay}: {cause}")
+          @due.add(core)
+        }
+      }
+    }
+  }
+}
+
+fn Daemon.update_table(self, core: Core) {
+  // A discarded forecast leaves the table alone.
+  claim before tables.update(_, _, _, forecast, _) { last Model.forecast returned forecast }
+
+  window = @cores[core].window(@model.window_size) else return
+  forecast = @model.forecast(window.temperatures)
+  tables.update(@setup.tables, @setup.policy, core, forecast, window.ends)
+}
