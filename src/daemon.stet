@@ -20,7 +20,9 @@ const retry_delay = 10s
 
 type Daemon {
   setup: Setup,
+  choice: weights.Choice,
   model: Model,
+  have_weights_changed: Bool = false,
   logs: Logs = Logs.new(),
   cores: Map<Core, Recent> = Map(),
   changed_logs: Set<Text> = Set(),
@@ -34,11 +36,11 @@ pub fn run(setup: Setup, readable: grants.Readable) {
   var watch = file_watch.watch_tree_filtered(setup.watched, [], skips_subfolders)
   choice = weights.choose(setup.watched, readable)
     else fail error.other("the watched folder has no usable weights*.json")
-  var daemon = Daemon { setup, model: Model.load(choice.weights) }
-  Log.line("{choice.name}: using these weights")
+  var daemon = Daemon { setup, choice, model: load_model(choice) }
   daemon.notice_all_logs()
 
   while not tasks.is_canceled() {
+    if replace(edit daemon.have_weights_changed, false) { daemon.switch_weights(readable) }
     daemon.read_changed_logs()
     daemon.update_due_tables()
     patience = if daemon.due.is_empty() { forever } else { retry_delay }
@@ -52,8 +54,45 @@ fn skips_subfolders(_path: [u8], is_folder: Bool) -> Bool { is_folder }
 fn Daemon.notice(edit self, change: unix.Change) {
   name = system.decode_file_name(change.name)
   if change.kind is :watch_ended { fail error.other("the watched folder was moved or removed") }
-  if change.kind is :events_lost { @notice_all_logs() }
+  if change.kind is :events_lost {
+    @notice_all_logs()
+    @have_weights_changed = true
+  }
+
   if logs.is_log(name) { @changed_logs.add(name) }
+  if weights.is_weights_file(name) and not @is_being_written(name, change.kind) {
+    @have_weights_changed = true
+  }
+}
+
+// A link is only ever reported as created, but unlike a new file it isn't empty.
+fn Daemon.is_being_written(self, name: Str, kind: unix.ChangeKind) -> Bool {
+  if kind is not :created { return kind is :written }
+  (io.stat("{@setup.watched}/{name}") catch _ { none })?.size == 0
+}
+
+fn load_model(choice: weights.Choice) -> Model {
+  loaded = Model.load(choice.weights)
+  Log.line("{choice.name}: using these weights")
+  loaded
+}
+
+fn Daemon.switch_weights(edit self, readable: grants.Readable) {
+  choice = weights.choose(@setup.watched, readable, @choice.name) else return
+  if choice == @choice { return }
+  old_window_size = @model.window_size
+  @model = load_model(choice) catch problem {
+    return Log.line("{choice.name}: not using these weights: {problem}")
+  }
+
+  @choice = choice
+  for core, _ in @cores { @due.add(core) }
+
+  // The cores have kept only as many readings as the old model needed.
+  if @model.window_size > old_window_size {
+    @logs = Logs.new()
+    @notice_all_logs()
+  }
 }
 
 fn Daemon.notice_all_logs(edit self) {

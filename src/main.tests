@@ -104,6 +104,44 @@ test "a table that couldn't be saved is saved once the disk has room" with scena
   })
 }
 
+test "retrained weights take over at once, and removing them goes back to the old ones"
+    with scenarios {
+  in_lab(() => {
+    _ = start_daemon()
+    expect mhz_after(60, 1) == 3000 and mhz_after(74, 2) == 3000
+
+    // These need a longer window than the first weights did.
+    land("weights-trend.json", "-")
+    expect mhz_of("cpu0") == 2400
+
+    remove_file("testdata/lab/weights-trend.json")
+    wait(5s)
+    expect mhz_of("cpu0") == 3000
+  })
+}
+
+test "new weights don't raise a core that's between its limits" with scenarios {
+  in_lab(() => {
+    _ = start_daemon()
+    expect mhz_after(92, 1) == 1800 and mhz_after(86, 2) == 1800
+    land("weights-trend.json", "-")
+    expect read_file("out/cpu0.json")?.contains(`"forecast": 80.00`) == true
+    expect mhz_of("cpu0") == 1800
+  })
+}
+
+test "bad weights are passed over, both when they land and at the next start" with scenarios {
+  in_lab(() => {
+    first = start_daemon()
+    land(each("weights-nan.json", "weights-cut.json"), "-")
+    expect first.stderr().contains("not using these weights") and mhz_after(86, 1) == 2400
+    first.signal(:kill)
+    wait(1s)
+    _ = start_daemon()
+    expect mhz_after(91, 2) == 1800
+  })
+}
+
 fn refusal(exit_code: Int, message: Str) -> CommandResult {
   CommandResult { exit_code, stderr: "throttle-forecaster: {message}\n" }
 }

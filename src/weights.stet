@@ -25,12 +25,14 @@ fn newest_first(folder: Path) -> List<Text> {
   files.sorted().reversed().map(((_, name)) => name)
 }
 
-// Returns the newest weights that can be read. `readable` is the model's access to `folder`.
-pub fn choose(folder: Path, readable: grants.Readable) -> Choice? {
+// Returns the newest weights that can be read. If the file that's `in_use` has been damaged, this
+// returns none, since what was loaded from it is better than anything older.
+pub fn choose(folder: Path, readable: grants.Readable, in_use: Str? = none) -> Choice? {
   for name in newest_first(folder) {
     weights = model.read_weights(readable, name) catch problem {
       if tasks.is_canceled() { return none }
       Log.line("{name}: not using these weights: {problem}")
+      if name == in_use { return none }
       continue
     }
 

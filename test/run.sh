@@ -42,6 +42,16 @@ wait_for has_table 91.00 1800
 add_reading 79
 wait_for has_table 79.00 1800
 
+# Retrained weights land beside the old ones.
+echo '{"intercept": 2, "coefficients": [0, 0, 1]}' > lab/weights-2.json
+wait_for has_table 81.00 1800
+
+# Damaging their file doesn't bring the older weights back.
+echo 'damaged' > lab/weights-2.json
+wait_for grep -q 'weights-2.json.*not using these weights.*JSONDecodeError' log
+add_reading 70
+wait_for has_table 72.00 3000
+
 kill -TERM $daemon
 wait $daemon
 trap - EXIT
