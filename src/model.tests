@@ -1,4 +1,4 @@
-// These tests call the real Python. Killing its process takes a script, which is test/run.sh.
+// These tests call the real Python. Killing its process takes a script, which is test/crashes.py.
 import grants
 import sim
 
@@ -46,4 +46,9 @@ test "an exception or a late answer is a failure" {
   expect model.forecast([1, 2]) fails :raised(_)
   Ridge.forecast.answer_next(:timed_out)
   expect model.forecast([1]) fails :no_answer
+}
+
+test "a call that panics, as it does when Python dies, is a failure" {
+  sim.allow_panics(1)
+  expect contained<Int>(() => panic("the process ended")) fails :crashed
 }
