@@ -131,9 +131,6 @@ fn Daemon.update_due_tables(edit self) {
 }
 
 fn Daemon.update_table(self, core: Core) {
-  // A discarded forecast leaves the table alone.
-  claim before tables.update(_, _, _, forecast, _) { last Model.forecast returned forecast }
-
   window = @cores[core].window(@model.window_size) else return
   forecast = @model.forecast(window.temperatures)
   tables.update(@setup.tables, @setup.policy, core, forecast, window.ends)

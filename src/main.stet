@@ -7,7 +7,13 @@ import settings
 import sockets
 import tasks
 import ./daemon
+import ./model { Model }
 import ./policy { Policy }
+import ./tables
+
+// Tables are only written by tables.update, and only from a forecast that wasn't discarded.
+claim never uses files except [files.read, io.make_folders, io.lock, tables.update]
+claim before tables.update(_, _, _, forecast, _) { last Model.forecast returned forecast }
 
 // Watches a folder of sensor logs, and keeps a throttle table for each core from its forecast
 // temperature.
