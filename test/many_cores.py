@@ -1,0 +1,38 @@
+#!/usr/bin/env python3
+"""Starts the built program, $PROGRAM, on a backlog of logs from many cores, and checks every table."""
+import json
+import os
+import subprocess
+import time
+from pathlib import Path
+
+CORES, HOURS, WINDOW = 2000, 6, 60
+LADDER = [1200, 1800, 2400, 3000]
+
+os.mkdir("lab")
+policy = {"ladder_mhz": LADDER, "band_width": 5, "limits": {"release": 75, "throttle": 85}}
+Path("policy.json").write_text(json.dumps(policy))
+Path("lab/weights.json").write_text(json.dumps({"intercept": 0, "coefficients": [1 / WINDOW] * WINDOW}))
+
+# Each core warms by a degree an hour. The logs' names put the latest first.
+for hour in range(HOURS):
+    with open(f"lab/{HOURS - hour}.csv", "w") as log:
+        for minute in range(60):
+            for core in range(CORES):
+                log.write(f"cpu{core},{60 + core % 40 + hour},2020-01-01T{hour:02}:{minute:02}:00Z\n")
+
+arguments = "--watch lab --tables out --policy policy.json".split()
+daemon = subprocess.Popen([os.environ["PROGRAM"], *arguments], stderr=open("log", "w"))
+try:
+    deadline = time.monotonic() + 300
+    while Path("log").read_text().count("MHz") < CORES:
+        assert daemon.poll() is None and time.monotonic() < deadline, Path("log").read_text()[-1000:]
+        time.sleep(0.2)
+finally:
+    daemon.kill()
+
+for core in range(CORES):
+    table = json.loads(Path(f"out/cpu{core}.json").read_text())["table"]
+    forecast = 60 + core % 40 + HOURS - 1
+    steps_down = sum(forecast >= limit for limit in (85, 90, 95))
+    assert (table["forecast"], table["mhz"]) == (forecast, LADDER[-1 - steps_down]), (core, table)
