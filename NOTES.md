@@ -13,3 +13,19 @@
 5. The release limit is always below the throttle limit.
 6. A core that's forecast to reach its throttle limit never gets full speed.
 7. When the model's process dies, it comes back with the same weights, and the daemon keeps going.
+
+## Other rules
+- A core has no table until it has a full window of readings. One with no previous table counts as running at full speed.
+- A core's previous table is whatever its file holds. Removing the file forgets that it was throttled. If the file is damaged, the core counts as being on the slowest step.
+- If the ladder has changed, a held core goes to the fastest step that isn't above its previous frequency. If there's none, it keeps its old table until it's released.
+- A window is a core's latest readings by their times, from any logs, however far apart they are. A reading replaces one that has the same time, and only the latest window of a backlog gets a forecast.
+- A table is never replaced by one that comes from older readings. A core whose readings stop keeps its table.
+- Readings and forecasts are rounded to a hundredth of a degree.
+- A log's line is skipped and reported if it's malformed, outside the sensor's range, or more than 5 minutes ahead of the daemon's clock. A log that can't be read is tried again when it next changes.
+- A core's name has at most 200 letters, digits, `-`, `_` and `.`, and doesn't begin with a dot.
+- Subfolders of the watched folder are ignored, and so are logs whose names begin with a dot.
+- New weights give every core a new forecast at once. If the file in use is damaged, or no usable file is left, the weights that were loaded stay in use until the daemon stops.
+- A forecast that kills the model, raises an exception or takes over 5 seconds is discarded, and the core is tried again at its next reading.
+- The one exception to rule 7: if Python dies in the instant when it's first handed a new set of weights, which have been read and checked by then, the daemon exits too.
+- A table that can't be read or saved is tried again at least every 10 seconds.
+- Only one daemon can use a tables folder, which can't be the watched folder.
