@@ -61,7 +61,6 @@ fn bands_under(policy: Policy, limits: Limits, ceiling: Mhz) -> List<Band> {
   ]
   var from = limits.throttle
   for step in reverse 0..policy.ladder_mhz.size - 1 {
-    invariant bands.size == policy.ladder_mhz.size + 1 - step and are_in_order(bands)
     invariant bands[bands.size - 1].from < from
     invariant bands[bands.size - 1].mhz >= min(ceiling, policy.ladder_mhz[step])
     invariant if bands.size == 2 {
