@@ -11,7 +11,7 @@
 3. While a core's forecast is between its release limit and its throttle limit, its frequency is never raised above the previous table's, even if the daemon has restarted.
 4. A forecast that isn't a number, or is outside the sensor's range, is discarded, and the core keeps its previous table.
 5. The release limit is always below the throttle limit.
-6. A core that's forecast to reach its throttle limit never gets full speed.
+6. A core whose forecast is in range, and at or above its throttle limit, never gets full speed.
 7. When the model's process dies, it comes back with the same weights, and the daemon keeps going.
 
 ## Other rules
@@ -27,5 +27,5 @@
 - New weights give every core a new forecast at once. If the file in use is damaged, or no usable file is left, the weights that were loaded stay in use until the daemon stops.
 - A forecast that kills the model, raises an exception or takes over 5 seconds is discarded, and the core is tried again at its next reading.
 - The one exception to rule 7: if Python dies in the instant when it's first handed a new set of weights, which have been read and checked by then, the daemon exits too.
-- A table that can't be read or saved is tried again at least every 10 seconds.
+- A table that can't be read or saved is tried again after at most 10 seconds of quiet.
 - Only one daemon can use a tables folder, which can't be the watched folder.

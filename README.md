@@ -57,7 +57,7 @@ The forecast is the intercept plus each coefficient times one of the core's late
 - In any table, a hotter forecast never gets a higher step than a cooler one.
 - Unless a core's forecast is below its release limit, it's never saved at a higher frequency than that of the previous table, as read from its file. Writing that file's JSON and reading it back are only tested.
 - A table that's made for a forecast at or above the throttle limit never gives full speed, and one for a forecast below the release limit always does.
-- A table is only saved for the latest forecast that passed the check below.
+- A table is only saved for a forecast that Python has just returned, and that passed the check below. Rounding it to a hundredth of a degree is only tested.
 
 **Checked as it runs:** each forecast from Python is a number in the sensor's range, or else it's discarded. Each release limit is below its throttle limit, or else the policy is refused.
 

@@ -51,6 +51,12 @@ pub fn Model.load(weights: Weights) -> Model {
 
 // The window has the core's latest readings, oldest first.
 pub fn Model.forecast(self, window: [Celsius]) -> Celsius {
+  claim if succeeds {
+    any Ridge.forecast returned :ok(degrees) {
+      sensor.can_read(degrees) and result == sensor.from_float(degrees)
+    }
+  }
+
   readings = window.map(reading => sensor.to_float(reading))
   contained(() => match @handle.forecast(readings) {
     :ok(degrees) => sensor.from_float(degrees)
