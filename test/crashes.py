@@ -39,13 +39,19 @@ def land(name, text):
     Path("lab/.new").rename(f"lab/{name}")
 
 
-def expect_table(minute, celsius, mhz):
-    """The weights add one degree, so the forecast shows whether they're still the same."""
+def kill_model(cause):
+    victim = model_process()
+    os.kill(victim, cause)
+    wait_for("its end", lambda: not Path(f"/proc/{victim}").exists())
+
+
+def expect_table(minute, celsius, mhz, intercept=1):
+    """The weights just add their intercept, so the forecast shows which ones are in use."""
     land(f"{minute}.csv", f"cpu0,{celsius},2020-01-01T00:{minute:02}:00Z\n")
     path = Path("out/cpu0.json")
     wait_for(f"table {minute}", lambda: path.exists() and f"T00:{minute:02}:" in path.read_text())
     table = json.loads(path.read_text())["table"]
-    assert (table["forecast"], table["mhz"]) == (celsius + 1, mhz), table
+    assert (table["forecast"], table["mhz"]) == (celsius + intercept, mhz), table
 
 
 os.mkdir("lab")
@@ -60,9 +66,7 @@ try:
     # The model comes back with the same weights each time, even though their file is gone.
     os.remove("lab/weights-1.json")
     for deaths, cause in enumerate([signal.SIGKILL, signal.SIGABRT, signal.SIGKILL]):
-        victim = model_process()
-        os.kill(victim, cause)
-        wait_for("its end", lambda: not Path(f"/proc/{victim}").exists())
+        kill_model(cause)
         expect_table(2 + deaths, 80 + deaths, 1800)
 
     # It dies in the middle of a call, while it's reading a file that's large enough to take a while.
@@ -72,6 +76,13 @@ try:
     os.kill(victim, signal.SIGKILL)
     wait_for("the report", lambda: "not using these weights: the model's process died" in log())
     expect_table(5, 70, 3000)
+
+    # After retraining, it comes back with the new weights.
+    land("weights-3.json", '{"intercept": 3, "coefficients": [1]}')
+    wait_for("the new weights", lambda: '"weights-3.json": using' in log())
+    expect_table(6, 60, 3000, intercept=3)
+    kill_model(signal.SIGKILL)
+    expect_table(7, 83, 2400, intercept=3)
 
     daemon.terminate()
     assert daemon.wait(30) == 0
