@@ -1,11 +1,13 @@
 // These tests run the real main and the real Python on a simulated machine. Python can't see the
 // simulated disk, so it reads each weights file from the real testdata/lab, by the same name.
+import glue
 import json
 import sim
 import server/scenarios {
   CommandResult, HostProcess, read_file, remove_file, run_command, set_disk_fault, start_command,
   wait, write_file,
 }
+import ./ridge { Ridge }
 import ./tables
 
 const policy_json: Str = embed "../example/policy.json"
@@ -87,6 +89,26 @@ test "an impossible forecast leaves the table alone, and other cores go on" with
     expect read_file("out/cpu0.json") == before and mhz_of("cpu1") == 3000
     expect daemon.stderr().contains("the forecast isn't a number in the sensor's range")
     expect mhz_after(110, 4) == 1200
+  })
+}
+
+test "a core keeps its table if the model raises or is late, until its next reading"
+    with scenarios {
+  in_lab(() => {
+    daemon = start_daemon()
+    expect mhz_after(91, 1) == 1800
+    before = read_file("out/cpu0.json")
+
+    (answer, reason): (Ridge.forecast, Str) = each(
+      (:timed_out, "the model didn't answer"),
+      (:failed(glue.LibraryError { message: "overflow" }), "the model said overflow"),
+    )
+    Ridge.forecast.answer_next(answer)
+    land("2.csv", line("cpu0", 50, 2) + line("cpu1", 86, 2))
+    wait(1m)
+    expect read_file("out/cpu0.json") == before and mhz_of("cpu1") == 2400
+    expect daemon.stderr().contains(`"cpu0": keeping its table, since ` + reason)
+    expect mhz_after(50, 3) == 3000
   })
 }
 

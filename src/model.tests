@@ -1,4 +1,4 @@
-// These tests call the real Python. Killing its process takes a script, which is test/crashes.py.
+// These tests call the real Python. Killing its process takes a script, such as test/crashes.py.
 import grants
 import sim
 
