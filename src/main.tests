@@ -1,11 +1,13 @@
 // These tests run the real main and the real Python on a simulated machine. Python can't see the
 // simulated disk, so it reads each weights file from the real testdata/lab, by the same name.
 import glue
+import io
 import json
 import sim
+import unix
 import server/scenarios {
-  CommandResult, HostProcess, read_file, remove_file, run_command, set_disk_fault, start_command,
-  wait, write_file,
+  CommandResult, HostProcess, main_host, read_file, remove_file, run_command, set_disk_fault,
+  start_command, wait, write_file,
 }
 import ./ridge { Ridge }
 import ./tables
@@ -161,6 +163,52 @@ test "bad weights are passed over, both when they land and at the next start" wi
     wait(1s)
     _ = start_daemon()
     expect mhz_after(91, 2) == 1800
+  })
+}
+
+// Changes a file without the watch hearing of it.
+fn land_unseen(name: Str, contents: Str) {
+  main_host().edit_disk(disk => disk.write_file("testdata/lab/{name}", contents))
+  wait(5s)
+}
+
+// The watch is already waiting in a read, so it takes some other change to bring on the next one.
+fn report_lost_events() {
+  Watch.read.answer_next(:ok([unix.Change { id: -1, kind: :events_lost }]))
+  land("other.txt", "-")
+}
+
+test "new and grown logs are found after the watch has lost events" with scenarios {
+  in_lab(() => {
+    _ = start_daemon()
+    expect mhz_after(50, 1) == 3000
+    land_unseen("1.csv", line("cpu0", 50, 1) + line("cpu0", 91, 2))
+    land_unseen("new.csv", line("cpu1", 86, 2))
+    expect mhz_of("cpu0") == 3000 and mhz_of("cpu1") is none
+    report_lost_events()
+    expect mhz_of("cpu0") == 1800 and mhz_of("cpu1") == 2400
+  })
+}
+
+test "retrained weights are found after the watch has lost events" with scenarios {
+  in_lab(() => {
+    _ = start_daemon()
+    expect mhz_after(60, 1) == 3000 and mhz_after(74, 2) == 3000
+    land_unseen("weights-trend.json", "-")
+    expect mhz_of("cpu0") == 3000
+    report_lost_events()
+    expect mhz_of("cpu0") == 2400
+  })
+}
+
+test "it exits with 1 if the watched folder is moved" with scenarios {
+  in_lab(() => {
+    daemon = start_daemon()
+    expect mhz_after(91, 1) == 1800
+    main_host().run_function(() => io.rename("testdata/lab", "testdata/moved"))
+    expect daemon.wait_for_exit(5s) == 1 and mhz_of("cpu0") == 1800
+    expect daemon.stderr()
+      .ends_with("throttle-forecaster: the watched folder was moved or removed\n")
   })
 }
 
