@@ -25,6 +25,7 @@
 - A core's name has at most 200 letters, digits, `-`, `_` and `.`, and doesn't begin with a dot.
 - Subfolders of the watched folder are ignored, and so are logs whose names begin with a dot.
 - New weights give every core a new forecast at once. If the file in use is damaged, or no usable file is left, the weights that were loaded stay in use until the daemon stops.
+- A weights link that loops, or leads out of the watched folder, counts as a damaged file.
 - A forecast that kills the model, raises an exception or takes over 5 seconds is discarded, and the core is tried again at its next reading.
 - The one exception to rule 7: if Python dies in the instant when it's first handed a new set of weights, which have been read and checked by then, the daemon exits too.
 - A table that can't be read or saved is tried again after at most 10 seconds of quiet.

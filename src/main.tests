@@ -1,5 +1,6 @@
 // These tests run the real main and the real Python on a simulated machine. Python can't see the
 // simulated disk, so it reads each weights file from the real testdata/lab, by the same name.
+import file_details
 import glue
 import io
 import json
@@ -159,6 +160,21 @@ test "bad weights are passed over, both when they land and at the next start" wi
     first = start_daemon()
     land(each("weights-nan.json", "weights-cut.json"), "-")
     expect first.stderr().contains("not using these weights") and mhz_after(86, 1) == 2400
+    first.signal(:kill)
+    wait(1s)
+    _ = start_daemon()
+    expect mhz_after(91, 2) == 1800
+  })
+}
+
+test "a weights link that can't be followed is passed over, like any bad weights" with scenarios {
+  in_lab(() => {
+    first = start_daemon()
+    target: Path = if each(true, false) { "weights-link.json" } else { "../../policy.json" }
+    main_host()
+      .run_function(() => file_details.make_symlink(target, "testdata/lab/weights-link.json"))
+    expect mhz_after(86, 1) == 2400
+    expect first.stderr().contains(`"weights-link.json": not using these weights`)
     first.signal(:kill)
     wait(1s)
     _ = start_daemon()

@@ -1,4 +1,5 @@
 // Chooses among the weights files in the watched folder.
+import file_details
 import grants
 import io
 import system
@@ -12,14 +13,19 @@ pub fn is_weights_file(name: Str) -> Bool {
 
 pub data Choice { name: Text, weights: Weights }
 
+// Returns none if it's gone, or isn't a file. A link that loops or leaves the folder goes by its
+// own time, so that it's tried and refused like any damaged file.
+fn modified(path: Path) -> system.FileTime? {
+  stat = io.stat(path) catch _ { return file_details.metadata(path, follow: false)?.modified }
+  if stat is some(found) and found.kind is :file { found.modified } else { none }
+}
+
 // The name only settles a tie.
 fn newest_first(folder: Path) -> List<Text> {
   var files = List<(system.FileTime, Text)>()
   for name in io.list_names(folder) {
     if not is_weights_file(name) { continue }
-    if io.stat("{folder}/{name}") is some(stat) and stat.kind is :file {
-      files.push((stat.modified, name))
-    }
+    if modified("{folder}/{name}") is some(time) { files.push((time, name)) }
   }
 
   files.sorted().reversed().map(((_, name)) => name)

@@ -52,6 +52,13 @@ wait_for grep -q 'weights-2.json.*not using these weights.*JSONDecodeError' log
 add_reading 70
 wait_for has_table 72.00 3000
 
+# A link that leads out of the folder is refused, and doesn't stop the daemon.
+echo '{"intercept": 0, "coefficients": [1]}' > outside.json
+ln -s ../outside.json lab/weights-3.json
+wait_for grep -q 'weights-3.json.*not using these weights' log
+add_reading 71
+wait_for has_table 73.00 3000
+
 kill -TERM $daemon
 wait $daemon
 trap - EXIT
