@@ -46,6 +46,15 @@ pub proof fn hotter_is_never_faster(table: Table, cooler: Celsius, hotter: Celsi
   claim mhz_at(table.bands, hotter) <= mhz_at(table.bands, cooler)
 }
 
+// The most that a forecast at or above the throttle limit allows: one step below the top, and
+// another for each whole band that it's past that limit.
+spec fn hot_step(policy: Policy, limits: Limits, forecast: Celsius) -> Mhz {
+  require forecast >= limits.throttle
+
+  bands_past = (forecast.units - limits.throttle.units) / policy.band_width.units
+  policy.ladder_mhz[max(policy.ladder_mhz.size - 2 - bands_past, 0)]
+}
+
 // Below the release limit a core gets full speed. From there up it gets at most `ceiling`, and from
 // the throttle limit up each band is another step below full speed.
 fn bands_under(policy: Policy, limits: Limits, ceiling: Mhz) -> List<Band> {
@@ -54,6 +63,11 @@ fn bands_under(policy: Policy, limits: Limits, ceiling: Mhz) -> List<Band> {
   claim every band in result { policy.ladder_mhz.has(band.mhz) }
   claim result.size >= 3 and result[1] == Band { from: limits.release, mhz: ceiling }
   claim result[2].from == limits.throttle and result[2].mhz < policy.fastest()
+  claim every forecast: Celsius {
+    if forecast >= limits.throttle {
+      mhz_at(result, forecast) == min(ceiling, hot_step(policy, limits, forecast))
+    }
+  }
 
   var bands: List<Band> = [
     Band { from: sensor.coldest, mhz: policy.fastest() },
@@ -67,6 +81,13 @@ fn bands_under(policy: Policy, limits: Limits, ceiling: Mhz) -> List<Band> {
       from == limits.throttle
     } else {
       bands[2].from == limits.throttle and bands[2].mhz < policy.fastest()
+    }
+
+    invariant bands.size == policy.ladder_mhz.size + 1 - step
+    invariant from.units == limits.throttle.units + (bands.size - 2) * policy.band_width.units
+    invariant every i in 2..bands.size {
+      bands[i].from.units == limits.throttle.units + (i - 2) * policy.band_width.units
+        and bands[i].mhz == min(ceiling, policy.ladder_mhz[policy.ladder_mhz.size - i])
     }
 
     bands.push(Band { from, mhz: min(ceiling, policy.ladder_mhz[step]) })
@@ -100,6 +121,20 @@ pub fn next_table(policy: Policy, limits: Limits, previous: Mhz, forecast: Celsi
     if policy.ladder_mhz.has(previous) { table.mhz == previous }
   }
 
+  // From the release limit up, it gets the fastest step that's above neither its previous frequency
+  // nor what its heat allows.
+  claim if result is some(table) and forecast >= limits.throttle {
+    table.mhz <= hot_step(policy, limits, forecast)
+  }
+
+  claim if result is some(table) and forecast >= limits.release {
+    every step in policy.ladder_mhz {
+      step <= table.mhz
+        or step > previous
+        or (forecast >= limits.throttle and step > hot_step(policy, limits, forecast))
+    }
+  }
+
   held: Mhz = if forecast < limits.release {
     policy.fastest()
   } else {
@@ -111,4 +146,18 @@ pub fn next_table(policy: Policy, limits: Limits, previous: Mhz, forecast: Celsi
   ceiling = mhz_at(bands_under(policy, limits, held), forecast)
   bands = bands_under(policy, limits, ceiling)
   Table { forecast, mhz: mhz_at(bands, forecast), limits, bands }
+}
+
+// Of two forecasts for the same core, the hotter one never leaves it on a higher step. A core that
+// gets no new table stays at `previous`.
+pub proof fn hotter_never_leads_to_faster(
+  policy: Policy,
+  limits: Limits,
+  previous: Mhz,
+  cooler: Celsius,
+  hotter: Celsius,
+) {
+  require cooler <= hotter
+  claim (next_table(policy, limits, previous, hotter)?.mhz else previous)
+    <= (next_table(policy, limits, previous, cooler)?.mhz else previous)
 }
