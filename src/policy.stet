@@ -32,6 +32,20 @@ pub data Policy {
 
 pub Policy is Json
 
-pub fn Policy.limits_for(self, core: Core) -> Limits { @cores.get(core) else @limits }
-pub fn Policy.slowest(self) -> Mhz { @ladder_mhz[0] }
-pub fn Policy.fastest(self) -> Mhz { @ladder_mhz[@ladder_mhz.size - 1] }
+pub fn Policy.limits_for(self, core: Core) -> Limits {
+  claim result == if @cores.has(core) { @cores[core] } else { @limits }
+
+  @cores.get(core) else @limits
+}
+
+pub fn Policy.slowest(self) -> Mhz {
+  claim @ladder_mhz.has(result) and every step in @ladder_mhz { result <= step }
+
+  @ladder_mhz[0]
+}
+
+pub fn Policy.fastest(self) -> Mhz {
+  claim @ladder_mhz.has(result) and every step in @ladder_mhz { step <= result }
+
+  @ladder_mhz[@ladder_mhz.size - 1]
+}

@@ -14,7 +14,27 @@ pub type Previous = missing | damaged | saved(Saved)
 
 fn path_of(folder: Path, core: Core) -> Path { "{folder}/{core}.json" }
 
+// Whether a file with these contents has this table.
+spec fn holds(contents: [u8], saved: Saved) -> Bool {
+  is_utf8(contents) and json.means(contents, saved)
+}
+
 pub fn load(folder: Path, core: Core) -> Previous {
+  // A table is only taken to be missing if its file is, and not if that can't be read or decoded.
+  claim before io.read(path, _) { identical(path, path_of(folder, core)) }
+  claim if succeeds and result is :missing { io.read failed io.Error { reason: :missing, .. } }
+
+  // Whatever `save` wrote is read back as it was, and no table is made up.
+  claim every io.read(_, _) returned contents {
+    every was: Saved {
+      if succeeds and holds(contents, was) { result == :saved(was) }
+    }
+  }
+
+  claim if succeeds and result is :saved(saved) {
+    last io.read returned contents and json.decode<Saved>(contents) returns found and found == saved
+  }
+
   contents = io.read(path_of(folder, core)) catch io.Error { reason: :missing, .. } {
     return :missing
   }
@@ -23,6 +43,10 @@ pub fn load(folder: Path, core: Core) -> Previous {
 }
 
 fn save(folder: Path, core: Core, saved: Saved) {
+  claim before io.save(path, _, _) { identical(path, path_of(folder, core)) }
+  claim before io.save(_, contents, _) { holds(contents, saved) }
+  claim if succeeds { io.save returned _ }
+
   io.save(path_of(folder, core), "{json.pretty(json.encode(saved))}\n")
 }
 
@@ -47,11 +71,39 @@ pub fn update(folder: Path, policy: Policy, core: Core, forecast: Celsius, lates
   }
 
   // A core is only saved at a higher frequency than its file had if it's below its release limit.
+  // A damaged file may have had any step, so until then the core gets the slowest.
   claim before save(_, _, next) {
     last load(folder, core) returned previous
-      and if previous is :saved(was) {
-        next.table.mhz <= was.table.mhz or next.table.forecast < next.table.limits.release
-      }
+      and (next.table.forecast < next.table.limits.release or match previous {
+        :missing => true
+        :damaged => every step in policy.ladder_mhz { next.table.mhz <= step }
+        :saved(was) => next.table.mhz <= was.table.mhz
+      })
+  }
+
+  // A hot core is never saved at full speed, and a cool one always is.
+  claim before save(_, _, next) {
+    policy.ladder_mhz.has(next.table.mhz)
+      and (forecast < next.table.limits.throttle or next.table.mhz < policy.fastest())
+      and (forecast >= next.table.limits.release or next.table.mhz == policy.fastest())
+  }
+
+  // A table is never replaced by one from older readings.
+  claim before save(_, _, next) {
+    next.latest_reading == latest_reading
+      and last load(folder, core) returned previous
+      and if previous is :saved(was) { was.latest_reading <= latest_reading }
+  }
+
+  // No forecast is dropped. The file is only left alone if it already has this forecast, comes from
+  // later readings, or holds the core below the whole ladder.
+  claim if succeeds {
+    save returned _
+      or (last load(folder, core) returned previous
+        and previous is :saved(was)
+        and ((was.table.forecast == forecast and was.table.limits == policy.limits_for(core))
+          or latest_reading < was.latest_reading
+          or (was.table.mhz < policy.slowest() and forecast >= policy.limits_for(core).release)))
   }
 
   previous = load(folder, core)
