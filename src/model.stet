@@ -45,12 +45,19 @@ pub fn read_weights(folder: grants.Readable, name: Str) -> Weights {
 // Only main's own task may call this, so it can't be contained. That's why the file is read by a
 // separate call, which leaves nothing here that bad input could crash.
 pub fn Model.load(weights: Weights) -> Model {
+  claim before Ridge.load(sent) { identical(sent, weights) }
+  claim if succeeds { result.window_size == weights.coefficients.size }
+
   :ok(handle) = reopen.after_crash(() => Ridge.load(weights)) else fail Problem.no_answer
   Model { handle, window_size: weights.coefficients.size }
 }
 
 // The window has the core's latest readings, oldest first.
 pub fn Model.forecast(self, window: [Celsius]) -> Celsius {
+  claim before Ridge.forecast(_, sent) {
+    identical(sent, window.map(reading => sensor.to_float(reading)))
+  }
+
   claim if succeeds {
     any Ridge.forecast returned :ok(degrees) {
       sensor.can_read(degrees) and result == sensor.from_float(degrees)

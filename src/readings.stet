@@ -42,12 +42,30 @@ pub fn parse(line: [u8], now: Moment) -> (Core, Reading)? {
 
 // One core's latest readings, oldest first. Logs can land in any order, and more than once.
 pub type Recent { pub readonly readings: List<Reading> = [] }
+  claim every later in 0..@readings.size {
+    every earlier in 0..later { @readings[earlier].time < @readings[later].time }
+  }
+
+// Whether the reading is kept, or else is too old for a window of this size.
+pub spec fn Recent.accounts_for(self, reading: Reading, size: Size) -> Bool {
+  @readings.has(reading)
+    or (@readings.size >= size
+      and every i in @readings.size - size..@readings.size { reading.time < @readings[i].time })
+}
 
 pub fn Recent.new() -> Recent { Recent {} }
 
 // Keeps at most `capacity` readings, and returns whether they changed. A reading replaces one that
 // has the same time.
 pub fn Recent.add(edit self, reading: Reading, capacity: Size) -> Bool {
+  claim result == (@readings != old @readings)
+  claim @readings.size <= max(capacity, old @readings.size)
+
+  // No reading is made up, and none is dropped until there's a full window of later ones.
+  claim every kept in @readings { kept == reading or (old @readings).has(kept) }
+  claim @accounts_for(reading, capacity)
+  claim every had in old @readings { had.time == reading.time or @accounts_for(had, capacity) }
+
   at = @readings.partition_point(kept => kept.time < reading.time)
   if @readings.get(at)?.time == reading.time {
     return replace(edit @readings[at], reading) != reading
@@ -63,6 +81,12 @@ pub data Window { temperatures: List<Celsius>, ends: Moment }
 
 // Returns the latest `size` readings, or none if there aren't that many yet.
 pub fn Recent.window(self, size: Size) -> Window? {
+  claim (result is not none) == (0 < size <= @readings.size)
+  claim if result is some(window) {
+    window.temperatures == @readings[@readings.size - size..].map(reading => reading.celsius)
+      and window.ends == @readings[@readings.size - 1].time
+  }
+
   if @readings.size < size { return none }
   latest = @readings.last_items(size)
   Window { temperatures: latest.map(reading => reading.celsius), ends: (try latest.last()).time }
