@@ -9,7 +9,7 @@ import unix
 import ./logs { Logs }
 import ./model { Model }
 import ./policy { Policy }
-import ./readings { Recent }
+import ./readings { History }
 import ./sensor { Core }
 import ./tables
 import ./weights
@@ -24,11 +24,14 @@ type Daemon {
   model: Model,
   have_weights_changed: Bool = false,
   logs: Logs = Logs.new(),
-  cores: Map<Core, Recent> = Map(),
+  history: History = History.new(),
   changed_logs: Set<Text> = Set(),
   // The cores that need a forecast. One stays here for as long as its table can't be saved.
   due: Set<Core> = Set(),
 }
+  // Readings only change as the logs are read, and the policy never does.
+  claim every method except [read_changed_logs] { identical(@history, old @history) }
+  claim every method { identical(@setup, old @setup) }
 
 // Runs until the task is canceled. `readable` is the model's access to the watched folder.
 pub fn run(setup: Setup, readable: grants.Readable) {
@@ -86,7 +89,7 @@ fn Daemon.switch_weights(edit self, readable: grants.Readable) {
   }
 
   @choice = choice
-  for core, _ in @cores { @due.add(core) }
+  for core, _ in @history.by_core { @due.add(core) }
 
   // The cores have kept only as many readings as the old model needed.
   if @model.window_size > old_window_size {
@@ -102,11 +105,20 @@ fn Daemon.notice_all_logs(edit self) {
 }
 
 fn Daemon.read_changed_logs(edit self) {
+  // Each reading that's parsed is added under the core that its line names, and nothing else is.
+  claim before History.add(_, core, reading, capacity) {
+    capacity == old @model.window_size
+      and last readings.parse returned parsed
+      and parsed == (core, reading)
+  }
+
+  claim after readings.parse returned some((core, reading)) {
+    History.add(core: core, reading: reading) called
+  }
+
   for name in replace(edit @changed_logs, Set()) {
     @logs.read_new(@setup.watched, name, (core, reading) => {
-      if @cores.get_or_insert(core, Recent.new()).add(reading, @model.window_size) {
-        @due.add(core)
-      }
+      if @history.add(core, reading, @model.window_size) { @due.add(core) }
     }) catch e {
       if tasks.is_canceled() { return }
       Log.line("a log can't be read: {e}")
@@ -131,7 +143,24 @@ fn Daemon.update_due_tables(edit self) {
 }
 
 fn Daemon.update_table(self, core: Core) {
-  window = @cores[core].window(@model.window_size) else return
+  // A core's table comes from the one forecast that's made of its own latest window.
+  spec latest = @history.by_core.get(core)?.window(@model.window_size)
+  claim Model.forecast.calls.size <= 1
+  claim before Model.forecast(_, temperatures) {
+    latest is some(own) and temperatures == own.temperatures
+  }
+
+  claim before tables.update(folder, policy, name, forecast, ends) {
+    name == core
+      and latest?.ends == ends
+      and last Model.forecast returned forecast
+      and identical(folder, @setup.tables)
+      and identical(policy, @setup.policy)
+  }
+
+  claim if succeeds and latest is not none { tables.update returned _ }
+
+  window = @history.by_core[core].window(@model.window_size) else return
   forecast = @model.forecast(window.temperatures)
   tables.update(@setup.tables, @setup.policy, core, forecast, window.ends)
 }

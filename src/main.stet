@@ -9,11 +9,21 @@ import tasks
 import ./daemon
 import ./model { Model }
 import ./policy { Policy }
+import ./readings
 import ./tables
 
 // Tables are only written by tables.update, and only from a forecast that wasn't discarded.
 claim never uses files except [files.read, io.make_folders, io.lock, tables.update]
 claim before tables.update(_, _, _, forecast, _) { last Model.forecast returned forecast }
+
+// The claims on these two methods cover every reading and every table, since there's no other way.
+claim never uses readings.History.add except [daemon.Daemon.read_changed_logs]
+claim never uses tables.update except [daemon.Daemon.update_table]
+
+// The ladder and the limits are the ones in the policy's file.
+claim before tables.update(_, used, _, _, _) {
+  any settings.json_file<Policy>(_) returned policy { identical(used, policy) }
+}
 
 // Watches a folder of sensor logs, and keeps a throttle table for each core from its forecast
 // temperature.

@@ -47,17 +47,17 @@ pub type Recent { pub readonly readings: List<Reading> = [] }
   }
 
 // Whether the reading is kept, or else is too old for a window of this size.
-pub spec fn Recent.accounts_for(self, reading: Reading, size: Size) -> Bool {
+spec fn Recent.accounts_for(self, reading: Reading, size: Size) -> Bool {
   @readings.has(reading)
     or (@readings.size >= size
       and every i in @readings.size - size..@readings.size { reading.time < @readings[i].time })
 }
 
-pub fn Recent.new() -> Recent { Recent {} }
+fn Recent.new() -> Recent { Recent {} }
 
 // Keeps at most `capacity` readings, and returns whether they changed. A reading replaces one that
 // has the same time.
-pub fn Recent.add(edit self, reading: Reading, capacity: Size) -> Bool {
+fn Recent.add(edit self, reading: Reading, capacity: Size) -> Bool {
   claim result == (@readings != old @readings)
   claim @readings.size <= max(capacity, old @readings.size)
 
@@ -90,4 +90,33 @@ pub fn Recent.window(self, size: Size) -> Window? {
   if @readings.size < size { return none }
   latest = @readings.last_items(size)
   Window { temperatures: latest.map(reading => reading.celsius), ends: (try latest.last()).time }
+}
+
+// Every core's latest readings. Only `add` can change them.
+pub type History { pub readonly by_core: Map<Core, Recent> = Map() }
+
+pub fn History.new() -> History { History {} }
+
+spec fn History.readings_of(self, core: Core) -> [Reading] {
+  if @by_core.get(core) is some(recent) { recent.readings } else { [] }
+}
+
+// Adds the reading as `Recent.add` does, and returns whether its core's readings changed.
+pub fn History.add(edit self, core: Core, reading: Reading, capacity: Size) -> Bool {
+  spec before = (old self).readings_of(core)
+  claim result == (@readings_of(core) != before)
+
+  // The reading goes to its own core, and to no other.
+  claim @by_core.get(core) is some(recent)
+    and recent.accounts_for(reading, capacity)
+    and every had in before {
+      had.time == reading.time or recent.accounts_for(had, capacity)
+    }
+
+  claim every kept in @readings_of(core) { kept == reading or before.has(kept) }
+  claim every other: Core {
+    other == core or @by_core.get(other) == (old @by_core).get(other)
+  }
+
+  @by_core.get_or_insert(core, Recent.new()).add(reading, capacity)
 }
