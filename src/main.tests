@@ -253,3 +253,117 @@ test "it doesn't start without weights, a valid policy and a folder of its own" 
     expect result.exit_code == 2 and result.stderr.contains("must be below the throttle limit")
   })
 }
+
+// One core has the policy's common limits, and the other has its own.
+table Chip | core: Str    | release: Int | throttle: F64 {
+  common   | "cpu0"       | 75           | 85.0
+  special  | "node9-cpu0" | 60           | 70.5
+}
+
+type Temperature = Int where 55 <= it <= 105
+
+type Event =
+  | reading(Chip, Temperature)
+  | unseen_reading(Chip, Temperature)
+  | swap_weights
+  | damage_table(Chip)
+  | restart
+
+type Events = List<Event> where it.size <= 12
+
+type PlainTable = missing | damaged | saved(forecast: Int, mhz: Int)
+data PlainCore { readings: List<Int> = [], table: PlainTable = :missing }
+
+// The rules of README.md and NOTES.md, written without any of the program's code.
+fn PlainCore.update(edit self, chip: Chip, follows_trend: Bool) {
+  forecast = match @readings.reversed() {
+    [latest, ..] if not follows_trend => latest
+    [latest, before, ..] => 2 * latest - before
+    else => return
+  }
+
+  if forecast > 125 { return }
+  var mhz = match @table {
+    :missing => 3000
+    :damaged => 1200
+    :saved(_, previous) => previous
+  }
+
+  if forecast < chip.release { mhz = 3000 }
+  for (past, cap) in [(0.0, 2400), (5.0, 1800), (10.0, 1200)] {
+    if F64(forecast) >= chip.throttle + past { mhz = min(mhz, cap) }
+  }
+
+  @table = :saved(forecast, mhz)
+}
+
+fn table_of(chip: Chip) -> PlainTable {
+  text = read_file("out/{chip.core}.json") else return :missing
+  saved = json.try_decode<tables.Saved>(text) else return :damaged
+  :saved(saved.table.forecast.to_int(:down), saved.table.mhz)
+}
+
+test "the daemon agrees with a plain model" (events: Events) with scenarios {
+  // Each event may bring an impossible forecast for each core.
+  sim.allow_panics(2 * events.size)
+  in_lab(() => {
+    var daemon = start_daemon(), log = "", follows_trend = false
+    var plain = Chip.all.map(_ => PlainCore {})
+    for minute, event in events {
+      match event {
+        :reading(chip, celsius) | :unseen_reading(chip, celsius) => {
+          log.add(line(chip.core, celsius, minute))
+          if event is :reading(_, _) {
+            land("soak.csv", log)
+          } else {
+            land_unseen("soak.csv", log)
+            report_lost_events()
+          }
+
+          plain[Int(chip)].readings.push(celsius)
+          plain[Int(chip)].update(chip, follows_trend)
+        }
+        :swap_weights => {
+          follows_trend = not follows_trend
+          path = "testdata/lab/weights-trend.json"
+          if follows_trend { write_file(path, "-") } else { remove_file(path) }
+        }
+        :damage_table(chip) => {
+          write_file("out/{chip.core}.json", "damaged")
+          plain[Int(chip)].table = :damaged
+        }
+        :restart => {
+          daemon.signal(:kill)
+          wait(1s)
+          daemon = start_daemon()
+        }
+      }
+
+      wait(5s)
+      for chip in Chip.all {
+        if event is :swap_weights | :restart { plain[Int(chip)].update(chip, follows_trend) }
+        expect table_of(chip) == plain[Int(chip)].table
+      }
+    }
+  })
+}
+
+test "whatever fails, a held core isn't raised, and a restart brings its table up to date"
+    with scenarios {
+  in_lab(() => {
+    first = start_daemon()
+    expect mhz_after(91, 1) == 1800
+    first.signal(:kill)
+    remove_file("testdata/lab/1.csv")
+    land("2.csv", line("cpu0", 80, 2))
+    main_host().run_function(() => io.sync_tree("testdata"))
+
+    second = simulate(() => start_daemon())
+    expect table_of(:common) is :saved(91 | 80, 1800)
+
+    second.signal(:kill)
+    wait(1s)
+    _ = start_daemon()
+    expect table_of(:common) == :saved(80, 1800)
+  })
+}
