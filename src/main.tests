@@ -54,7 +54,7 @@ test "a core is throttled, held between its limits and then released" with scena
     daemon = start_daemon()
     expect mhz_after(80, 1) == 3000 and mhz_after(91, 2) == 1800
     expect mhz_after(76, 3) == 1800 and mhz_after(74, 4) == 3000
-    daemon.signal(:term)
+    daemon.signal(each(:term, :int, :hup))
     expect daemon.wait_for_exit(1s) == 0
   })
 }
@@ -115,6 +115,23 @@ test "a core keeps its table if the model raises or is late, until its next read
   })
 }
 
+test "a log or a table that can't be read doesn't hold up the other cores" with scenarios {
+  in_lab(() => {
+    land("a.csv", line("cpu0", 91, 1))
+    land("b.csv", line("cpu1", 91, 1) + line("cpu2", 91, 1))
+    main_host().edit_disk(disk => disk.denied = ["testdata/lab/a.csv", "out/cpu1.json"])
+    _ = start_daemon()
+    main_host().edit_disk(disk => disk.denied = [])
+    expect mhz_of("cpu0") is none and mhz_of("cpu1") is none and mhz_of("cpu2") == 1800
+
+    // The table is tried again after a while, and the log when it next changes.
+    wait(10s)
+    expect mhz_of("cpu1") == 1800
+    land("a.csv", line("cpu0", 91, 1))
+    expect mhz_of("cpu0") == 1800
+  })
+}
+
 test "a table that couldn't be saved is saved once the disk has room" with scenarios {
   in_lab(() => {
     _ = start_daemon()
@@ -142,6 +159,33 @@ test "retrained weights take over at once, and removing them goes back to the ol
     remove_file("testdata/lab/weights-trend.json")
     wait(5s)
     expect mhz_of("cpu0") == 3000
+  })
+}
+
+test "the newest weights are used, whatever their name, and a tie goes to the later name"
+    with scenarios {
+  in_lab(() => {
+    write_file("testdata/lab/weights-trend.json", "-")
+    main_host().run_function(() => {
+      trend = io.stat("testdata/lab/weights-trend.json") else panic("it was just written")
+      file_details.set_times("testdata/lab/weights-latest.json", trend.modified, trend.modified)
+    })
+
+    _ = start_daemon()
+    expect mhz_after(80, 1) is none and mhz_after(86, 2) == 1800
+    land("weights-latest.json", "-")
+    expect table_of(:common) == :saved(86, 1800)
+  })
+}
+
+test "the old weights stay in use if the new ones can't be handed to Python" with scenarios {
+  in_lab(() => {
+    daemon = start_daemon()
+    expect mhz_after(60, 1) == 3000
+    Ridge.load.answer_next(:timed_out)
+    land("weights-trend.json", "-")
+    expect daemon.stderr().contains(`"weights-trend.json": not using these weights`)
+    expect mhz_after(80, 2) == 3000 and table_of(:common) == :saved(80, 3000)
   })
 }
 
@@ -242,6 +286,7 @@ test "a second daemon can't keep the same tables" with scenarios {
 
 test "it doesn't start without weights, a valid policy and a folder of its own" with scenarios {
   in_lab(() => {
+    expect run_command("--watch testdata/lab").exit_code == 2
     expect run_command(arguments.replace("out", "testdata/lab"))
       == refusal(1, "--tables and --watch must be different folders")
 
