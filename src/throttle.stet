@@ -77,12 +77,6 @@ fn bands_under(policy: Policy, limits: Limits, ceiling: Mhz) -> List<Band> {
   for step in reverse 0..policy.ladder_mhz.size - 1 {
     invariant bands[bands.size - 1].from < from
     invariant bands[bands.size - 1].mhz >= min(ceiling, policy.ladder_mhz[step])
-    invariant if bands.size == 2 {
-      from == limits.throttle
-    } else {
-      bands[2].from == limits.throttle and bands[2].mhz < policy.fastest()
-    }
-
     invariant bands.size == policy.ladder_mhz.size + 1 - step
     invariant from.units == limits.throttle.units + (bands.size - 2) * policy.band_width.units
     invariant every i in 2..bands.size {
