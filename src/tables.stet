@@ -52,6 +52,9 @@ fn save(folder: Path, core: Core, saved: Saved) {
 
 // A core with no table hasn't been throttled. One whose table is damaged may have been on any step.
 fn Previous.mhz(self, policy: Policy) -> Mhz {
+  claim if self is :missing { result == policy.fastest() }
+  claim if self is :saved(was) { result == was.table.mhz }
+
   match self {
     :missing => policy.fastest()
     :damaged => policy.slowest()
@@ -68,6 +71,14 @@ pub fn update(folder: Path, policy: Policy, core: Core, forecast: Celsius, lates
       and next.table.forecast == forecast
       and next.table.limits == policy.limits_for(core)
       and every band in next.table.bands { policy.ladder_mhz.has(band.mhz) }
+  }
+
+  // What's saved is the next table after the one in the file, so next_table's claims are true of
+  // it.
+  claim before save(_, _, next) {
+    last load(folder, core) returned previous
+      and throttle.next_table(policy, policy.limits_for(core), previous.mhz(policy), forecast)
+        == next.table
   }
 
   // A core is only saved at a higher frequency than its file had if it's below its release limit.
