@@ -3,6 +3,7 @@
 ## Open questions
 - **Should a forecast above the sensor's range throttle the core?** The spec says to discard it, so a core that's heating fast enough to be forecast above 125 °C keeps its previous table, even at full speed. Each such forecast is logged.
 - **May a core speed up while it's cooling but still above its throttle limit?** The spec only forbids a raise between the limits. Here it may not, since it would then get a higher step than a cooler forecast between the limits would.
+- **If two logs disagree about a core at the same instant, which is right?** The one that's read last wins. A restart, or weights with a longer window, has the logs read again in order of name. So a cool reading that a hot one had replaced can come back, and release the core.
 - **What is the sensor's range?** The spec doesn't say, so it's -40 to 125 °C.
 
 ## Rules that must always hold
@@ -24,7 +25,9 @@
 - A log's line is skipped and reported if it's malformed, outside the sensor's range, or more than 5 minutes ahead of the daemon's clock. A log that can't be read is tried again when it next changes.
 - A core's name has at most 200 letters, digits, `-`, `_` and `.`, and doesn't begin with a dot.
 - Subfolders of the watched folder are ignored, and so are logs whose names begin with a dot.
+- Of two weights files with the same time, the one with the later name is used.
 - New weights give every core a new forecast at once. If the file in use is damaged, or no usable file is left, the weights that were loaded stay in use until the daemon stops.
+- If Python dies or takes over 30 seconds while it's reading a weights file, that file is passed over until any weights file next changes.
 - A weights link that loops, or leads out of the watched folder, counts as a damaged file.
 - A forecast that kills the model, raises an exception or takes over 5 seconds is discarded, and the core is tried again at its next reading.
 - The one exception to rule 7: if Python dies in the instant when it's first handed a new set of weights, which have been read and checked by then, the daemon exits too.
