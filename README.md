@@ -64,7 +64,7 @@ The forecast is the intercept plus each coefficient times one of the core's late
 - Each reading that's parsed goes to the core that the parser named, and to no other. It's kept until another has the same time, or the core has a full window of later ones. Finding a log's lines and parsing them are only tested.
 - Python is given the latest window of one core's readings, oldest first, and the forecast goes to that core's table.
 - A table is only saved for a forecast that Python has just returned, and that passed the check below. Converting temperatures to and from Python's numbers is only tested, on every hundredth of a degree.
-- Short of a disk error, such a forecast is saved unless the table already has it, comes from later readings, or holds the core below the whole ladder. That every new reading leads to a forecast is only tested.
+- Short of a disk error, a forecast that isn't discarded is saved unless the table already has it, comes from later readings, or holds the core below the whole ladder. That every new reading leads to such a forecast is only tested.
 
 **Checked as it runs:** each forecast from Python is a number in the sensor's range, or else it's discarded. Each release limit is below its throttle limit, or else the policy is refused.
 

@@ -159,6 +159,7 @@ fn Daemon.update_table(self, core: Core) {
   }
 
   claim if succeeds and latest is not none { tables.update returned _ }
+  claim if fails { Model.forecast failed _ or tables.update failed _ }
 
   window = @history.by_core[core].window(@model.window_size) else return
   forecast = @model.forecast(window.temperatures)

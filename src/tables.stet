@@ -23,6 +23,7 @@ pub fn load(folder: Path, core: Core) -> Previous {
   // A table is only taken to be missing if its file is, and not if that can't be read or decoded.
   claim before io.read(path, _) { identical(path, path_of(folder, core)) }
   claim if succeeds and result is :missing { io.read failed io.Error { reason: :missing, .. } }
+  claim if fails { io.read failed _ }
 
   // Whatever `save` wrote is read back as it was, and no table is made up.
   claim every io.read(_, _) returned contents {
@@ -45,7 +46,7 @@ pub fn load(folder: Path, core: Core) -> Previous {
 fn save(folder: Path, core: Core, saved: Saved) {
   claim before io.save(path, _, _) { identical(path, path_of(folder, core)) }
   claim before io.save(_, contents, _) { holds(contents, saved) }
-  claim if succeeds { io.save returned _ }
+  claim if succeeds { io.save returned _ } else { io.save failed _ }
 
   io.save(path_of(folder, core), "{json.pretty(json.encode(saved))}\n")
 }
@@ -116,6 +117,8 @@ pub fn update(folder: Path, policy: Policy, core: Core, forecast: Celsius, lates
           or latest_reading < was.latest_reading
           or (was.table.mhz < policy.slowest() and forecast >= policy.limits_for(core).release)))
   }
+
+  claim if fails { load failed _ or save failed _ }
 
   previous = load(folder, core)
   if previous is :damaged {
