@@ -33,6 +33,13 @@ test "a log that's rewritten is read from its start" {
   expect logs.see(line(53) + line(54)) == [53, 54]
 }
 
+test "a log that lands again is read again, even if it ends as it did before" {
+  var logs = Logs.new()
+  unchanged = line(30).repeat(200)
+  _ = logs.see(line(50) + unchanged)
+  expect logs.see(line(99) + unchanged).first() == 99
+}
+
 test "a half-written line is read when it's whole, with or without its newline" {
   var logs = Logs.new()
   whole = line(85)
