@@ -1,5 +1,6 @@
 import io
 import system { FakeDisk, FakeLog }
+import tasks
 
 with Fs, Disk, FileInfo, FileControl = FakeDisk.new(), Log = FakeLog.new()
 
@@ -62,4 +63,55 @@ test "a log that's gone, or is a folder, has no readings" {
   var logs = Logs.new()
   io.make_folders("lab/folder.csv")
   logs.read_new("lab", each("gone.csv", "folder.csv"), (_, _) => panic("there's no reading"))
+}
+
+type Temperature = Int where 10 <= it <= 99
+type LineCount = Int where 0 <= it <= 300
+
+// A line's position is taken modulo the number of lines.
+type Edit =
+  | append(LineCount)
+  | overwrite(position: u16, Temperature)
+  | replace(position: u16, Temperature, added: LineCount)
+  | truncate(position: u16)
+
+type Edits = List<Edit> where it.size <= 8
+
+// Each line has a core of its own, which is named for its position.
+fn log_of(temperatures: [Int]) -> Text {
+  var text = ""
+  for position, celsius in temperatures { text.add("{position},{celsius},1970-01-01T00:00:00Z\n") }
+  text
+}
+
+fn overwrite_log(contents: Str) {
+  file = io.open_to_write("lab/a.csv")
+  file.write_at(0, contents)
+  file.resize(contents.size)
+}
+
+test "however a log changes, what was last read of each line is what it says now" (edits: Edits) {
+  var logs = Logs.new(), lines = List.filled(200, 50), seen = Map<Text, Int>()
+  io.make_folders("lab")
+  for change in [Edit.append(0)] + edits {
+    _ = tasks.sleep(1s)
+    match change {
+      :append(added) => lines.grow_by(added, 50)
+      :overwrite(position, celsius) => lines[position % lines.size] = celsius
+      :replace(position, celsius, added) => {
+        lines[position % lines.size] = celsius
+        lines.grow_by(added, 50)
+      }
+      :truncate(position) => lines.truncate(position % lines.size + 1)
+    }
+
+    if change is :replace(_, _, _) {
+      io.save("lab/a.csv", log_of(lines))
+    } else {
+      overwrite_log(log_of(lines))
+    }
+
+    logs.read_new("lab", "a.csv", (core, reading) => seen[core] = reading.celsius.to_int(:down))
+    for position, celsius in lines { expect seen.get("{position}") == celsius }
+  }
 }
