@@ -1,6 +1,6 @@
 // Follows the sensor logs, so that each look at one reads only what has been added to it.
 import io
-import sha256
+import sha256 { Sha256 }
 import streams
 import system
 import tasks
@@ -9,34 +9,54 @@ import ./sensor { Core }
 
 pub fn is_log(name: Str) -> Bool { name.ends_with(".csv") and not name.starts_with(".") }
 
-// How far a log has been read. The digest is of the bytes just before that, and shows whether the
-// file has since been replaced or rewritten.
-type Bookmark { offset: Size, line_count: Size, digest: [u8; 32] }
+// How far a log has been read, and what's needed to tell whether it still has those bytes.
+type Bookmark {
+  stat: io.Stat,
+  offset: Size,
+  line_count: Size,
+  hash: Sha256,  // of all the bytes before the offset
+  tail_digest: [u8; 32],
+}
 
 const tail_bytes = 4096
 const byte_order_mark = "\u{feff}"
 
 // A place at the start of a line, and at least the `tail_bytes` before it if there are that many.
-type Place { offset: Size = 0, line_count: Size = 0, tail: List<u8> = [] }
+type Place {
+  offset: Size = 0,
+  line_count: Size = 0,
+  hash: Sha256 = Sha256.new(),
+  tail: List<u8> = [],
+}
 
 fn Place.pass(edit self, line: [u8]) {
   @offset += line.size
   @line_count += 1
+  @hash.add(line)
   @tail.extend(line)
   if @tail.size > 2 * tail_bytes { @tail.remove_range(0, @tail.size - tail_bytes) }
 }
 
-fn Place.bookmark(self) -> Bookmark {
-  digest = sha256.sha256(@tail.last_items(tail_bytes))
-  Bookmark { offset: @offset, line_count: @line_count, digest }
+fn Place.bookmark(self, stat: io.Stat) -> Bookmark {
+  tail_digest = sha256.sha256(@tail.last_items(tail_bytes))
+  Bookmark { stat, offset: @offset, line_count: @line_count, hash: @hash, tail_digest }
 }
 
-// Returns none if the file no longer has what was read from it.
-fn Bookmark.find_in(self, file: io.File) -> Place? {
+// Returns none if the file no longer has what was read from it. If it has only grown, just the tail
+// is compared, or each new line would cost as much as the whole log.
+fn Bookmark.find_in(self, file: io.File, stat: io.Stat) -> Place? {
   size = min(@offset, tail_bytes)
   tail = try file.read_exact(@offset - size, size)
-  if sha256.sha256(tail) != @digest { return none }
-  Place { offset: @offset, line_count: @line_count, tail }
+  if sha256.sha256(tail) != @tail_digest { return none }
+
+  has_grown = stat.is_same_file(@stat) and stat.size > @stat.size
+  if stat != @stat and not has_grown {
+    var hash = Sha256.new()
+    file.read_with(max_bytes: @offset, chunk => hash.add(chunk))
+    if hash.digest() != @hash.digest() { return none }
+  }
+
+  Place { offset: @offset, line_count: @line_count, hash: @hash, tail }
 }
 
 pub type Logs { bookmarks: Map<Text, Bookmark> = Map() }
@@ -51,8 +71,9 @@ pub fn Logs.read_new(edit self, folder: Path, name: Str, add: fn(Core, Reading))
   // Reading a named pipe could block the daemon forever.
   if io.stat(path)?.kind != :file { return @forget(name) }
   file = io.open(path)
+  stat = file.stat()
 
-  var place = @bookmarks.get(name)?.find_in(file) else Place {}
+  var place = @bookmarks.get(name)?.find_in(file, stat) else Place {}
   var lines = streams.LineReader.new(system.no_limit), at = place.offset
   var first_bad: (Int, BadLine)? = none, bad_count = 0
   now = Clock.now()
@@ -74,7 +95,7 @@ pub fn Logs.read_new(edit self, folder: Path, name: Str, add: fn(Core, Reading))
     if parsed is some((core, reading)) { add(core, reading) }
   }
 
-  @bookmarks[name] = place.bookmark()
+  @bookmarks[name] = place.bookmark(stat)
   if first_bad is some((line_number, problem)) {
     Log.line("{name}: line {line_number}: {problem.message} (lines skipped: {bad_count})")
   }
