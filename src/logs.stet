@@ -1,62 +1,63 @@
 // Follows the sensor logs, so that each look at one reads only what has been added to it.
 import io
 import sha256 { Sha256 }
-import streams
-import system
 import tasks
 import ./readings { BadLine, Reading }
 import ./sensor { Core }
 
 pub fn is_log(name: Str) -> Bool { name.ends_with(".csv") and not name.starts_with(".") }
 
-// How far a log has been read, and what's needed to tell whether it still has those bytes.
-type Bookmark {
-  stat: io.Stat,
-  offset: Size,
-  line_count: Size,
-  hash: Sha256,  // of all the bytes before the offset
-  tail_digest: [u8; 32],
-}
-
-const tail_bytes = 4096
-const byte_order_mark = "\u{feff}"
-
-// A place at the start of a line, and at least the `tail_bytes` before it if there are that many.
+// How far a log has been read.
 type Place {
   offset: Size = 0,
-  line_count: Size = 0,
-  hash: Sha256 = Sha256.new(),
-  tail: List<u8> = [],
+  hash: Sha256 = Sha256.new(),  // of all the bytes before the offset
+  line_number: Size = 1,
+  // The line that the offset is in, up to there. It's cut off as soon as it's too long to parse.
+  line: List<u8> = [],
 }
 
-fn Place.pass(edit self, line: [u8]) {
-  @offset += line.size
-  @line_count += 1
-  @hash.add(line)
-  @tail.extend(line)
-  if @tail.size > 2 * tail_bytes { @tail.remove_range(0, @tail.size - tail_bytes) }
+fn Place.extend_line(edit self, piece: [u8]) {
+  @line.extend(piece.first_items(readings.max_line_bytes + 1 - @line.size))
 }
 
-fn Place.bookmark(self, stat: io.Stat) -> Bookmark {
-  tail_digest = sha256.sha256(@tail.last_items(tail_bytes))
-  Bookmark { stat, offset: @offset, line_count: @line_count, hash: @hash, tail_digest }
+// Moves past the next bytes of the log, and calls `finish` with each line that they end.
+fn Place.pass(edit self, chunk: [u8], finish: fn(Size, [u8])) {
+  @offset += chunk.size
+  @hash.add(chunk)
+
+  var rest = chunk
+  while rest.cut('\n') is (piece, some(after)) {
+    @extend_line(piece)
+    finish(@line_number, @line)
+    @line.clear()
+    @line_number += 1
+    rest = after
+  }
+
+  @extend_line(rest)
 }
 
-// Returns none if the file no longer has what was read from it. If it has only grown, just the tail
-// is compared, or each new line would cost as much as the whole log.
-fn Bookmark.find_in(self, file: io.File, stat: io.Stat) -> Place? {
-  size = min(@offset, tail_bytes)
-  tail = try file.read_exact(@offset - size, size)
+// A place, and what's needed to tell whether the log still has the bytes before it.
+type Bookmark { place: Place, stat: io.Stat, tail_digest: [u8; 32] }
+
+const tail_bytes = 4096
+
+// Returns the place and its tail, or none if the file no longer has what was read from it. If it
+// has only grown, just the tail is compared, or each new line would cost as much as the whole log.
+fn Bookmark.find_in(self, file: io.File, stat: io.Stat) -> (Place, List<u8>)? {
+  size = min(@place.offset, tail_bytes)
+  tail = try file.read_exact(@place.offset - size, size)
   if sha256.sha256(tail) != @tail_digest { return none }
 
   has_grown = stat.is_same_file(@stat) and stat.size > @stat.size
-  if stat != @stat and not has_grown {
+  ends_in_unwritten_space = @place.line.has(0)
+  if ends_in_unwritten_space or not (stat == @stat or has_grown) {
     var hash = Sha256.new()
-    file.read_with(max_bytes: @offset, chunk => hash.add(chunk))
-    if hash.digest() != @hash.digest() { return none }
+    file.read_with(max_bytes: @place.offset, chunk => hash.add(chunk))
+    if hash.digest() != @place.hash.digest() { return none }
   }
 
-  Place { offset: @offset, line_count: @line_count, hash: @hash, tail }
+  (@place, tail)
 }
 
 pub type Logs { bookmarks: Map<Text, Bookmark> = Map() }
@@ -73,30 +74,31 @@ pub fn Logs.read_new(edit self, folder: Path, name: Str, add: fn(Core, Reading))
   file = io.open(path)
   stat = file.stat()
 
-  var place = @bookmarks.get(name)?.find_in(file, stat) else Place {}
-  var lines = streams.LineReader.new(system.no_limit), at = place.offset
-  var first_bad: (Int, BadLine)? = none, bad_count = 0
+  var (place, tail) = @bookmarks.get(name)?.find_in(file, stat) else (Place {}, List<u8>())
+  var at = place.offset, first_bad: (Int, BadLine)? = none, bad_count = 0
+  began_at = at
   now = Clock.now()
-  while tasks.yield_now() and lines.next(() => file.next_at(edit at)) {
-    // A last line that has no newline may still be growing, so it's read again next time.
-    is_finished = lines.line_with_ending().ends_with("\n")
-    if is_finished { place.pass(lines.line_with_ending()) }
-
-    line = lines.line().strip_prefix(byte_order_mark) else lines.line()
-    parsed = readings.parse(line, now) catch problem {
-      if is_finished {
+  while tasks.yield_now() and file.next_at(edit at) is some(chunk) {
+    tail = concat([tail.last_items(max(tail_bytes - chunk.size, 0)), chunk.last_items(tail_bytes)])
+    place.pass(chunk, (line_number, line) => {
+      read_line(line, now, add) catch problem {
         bad_count += 1
-        if first_bad is none { first_bad = (place.line_count, problem) }
+        if first_bad is none { first_bad = (line_number, problem) }
       }
-
-      continue
-    }
-
-    if parsed is some((core, reading)) { add(core, reading) }
+    })
   }
 
-  @bookmarks[name] = place.bookmark(stat)
+  // A last line that has no newline may still be growing, so it's parsed again when it does.
+  if at > began_at {
+    read_line(place.line, now, add) catch _ {}
+  }
+
+  @bookmarks[name] = Bookmark { place, stat, tail_digest: sha256.sha256(tail) }
   if first_bad is some((line_number, problem)) {
     Log.line("{name}: line {line_number}: {problem.message} (lines skipped: {bad_count})")
   }
+}
+
+fn read_line(line: [u8], now: Moment, add: fn(Core, Reading)) {
+  if readings.parse(line, now) is some((core, reading)) { add(core, reading) }
 }

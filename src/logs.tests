@@ -59,6 +59,15 @@ test "bad lines are skipped, and reported once" {
     == [`"a.csv": line 2: the temperature isn't a number in the sensor's range (lines skipped: 2)`]
 }
 
+test "a line that's too long is skipped, and no part of it is taken for a reading" {
+  var logs = Logs.new()
+  reading = each("", "\u{feff}") + line(50).trim_end()
+  longest = reading + " ".repeat(4096 - reading.size)
+  expect logs.see(longest + "\n") == [50]
+  expect logs.see(longest + each(" \n", " ".repeat(100_000) + line(51)) + line(52)) == [52]
+  expect Log.lines == [`"a.csv": line 1: the line is too long (lines skipped: 1)`]
+}
+
 test "a log that's gone, or is a folder, has no readings" {
   var logs = Logs.new()
   io.make_folders("lab/folder.csv")
@@ -114,4 +123,16 @@ test "however a log changes, what was last read of each line is what it says now
     logs.read_new("lab", "a.csv", (core, reading) => seen[core] = reading.celsius.to_int(:down))
     for position, celsius in lines { expect seen.get("{position}") == celsius }
   }
+}
+
+test "a log whose size is set before it's written is read as it's filled in" {
+  var logs = Logs.new(), seen = List<Int>()
+  io.make_folders("lab")
+  growth = each(0, 10_000)
+  for written, text in ["", line(50), line(50) + line(51)] {
+    overwrite_log(text + "\u{0}".repeat(10_000 + written * growth - text.size))
+    logs.read_new("lab", "a.csv", (_, reading) => seen.push(reading.celsius.to_int(:down)))
+  }
+
+  expect seen.has(50) and seen.last() == 51
 }

@@ -8,10 +8,16 @@ pub data Reading { celsius: Celsius, time: Moment }
 // can't be mistaken for a reading, as it could if 85.5 were cut to 8.
 const header = "core,celsius,time"
 
+const byte_order_mark = "\u{feff}"
+
+// This is many times what a reading takes.
+pub const max_line_bytes = 4096
+
 // A reading from the far future would stay in its core's window until then.
 const max_clock_skew = 5m
 
 pub table BadLine | message: LogLine {
+  too_long        | "the line is too long"
   wrong_fields    | "expected core,celsius,time"
   bad_core        | "the core's name isn't valid"
   bad_temperature | "the temperature isn't a number in the sensor's range"
@@ -27,7 +33,8 @@ fn parse_time(text: Str) -> Moment? {
 
 // Returns none for a header or a blank line.
 pub fn parse(line: [u8], now: Moment) -> (Core, Reading)? {
-  text = line.trim().utf8() else fail BadLine.wrong_fields
+  if line.size > max_line_bytes { fail BadLine.too_long }
+  text = (line.strip_prefix(byte_order_mark) else line).trim().utf8() else fail BadLine.wrong_fields
   if text.is_empty() or text == header { return none }
   (name, some(rest)) = text.cut(',') else fail BadLine.wrong_fields
   (number, some(timestamp)) = rest.cut(',') else fail BadLine.wrong_fields
