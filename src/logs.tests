@@ -59,6 +59,12 @@ test "bad lines are skipped, and reported once" {
     == [`"a.csv": line 2: the temperature isn't a number in the sensor's range (lines skipped: 2)`]
 }
 
+test "a bad line is reported even if no newline follows it" {
+  var logs = Logs.new()
+  expect logs.see(each(line(130).trim_end(), line(90).replace("\n", "\r").repeat(2))) == []
+  expect Log.lines.size == 1
+}
+
 test "a line that's too long is skipped, and no part of it is taken for a reading" {
   var logs = Logs.new()
   reading = each("", "\u{feff}") + line(50).trim_end()
