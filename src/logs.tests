@@ -65,6 +65,26 @@ test "a bad line is reported even if no newline follows it" {
   expect Log.lines.size == 1
 }
 
+test "wherever a log is cut, a line is reported once, as soon as nothing could mend it" {
+  good = "\u{feff}core,celsius,time\r\ncpu0,85.5,1969-12-31T23:00:00+01:30\r\n"
+  bad = each(
+    "a b,50,1970-01-01T00:00:00Z",
+    "cpu0,hot,1970-01-01T00:00:00Z",
+    "cpu0,-41,1970-01-01T00:00:00Z",
+    "cpu0,50,2999-01-01T00:00:00Z",
+    "cpu0,50,1970-01-01T00:00:00Z\rcpu0",
+    "x".repeat(4097),
+  )
+
+  var logs = Logs.new()
+  for size in 3..=good.size { _ = logs.see(good[..size]) }
+  expect Log.lines.is_empty()
+
+  for size in max(bad.size - 40, 0)..=bad.size { _ = logs.see(good + bad[..size]) }
+  expect Log.lines.size == 1 and Log.lines[0].starts_with(`"a.csv": line 3: `)
+  expect logs.see(good + bad + "\n" + line(51)) == [51] and Log.lines.size == 1
+}
+
 test "a line that's too long is skipped, and no part of it is taken for a reading" {
   var logs = Logs.new()
   reading = each("", "\u{feff}") + line(50).trim_end()
