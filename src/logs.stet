@@ -14,6 +14,7 @@ type Place {
   line_number: Size = 1,
   // The line that the offset is in, up to there. It's cut off as soon as it's too long to parse.
   line: List<u8> = [],
+  last_skipped: Size = 0,  // the number of the latest line that has been reported
 }
 
 fn Place.extend_line(edit self, piece: [u8]) {
@@ -60,6 +61,16 @@ fn Bookmark.find_in(self, file: io.File, stat: io.Stat) -> (Place, List<u8>)? {
   (@place, tail)
 }
 
+// The bad lines that one look at a log has found.
+type Skipped { last: Size, first: (Size, BadLine)? = none, count: Size = 0 }
+
+fn Skipped.add(edit self, line_number: Size, problem: BadLine) {
+  if line_number == @last { return }
+  @last = line_number
+  @count += 1
+  if @first is none { @first = (line_number, problem) }
+}
+
 pub type Logs { bookmarks: Map<Text, Bookmark> = Map() }
 
 pub fn Logs.new() -> Logs { Logs {} }
@@ -75,27 +86,29 @@ pub fn Logs.read_new(edit self, folder: Path, name: Str, add: fn(Core, Reading))
   stat = file.stat()
 
   var (place, tail) = @bookmarks.get(name)?.find_in(file, stat) else (Place {}, List<u8>())
-  var at = place.offset, first_bad: (Int, BadLine)? = none, bad_count = 0
+  var at = place.offset, skipped = Skipped { last: place.last_skipped }
   began_at = at
   now = Clock.now()
   while tasks.yield_now() and file.next_at(edit at) is some(chunk) {
     tail = concat([tail.last_items(max(tail_bytes - chunk.size, 0)), chunk.last_items(tail_bytes)])
     place.pass(chunk, (line_number, line) => {
-      read_line(line, now, add) catch problem {
-        bad_count += 1
-        if first_bad is none { first_bad = (line_number, problem) }
-      }
+      read_line(line, now, add) catch problem { skipped.add(line_number, problem) }
     })
   }
 
   // A last line that has no newline may still be growing, so it's parsed again when it does.
   if at > began_at {
-    read_line(place.line, now, add) catch _ {}
+    read_line(place.line, now, add) catch problem {
+      if not readings.may_be_cut_short(place.line, problem) {
+        skipped.add(place.line_number, problem)
+      }
+    }
   }
 
+  place.last_skipped = skipped.last
   @bookmarks[name] = Bookmark { place, stat, tail_digest: sha256.sha256(tail) }
-  if first_bad is some((line_number, problem)) {
-    Log.line("{name}: line {line_number}: {problem.message} (lines skipped: {bad_count})")
+  if skipped.first is some((line_number, problem)) {
+    Log.line("{name}: line {line_number}: {problem.message} (lines skipped: {skipped.count})")
   }
 }
 

@@ -160,5 +160,5 @@ test "a log whose size is set before it's written is read as it's filled in" {
     logs.read_new("lab", "a.csv", (_, reading) => seen.push(reading.celsius.to_int(:down)))
   }
 
-  expect seen.has(50) and seen.last() == 51
+  expect seen.has(50) and seen.last() == 51 and Log.lines.is_empty()
 }

@@ -31,10 +31,12 @@ fn parse_time(text: Str) -> Moment? {
   time.parse(text)
 }
 
+fn trim(line: [u8]) -> [u8] { (line.strip_prefix(byte_order_mark) else line).trim() }
+
 // Returns none for a header or a blank line.
 pub fn parse(line: [u8], now: Moment) -> (Core, Reading)? {
   if line.size > max_line_bytes { fail BadLine.too_long }
-  text = (line.strip_prefix(byte_order_mark) else line).trim().utf8() else fail BadLine.wrong_fields
+  text = trim(line).utf8() else fail BadLine.wrong_fields
   if text.is_empty() or text == header { return none }
   (name, some(rest)) = text.cut(',') else fail BadLine.wrong_fields
   (number, some(timestamp)) = rest.cut(',') else fail BadLine.wrong_fields
@@ -45,6 +47,13 @@ pub fn parse(line: [u8], now: Moment) -> (Core, Reading)? {
   taken = parse_time(timestamp.trim()) else fail BadLine.bad_time
   if taken > now + max_clock_skew { fail BadLine.in_the_future }
   (core, Reading { celsius: sensor.from_float(degrees), time: taken })
+}
+
+// Whether the line's problem may only be that the rest of it is still to be written. Zeros are
+// space that has been set aside for that.
+pub fn may_be_cut_short(line: [u8], problem: BadLine) -> Bool {
+  if line.has(0) or header.bytes.starts_with(trim(line)) { return true }
+  problem is :wrong_fields | :bad_time and not trim(line).has('\r')
 }
 
 // One core's latest readings, oldest first. Logs can land in any order, and more than once.
