@@ -146,6 +146,25 @@ test "a table that couldn't be saved is saved once the disk has room" with scena
   })
 }
 
+// Starts a daemon that can't get at cpu0's table, and has just tried to.
+fn start_with_stuck_table() -> HostProcess {
+  land("1.csv", line("cpu0", 91, 1))
+  main_host().edit_disk(disk => disk.denied = ["out/cpu0.json"])
+  start_daemon()
+}
+
+fn retries(daemon: HostProcess) -> Int { daemon.stderr().count("will try its table again") - 1 }
+
+test "the daemon's own messages in the watched folder don't make it try a table again"
+    with scenarios {
+  in_lab(() => {
+    daemon = start_with_stuck_table()
+    write_file("testdata/lab/daemon.log", daemon.stderr())
+    wait(1s)
+    expect retries(daemon) == 0
+  })
+}
+
 test "retrained weights take over at once, and removing them goes back to the old ones"
     with scenarios {
   in_lab(() => {
