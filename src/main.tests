@@ -165,6 +165,28 @@ test "the daemon's own messages in the watched folder don't make it try a table 
   })
 }
 
+type Noise = quiet | other_file | other_core | same_weights
+type Noises = List<Noise> where 1 <= it.size <= 4
+
+test "a table is tried again every 10 seconds, however busy the folder is" (noises: Noises)
+    with scenarios {
+  in_lab(() => {
+    daemon = start_with_stuck_table()
+    for second in 0..20 {
+      match noises[second % noises.size] {
+        :quiet => {}
+        :other_file => write_file("testdata/lab/notes.txt", "-")
+        :other_core => write_file("testdata/lab/2.csv", line("cpu1", 50, second))
+        :same_weights => write_file("testdata/lab/weights-latest.json", "-")
+      }
+
+      wait(1s)
+    }
+
+    expect retries(daemon) == 2
+  })
+}
+
 test "retrained weights take over at once, and removing them goes back to the old ones"
     with scenarios {
   in_lab(() => {
