@@ -33,5 +33,5 @@
 - A weights link that loops, or leads out of the watched folder, counts as a damaged file.
 - A forecast that kills the model, raises an exception or takes over 5 seconds is discarded, and the core is tried again at its next reading.
 - The one exception to rule 7: if Python dies in the instant when it's first handed a new set of weights, which have been read and checked by then, the daemon exits too.
-- A table that can't be read or saved is tried again after at most 10 seconds of quiet.
+- A table that can't be read or saved is tried again about every 10 seconds, and at the core's next reading.
 - Only one daemon can use a tables folder, which can't be the watched folder.

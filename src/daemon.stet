@@ -18,6 +18,21 @@ pub data Setup { watched: Path, tables: Path, policy: Policy }
 
 const retry_delay = 10s
 
+// The longest that the loop waits for a change before it sees whether an Interval has passed.
+const patience = 1s
+
+type Interval { length: Duration, began: MonotonicTime }
+
+fn Interval.new(length: Duration) -> Interval { Interval { length, began: Clock.monotonic() } }
+
+// If it has passed, the next one begins.
+fn Interval.has_passed(edit self) -> Bool {
+  now = Clock.monotonic()
+  if now - @began < @length { return false }
+  @began = now
+  true
+}
+
 type Daemon {
   setup: Setup,
   choice: weights.Choice,
@@ -26,8 +41,8 @@ type Daemon {
   logs: Logs = Logs.new(),
   history: History = History.new(),
   changed_logs: Set<Text> = Set(),
-  // The cores that need a forecast. One stays here for as long as its table can't be saved.
-  due: Set<Core> = Set(),
+  due: Set<Core> = Set(),      // the cores that need a forecast
+  unsaved: Set<Core> = Set(),  // those whose tables couldn't be read or saved
 }
   // Readings only change as the logs are read, and the policy never does.
   claim every method except [read_changed_logs] { identical(@history, old @history) }
@@ -42,11 +57,12 @@ pub fn run(setup: Setup, readable: grants.Readable) {
   var daemon = Daemon { setup, choice, model: load_model(choice) }
   daemon.notice_all_logs()
 
+  var retry = Interval(retry_delay)
   while not tasks.is_canceled() {
+    if retry.has_passed() { daemon.due.add_all(daemon.unsaved) }
     if replace(edit daemon.have_weights_changed, false) { daemon.switch_weights(readable) }
     daemon.read_changed_logs()
     daemon.update_due_tables()
-    patience = if daemon.due.is_empty() { forever } else { retry_delay }
     changes = tasks.limit_waits(patience, () => watch.next_skipping(skips_subfolders)) else []
     for change in changes { daemon.notice(change) }
   }
@@ -129,13 +145,14 @@ fn Daemon.read_changed_logs(edit self) {
 fn Daemon.update_due_tables(edit self) {
   for core in replace(edit @due, Set()) {
     if tasks.is_canceled() { return }
+    _ = @unsaved.swap_remove(core)
     @update_table(core) catch e {
       if tasks.is_canceled() { return }
       match e {
         model.Problem(problem) => Log.line("{core}: keeping its table, since {problem}")
         io.Error(cause) => {
           Log.line("{core}: will try its table again in {retry_delay}: {cause}")
-          @due.add(core)
+          @unsaved.add(core)
         }
       }
     }
