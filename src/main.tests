@@ -267,6 +267,36 @@ test "a weights link that can't be followed is passed over, like any bad weights
   })
 }
 
+fn link(name: Str, target: Path) {
+  main_host().run_function(() => file_details.make_symlink(target, "testdata/lab/{name}"))
+  wait(5s)
+}
+
+test "a log that's a link is followed as its file grows" with scenarios {
+  in_lab(() => {
+    _ = start_daemon()
+    land("run-7.log", line("cpu0", 50, 1))
+    link("current.csv", "run-7.log")
+    expect mhz_of("cpu0") == 3000
+    land("run-7.log", line("cpu0", 50, 1) + line("cpu0", 91, 2))
+    wait(30s)
+    expect mhz_of("cpu0") == 1800
+  })
+}
+
+test "weights that are a link are chosen again when their file is replaced" with scenarios {
+  in_lab(() => {
+    land("nightly.bin", "-")
+    link("weights-trend.json", "nightly.bin")
+    land("weights-latest.json", "-")
+    _ = start_daemon()
+    expect mhz_after(60, 1) == 3000 and mhz_after(74, 2) == 3000
+    land("nightly.bin", "-")
+    wait(30s)
+    expect mhz_of("cpu0") == 2400
+  })
+}
+
 // Changes a file without the watch hearing of it.
 fn land_unseen(name: Str, contents: Str) {
   main_host().edit_disk(disk => disk.write_file("testdata/lab/{name}", contents))
