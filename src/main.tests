@@ -378,10 +378,12 @@ table Chip | core: Str    | release: Int | throttle: F64 {
 
 type Temperature = Int where 55 <= it <= 105
 
+// What the system says about a change to a file.
+type Report = reported | events_lost | nothing
+
 type Event =
-  | reading(Chip, Temperature)
-  | unseen_reading(Chip, Temperature)
-  | swap_weights
+  | reading(Chip, Temperature, Report)
+  | swap_weights(Report)
   | damage_table(Chip)
   | restart
 
@@ -419,6 +421,24 @@ fn table_of(chip: Chip) -> PlainTable {
   :saved(saved.table.forecast.to_int(:down), saved.table.mhz)
 }
 
+// With no contents, this removes the file.
+fn change_file(name: Str, contents: Str?, report: Report) {
+  path = "testdata/lab/{name}"
+  if report is :reported {
+    return if contents is some(text) { write_file(path, text) } else { remove_file(path) }
+  }
+
+  main_host().edit_disk(disk => {
+    if contents is some(text) {
+      disk.write_file(path, text)
+    } else {
+      _ = disk.files.swap_remove(path)
+    }
+  })
+
+  if report is :events_lost { report_lost_events() } else { wait(30s) }
+}
+
 test "the daemon agrees with a plain model" (events: Events) with scenarios {
   // Each event may bring an impossible forecast for each core.
   sim.allow_panics(2 * events.size)
@@ -427,22 +447,15 @@ test "the daemon agrees with a plain model" (events: Events) with scenarios {
     var plain = Chip.all.map(_ => PlainCore {})
     for minute, event in events {
       match event {
-        :reading(chip, celsius) | :unseen_reading(chip, celsius) => {
+        :reading(chip, celsius, report) => {
           log.add(line(chip.core, celsius, minute))
-          if event is :reading(_, _) {
-            land("soak.csv", log)
-          } else {
-            land_unseen("soak.csv", log)
-            report_lost_events()
-          }
-
+          change_file("soak.csv", log, report)
           plain[Int(chip)].readings.push(celsius)
           plain[Int(chip)].update(chip, follows_trend)
         }
-        :swap_weights => {
+        :swap_weights(report) => {
           follows_trend = not follows_trend
-          path = "testdata/lab/weights-trend.json"
-          if follows_trend { write_file(path, "-") } else { remove_file(path) }
+          change_file("weights-trend.json", if follows_trend { "-" } else { none }, report)
         }
         :damage_table(chip) => {
           write_file("out/{chip.core}.json", "damaged")
@@ -457,7 +470,7 @@ test "the daemon agrees with a plain model" (events: Events) with scenarios {
 
       wait(5s)
       for chip in Chip.all {
-        if event is :swap_weights | :restart { plain[Int(chip)].update(chip, follows_trend) }
+        if event is :swap_weights(_) | :restart { plain[Int(chip)].update(chip, follows_trend) }
         expect table_of(chip) == plain[Int(chip)].table
       }
     }
