@@ -23,7 +23,8 @@
 - A table is never replaced by one that comes from older readings. A core whose readings stop keeps its table.
 - Readings and forecasts are rounded to a hundredth of a degree.
 - A log's line is skipped and reported if it's malformed, over 4 KB long, outside the sensor's range, or more than 5 minutes ahead of the daemon's clock. A last line that could still grow into a reading isn't reported until it has its newline.
-- A log that can't be read is tried again when it next changes.
+- A log that can't be read is tried again when it next changes, and every 30 seconds.
+- A change that the system doesn't report, such as one to a link's target, is noticed within about 30 seconds.
 - A log that's replaced or rewritten is read again. But if the same file has grown, only the last 4 KB that were read are checked, so an edit further back that comes with new lines can be missed.
 - A core's name has at most 200 letters, digits, `-`, `_` and `.`, and doesn't begin with a dot.
 - Subfolders of the watched folder are ignored, and so are logs whose names begin with a dot.

@@ -17,6 +17,7 @@ import ./weights
 pub data Setup { watched: Path, tables: Path, policy: Policy }
 
 const retry_delay = 10s
+const survey_delay = 30s
 
 // The longest that the loop waits for a change before it sees whether an Interval has passed.
 const patience = 1s
@@ -35,6 +36,7 @@ fn Interval.has_passed(edit self) -> Bool {
 
 type Daemon {
   setup: Setup,
+  candidates: List<weights.Candidate>,  // the weights files when the choice was last made
   choice: weights.Choice,
   model: Model,
   have_weights_changed: Bool = false,
@@ -52,13 +54,20 @@ type Daemon {
 pub fn run(setup: Setup, readable: grants.Readable) {
   // The watch begins before the first listing, so that no file can land unseen between the two.
   var watch = file_watch.watch_tree_filtered(setup.watched, [], skips_subfolders)
-  choice = weights.choose(setup.watched, readable)
+  candidates = weights.newest_first(setup.watched)
+  choice = weights.choose(candidates, readable)
     else fail error.other("the watched folder has no usable weights*.json")
-  var daemon = Daemon { setup, choice, model: load_model(choice) }
+  var daemon = Daemon { setup, candidates, choice, model: load_model(choice) }
   daemon.notice_all_logs()
 
-  var retry = Interval(retry_delay)
+  var retry = Interval(retry_delay), survey = Interval(survey_delay)
   while not tasks.is_canceled() {
+    if survey.has_passed() {
+      daemon.notice_unreported_changes() catch e {
+        Log.line("the watched folder can't be listed: {e}")
+      }
+    }
+
     if retry.has_passed() { daemon.due.add_all(daemon.unsaved) }
     if replace(edit daemon.have_weights_changed, false) { daemon.switch_weights(readable) }
     daemon.read_changed_logs()
@@ -84,6 +93,13 @@ fn Daemon.notice(edit self, change: unix.Change) {
   }
 }
 
+// The system says nothing of a file that's changed through another name, such as a link's target,
+// or by another machine.
+fn Daemon.notice_unreported_changes(edit self) {
+  @changed_logs.extend(@logs.out_of_date(@setup.watched))
+  if weights.newest_first(@setup.watched) != @candidates { @have_weights_changed = true }
+}
+
 // A link is only ever reported as created, but unlike a new file it isn't empty.
 fn Daemon.is_being_written(self, name: Str, kind: unix.ChangeKind) -> Bool {
   if kind is not :created { return kind is :written }
@@ -97,7 +113,8 @@ fn load_model(choice: weights.Choice) -> Model {
 }
 
 fn Daemon.switch_weights(edit self, readable: grants.Readable) {
-  choice = weights.choose(@setup.watched, readable, @choice.name) else return
+  @candidates = weights.newest_first(@setup.watched)
+  choice = weights.choose(@candidates, readable, @choice.name) else return
   if choice == @choice { return }
   old_window_size = @model.window_size
   @model = load_model(choice) catch problem {

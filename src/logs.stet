@@ -76,6 +76,16 @@ pub type Logs { bookmarks: Map<Text, Bookmark> = Map() }
 pub fn Logs.new() -> Logs { Logs {} }
 pub fn Logs.forget(edit self, name: Str) { _ = @bookmarks.swap_remove(name) }
 
+// The logs that have been added, changed or removed since they were read, or that couldn't be.
+pub fn Logs.out_of_date(self, folder: Path) -> List<Text> {
+  var names = Set.of(io.list_names(folder).filter(name => is_log(name)))
+  names.extend(@bookmarks.keys())
+  names.keys().filter(name => {
+    bookmark = @bookmarks.get(name) else return true
+    (io.stat("{folder}/{name}") catch _ { none }) != bookmark.stat
+  })
+}
+
 // Passes on a log's new readings, and reports its bad lines. A reading may be passed on twice.
 pub fn Logs.read_new(edit self, folder: Path, name: Str, add: fn(Core, Reading)) {
   path: Path = "{folder}/{name}"

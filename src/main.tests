@@ -132,6 +132,18 @@ test "a log or a table that can't be read doesn't hold up the other cores" with 
   })
 }
 
+test "a log that couldn't be read is tried again, even if it doesn't change" with scenarios {
+  in_lab(() => {
+    land("a.csv", line("cpu0", 91, 1))
+    main_host().edit_disk(disk => disk.denied = ["testdata/lab/a.csv"])
+    _ = start_daemon()
+    main_host().edit_disk(disk => disk.denied = [])
+    expect mhz_of("cpu0") is none
+    wait(30s)
+    expect mhz_of("cpu0") == 1800
+  })
+}
+
 test "a table that couldn't be saved is saved once the disk has room" with scenarios {
   in_lab(() => {
     _ = start_daemon()

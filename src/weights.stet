@@ -13,28 +13,38 @@ pub fn is_weights_file(name: Str) -> Bool {
 
 pub data Choice { name: Text, weights: Weights }
 
+// A weights file as it was when it was listed.
+pub data Candidate { name: Text, modified: system.FileTime, size: Int }
+
 // Returns none if it's gone, or isn't a file. A link that loops or leaves the folder goes by its
 // own time, so that it's tried and refused like any damaged file.
-fn modified(path: Path) -> system.FileTime? {
-  stat = io.stat(path) catch _ { return file_details.metadata(path, follow: false)?.modified }
-  if stat is some(found) and found.kind is :file { found.modified } else { none }
+fn candidate(folder: Path, name: Str) -> Candidate? {
+  path: Path = "{folder}/{name}"
+  stat = io.stat(path) catch _ {
+    link = try file_details.metadata(path, follow: false)
+    return Candidate { name, modified: link.modified, size: link.size }
+  }
+
+  found = try stat
+  if found.kind is not :file { return none }
+  Candidate { name, modified: found.modified, size: found.size }
 }
 
 // The name only settles a tie.
-fn newest_first(folder: Path) -> List<Text> {
-  var files = List<(system.FileTime, Text)>()
+pub fn newest_first(folder: Path) -> List<Candidate> {
+  var files = List<Candidate>()
   for name in io.list_names(folder) {
-    if not is_weights_file(name) { continue }
-    if modified("{folder}/{name}") is some(time) { files.push((time, name)) }
+    if is_weights_file(name) and candidate(folder, name) is some(file) { files.push(file) }
   }
 
-  files.sorted().reversed().map(((_, name)) => name)
+  files.sorted_by(file => (file.modified, file.name[..])).reversed()
 }
 
-// Returns the newest weights that can be read. If the file that's `in_use` has been damaged, this
+// Returns the first weights that can be read. If the file that's `in_use` has been damaged, this
 // returns none, since what was loaded from it is better than anything older.
-pub fn choose(folder: Path, readable: grants.Readable, in_use: Str? = none) -> Choice? {
-  for name in newest_first(folder) {
+pub fn choose(files: [Candidate], readable: grants.Readable, in_use: Str? = none) -> Choice? {
+  for file in files {
+    name = file.name
     weights = model.read_weights(readable, name) catch problem {
       if tasks.is_canceled() { return none }
       Log.line("{name}: not using these weights: {problem}")

@@ -2,10 +2,12 @@
 """Overflows the system's queue of file events under the built program, $PROGRAM, and then moves its folder."""
 import os
 import signal
+import time
 from pathlib import Path
 
 from lab import land, line, log, running
 
+started = time.monotonic()
 with running(os.environ["PROGRAM"]) as daemon:
     land("1.csv", line("cpu0", 50, 1))
     assert daemon.table_at("cpu0", 1) == (51, 3000)
@@ -25,6 +27,7 @@ with running(os.environ["PROGRAM"]) as daemon:
     land("weights-2.json", '{"intercept": 3, "coefficients": [1]}')
     daemon.send_signal(signal.SIGCONT)
     assert daemon.table_at("cpu0", 2) == (93, 1800)
+    assert time.monotonic() - started < 30, "they were only found by the look that it takes every 30 seconds"
 
     os.rename("lab", "moved")
     assert daemon.wait(30) == 1
