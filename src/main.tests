@@ -355,6 +355,28 @@ test "it exits with 1 if the watched folder is moved" with scenarios {
   })
 }
 
+test "it exits with 1 if the folder above the watched one is moved" with scenarios {
+  in_lab(() => {
+    daemon = start_daemon()
+    main_host().run_function(() => io.rename("testdata", "moved"))
+    land("1.csv", line("cpu0", 91, 1))
+    expect daemon.wait_for_exit(5s) == 1
+  })
+}
+
+test "it doesn't keep tables in a new folder, which it hasn't locked" with scenarios {
+  in_lab(() => {
+    daemon = start_daemon()
+    expect mhz_after(91, 1) == 1800
+    main_host().run_function(() => {
+      io.rename("out", "old")
+      io.make_folders("out")
+    })
+
+    expect mhz_after(80, 2) is none and daemon.wait_for_exit(5s) == 1
+  })
+}
+
 fn refusal(exit_code: Int, message: Str) -> CommandResult {
   CommandResult { exit_code, stderr: "throttle-forecaster: {message}\n" }
 }
