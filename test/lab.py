@@ -41,7 +41,7 @@ class Daemon(subprocess.Popen):
 @contextlib.contextmanager
 def running(program):
     """The first weights just add 1 to the latest reading, so a forecast shows whether they're in use."""
-    os.mkdir("lab")
+    os.makedirs("lab", exist_ok=True)
     Path("policy.json").write_text(json.dumps(POLICY))
     land("weights-1.json", '{"intercept": 1, "coefficients": [1]}')
     arguments = "--watch lab --tables out --policy policy.json".split()
