@@ -11,7 +11,7 @@ It logs each change of frequency to standard error:
     "node1-cpu0": 2400 MHz for a forecast of 87.90 C
     "node1-cpu1": 3000 MHz for a forecast of 61.60 C
 
-It exits with 0 at SIGINT, SIGTERM or SIGHUP, with 2 for a bad option or policy, and with 1 if it can't start or loses the watched folder.
+It exits with 0 at SIGINT, SIGTERM or SIGHUP, with 2 for a bad option or policy, and with 1 if it can't start or if the watched folder or the tables folder is moved, removed or replaced.
 
 ## The files
 **Sensor logs** are the files named `*.csv` in the watched folder. They can land whole or keep growing. Each line is `core,celsius,time`, with no quotes and an RFC 3339 time, as in `node1-cpu0,83,2027-01-06T12:02:00Z`. The sensor's range is -40 to 125 °C.

@@ -34,6 +34,21 @@ fn Interval.has_passed(edit self) -> Bool {
   true
 }
 
+// A watch or a lock stays with its folder, so it's no use once the path leads somewhere else.
+type HeldFolder { role: Text, path: Path, stat: io.Stat }
+
+fn HeldFolder.new(role: Str, path: Path) -> HeldFolder {
+  HeldFolder { role, path, stat: io.stat(path) else fail io.error(path, :missing) }
+}
+
+// A disk error is left to whatever next uses the folder.
+fn HeldFolder.check(self) {
+  found = io.stat(@path) catch _ { return }
+  if found?.is_same_file(@stat) != true { fail lost_folder(@role) }
+}
+
+fn lost_folder(role: Str) -> error.Error { error.other("the {role} folder was moved or removed") }
+
 type Daemon {
   setup: Setup,
   candidates: List<weights.Candidate>,  // the weights files when the choice was last made
@@ -52,6 +67,8 @@ type Daemon {
 
 // Runs until the task is canceled. `readable` is the model's access to the watched folder.
 pub fn run(setup: Setup, readable: grants.Readable) {
+  folders = [HeldFolder("watched", setup.watched), HeldFolder("tables", setup.tables)]
+
   // The watch begins before the first listing, so that no file can land unseen between the two.
   var watch = file_watch.watch_tree_filtered(setup.watched, [], skips_subfolders)
   candidates = weights.newest_first(setup.watched)
@@ -62,6 +79,7 @@ pub fn run(setup: Setup, readable: grants.Readable) {
 
   var retry = Interval(retry_delay), survey = Interval(survey_delay)
   while not tasks.is_canceled() {
+    for folder in folders { folder.check() }
     if survey.has_passed() {
       daemon.notice_unreported_changes() catch e {
         Log.line("the watched folder can't be listed: {e}")
@@ -81,7 +99,7 @@ fn skips_subfolders(_path: [u8], is_folder: Bool) -> Bool { is_folder }
 
 fn Daemon.notice(edit self, change: unix.Change) {
   name = system.decode_file_name(change.name)
-  if change.kind is :watch_ended { fail error.other("the watched folder was moved or removed") }
+  if change.kind is :watch_ended { fail lost_folder("watched") }
   if change.kind is :events_lost {
     @notice_all_logs()
     @have_weights_changed = true

@@ -4,6 +4,7 @@ import contextlib
 import itertools
 import os
 import shutil
+import signal
 import tempfile
 from pathlib import Path
 
@@ -37,11 +38,15 @@ for (name, role), lose, is_replaced in itertools.product(FOLDERS, [move, remove,
             land("1.csv", line("cpu0", 90, 1))
             daemon.wait_for("the table", lambda: "1800 MHz" in log())
 
+            # It's paused so that it can't find a folder half removed, and report that instead.
+            daemon.send_signal(signal.SIGSTOP)
+            os.waitpid(daemon.pid, os.WUNTRACED)
             lose(name)
             if is_replaced:
                 Path(name).resolve().mkdir(parents=True)
                 land("2.csv", line("cpu0", 80, 2))
 
+            daemon.send_signal(signal.SIGCONT)
             case = (name, lose.__name__, is_replaced)
             assert daemon.wait(10) == 1, case
             assert log().endswith(f"the {role} folder was moved or removed\n"), (case, log())
