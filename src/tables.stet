@@ -107,13 +107,15 @@ pub fn update(folder: Path, policy: Policy, core: Core, forecast: Celsius, lates
       and if previous is :saved(was) { was.latest_reading <= latest_reading }
   }
 
-  // No forecast is dropped. The file is only left alone if it already has this forecast, comes from
-  // later readings, or holds the core below the whole ladder.
+  // No forecast is dropped. The file is only left alone if it already has this very table from
+  // these readings, comes from later readings, or holds the core below the whole ladder.
   claim if succeeds {
     save returned _
       or (last load(folder, core) returned previous
         and previous is :saved(was)
-        and ((was.table.forecast == forecast and was.table.limits == policy.limits_for(core))
+        and ((was.latest_reading == latest_reading
+            and throttle.next_table(policy, policy.limits_for(core), was.table.mhz, forecast)
+              == was.table)
           or latest_reading < was.latest_reading
           or (was.table.mhz < policy.slowest() and forecast >= policy.limits_for(core).release)))
   }

@@ -31,6 +31,11 @@ test "older readings don't replace a table, but a new forecast from the same one
   expect mhz_after(91, 2) == 1800 and mhz_after(50, 1) == 1800 and mhz_after(50, 2) == 3000
 }
 
+test "an unchanged forecast still brings a table up to its readings and its ladder" {
+  expect mhz_after(91, 1) == 1800 and mhz_after(91, 3) == 1800 and mhz_after(50, 2) == 1800
+  expect mhz_after(91, 3, Policy { ..lab, ladder_mhz: [1000, 2000] }) == 1000
+}
+
 test "a core whose table is damaged stays on the slowest step until it's released" {
   _ = mhz_after(50, 1)
   io.save("out/cpu0.json", each("", "\{}", "not json"))
