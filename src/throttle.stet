@@ -106,6 +106,13 @@ pub fn next_table(policy: Policy, limits: Limits, previous: Mhz, forecast: Celsi
   // A core only speeds up once its forecast is below the release limit.
   claim if result is some(table) and forecast >= limits.release { table.mhz <= previous }
 
+  // Whoever reads the bands can't raise it either, until a forecast is below the release limit.
+  claim if result is some(table) {
+    every later: Celsius {
+      if later >= limits.release { mhz_at(table.bands, later) <= table.mhz }
+    }
+  }
+
   // A hot core never gets full speed.
   claim if result is some(table) and forecast >= limits.throttle { table.mhz < policy.fastest() }
 
