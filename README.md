@@ -57,19 +57,21 @@ The forecast is the intercept plus each coefficient times one of the core's late
 - Every frequency in a table that the daemon saves is a step of the ladder in the policy that it read. A table from an earlier ladder stays until the core gets a new one.
 - A hotter forecast never gets a higher step than a cooler one. That's so of the bands in any table, and of any two forecasts for a core that start from the same previous frequency.
 - Unless a core's forecast is below its release limit, it's never saved at a higher frequency than its file had. If that file is damaged, it gets the slowest step. A file that can't be read isn't taken for a missing one.
-- A core is saved at just the step that the policy's rows above give. So it never gets full speed at or above its throttle limit, and always does below its release limit.
-- A saved table reads back the same, as long as its file has the bytes that were written. It's never replaced by one from older readings, unless the file has been damaged or removed.
+- A core is saved at just the step that the policy's rows above give. So it's never saved at full speed at or above its throttle limit, and always is below its release limit. No band from the release limit up is faster than that step. That each band has just the step that the next forecast would get is only tested.
+- A saved table reads back the same, as long as its file has the bytes that were written. It's never replaced by one whose latest reading is older, unless the file has been damaged or removed.
 
 **The forecasts**
 - Each reading that's parsed goes to the core that the parser named, and to no other. It's kept until another has the same time, or the core has a full window of later ones. Finding a log's lines and parsing them are only tested.
 - Python is given the latest window of one core's readings, oldest first, and the forecast goes to that core's table.
 - A table is only saved for a forecast that Python has just returned, and that passed the check below. Converting temperatures to and from Python's numbers is only tested, on every hundredth of a degree.
-- Short of a disk error, a forecast that isn't discarded is saved unless the table already has it, comes from later readings, or holds the core below the whole ladder. That every new reading leads to such a forecast is only tested.
+- Short of a disk error, a forecast that isn't discarded is saved unless the file already has that very table, comes from later readings, or holds the core below the whole ladder. That every new reading leads to such a forecast is only tested.
+
+None of this says that a hot core gets a new table. Without one it keeps its frequency, and NOTES.md lists the ways that can happen.
 
 **Checked as it runs:** each forecast from Python is a number in the sensor's range, or else it's discarded. Each release limit is below its throttle limit, or else the policy is refused.
 
 **Only tested:**
 - The Python model, choosing the weights, reading the policy's JSON, and naming each table's file.
 - That the model comes back with the same weights if its process dies while it's idle, reading weights or making a forecast. The last is tried on a copy of the model that aborts on one reading.
-- Noticing logs and weights, even after the system has lost file events, and the exit codes.
+- Noticing logs and weights, even when the system loses file events or sends none, and the exit codes.
 - Surviving a kill, a failing disk or a power cut.
