@@ -1,15 +1,10 @@
 # Notes
 
 ## Open questions
-- **Should a forecast above the sensor's range throttle the core?** The spec says to discard it, so a core that's heating fast enough to be forecast above 125 °C keeps its previous table, even at full speed. With a model that follows the trend, a core went from 60 to 120 °C unthrottled. Each such forecast is logged. The alternative is to count it as 125 °C.
-- **May a core speed up while it's cooling but still above its throttle limit?** The spec only forbids a raise between the limits. Here it may not, since it would then get a higher step than a cooler forecast between the limits would.
 - **If two logs disagree about a core at the same instant, which is right?** The one that's read last wins. A restart, or weights with a longer window, has the logs read again in order of name. So a cool reading that a hot one had replaced can come back, and release the core. The alternative is for the hotter one to win, and then no log could correct a reading downward.
 - **What if a clock was ahead, and is put right?** The wrong times still count as the latest, so a hot core can stay at full speed until the right time catches up. That's up to 5 minutes for a server's clock. If the daemon's was ahead too, it's as long as the error, unless the daemon is restarted without those logs and tables. A line that was skipped for being in the future also counts if its log is read again later, and can release a hot core. The alternative is to let older readings lower a frequency, and to refuse any that's later than its log's own time.
 - **When the ladder changes, does rule 1 or rule 3 come first?** Rule 3 does. A core that's held below the whole new ladder keeps its old frequency, even as it gets hotter. A core with no readings keeps its old table too, even above the new top step. The alternative is to move every table to the new ladder at the start, which would raise some.
 - **Should a core be throttled when there's no forecast for it?** It isn't. So it can stay at full speed while its window fills, as after a restart or retraining when old logs are gone, or while Python is frozen and not dead. The alternative is to go by its latest reading.
-- **Should a core whose table is removed count as being on the slowest step?** It counts as new, so between its limits it goes to full speed. Otherwise a new core would start on the slowest step.
-- **Is the daemon run by something that restarts it?** It needs to be, for the exceptions to rule 7 below. Loading the model without `reopen` would remove the first.
-- **What is the sensor's range?** The spec doesn't say, so it's -40 to 125 °C.
 
 ## Rules that must always hold
 1. Every frequency in a table is a step of the ladder.
@@ -21,8 +16,11 @@
 7. When the model's process dies, it comes back with the same weights, and the daemon keeps going.
 
 ## Other rules
+- The sensor's range is -40 to 125 °C. A forecast above it is discarded and logged, so the core keeps its table even at full speed.
+- A core that's cooling isn't raised until its forecast is below its release limit.
+- While the model doesn't answer, cores keep their tables.
 - A core has no table until it has a full window of readings. One with no previous table counts as running at full speed.
-- A core's previous table is whatever its file holds. Removing the file forgets that it was throttled. If the file is damaged, the core counts as being on the slowest step.
+- A core's previous table is whatever its file holds. A core whose table is removed counts as new. If the file is damaged, the core counts as being on the slowest step.
 - If the ladder has changed, a held core goes to the fastest step that isn't above its previous frequency. If there's none, it keeps its old table until it's released.
 - A window is a core's latest readings by their times, from any logs, however far apart they are. A reading replaces one that has the same time, and only the latest window of a backlog gets a forecast.
 - A table is never replaced by one that comes from older readings. A core whose readings stop keeps its table.
@@ -39,6 +37,6 @@
 - If Python dies or takes over 30 seconds while it's reading a weights file, that file is passed over until any weights file next changes.
 - A weights link that loops, or leads out of the watched folder, counts as a damaged file.
 - A forecast that kills the model, raises an exception or takes over 5 seconds is discarded, and the core is tried again at its next reading.
-- Rule 7 has two exceptions, in which the daemon exits with 101. One is if Python dies in the instant when it's first handed a new set of weights, which have been read and checked by then. The other is if the helper process that starts Python is killed.
+- The daemon is run by something that restarts it, since rule 7 has two exceptions, in which it exits with 101. One is if Python dies in the instant when it's first handed a new set of weights, which have been read and checked by then. The other is if the helper process that starts Python is killed.
 - A table that can't be read or saved is tried again about every 10 seconds, and at the core's next reading.
 - Only one daemon can use a tables folder, which can't be the watched folder. Any `NAME.json` there is taken for the table of a core with that name and may be replaced, so keep the policy elsewhere.

@@ -13,6 +13,8 @@ It logs each change of frequency to standard error:
 
 It exits with 0 at SIGINT, SIGTERM or SIGHUP, with 2 for a bad option or policy, and with 1 if it can't start or if the watched folder or the tables folder is moved, removed or replaced.
 
+**Run it under something that restarts it.** It exits with 101 if Python dies just as it's handed new weights, or if the helper process that starts Python is killed. No table changes until it's started again.
+
 ## The files
 **Sensor logs** are the files named `*.csv` in the watched folder. They can land whole or keep growing. Each line is `core,celsius,time`, with no quotes and an RFC 3339 time, as in `node1-cpu0,83,2027-01-06T12:02:00Z`. The sensor's range is -40 to 125 °C.
 
