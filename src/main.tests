@@ -11,6 +11,7 @@ import server/scenarios {
   start_command, wait, write_file,
 }
 import ./ridge { Ridge }
+import ./sensor { Celsius }
 import ./tables
 
 const policy_json: Str = embed "../example/policy.json"
@@ -28,6 +29,11 @@ fn start_daemon() -> HostProcess {
   daemon
 }
 
+fn stop(daemon: HostProcess) {
+  daemon.signal(:kill)
+  wait(1s)
+}
+
 fn land(name: Str, contents: Str) {
   write_file("testdata/lab/{name}", contents)
   wait(5s)
@@ -37,11 +43,12 @@ fn line(core: Str, celsius: Int, minute: Int) -> Text {
   "{core},{celsius},1970-01-01T00:{minute.zero_pad(2)}:00Z\n"
 }
 
-fn mhz_of(core: Str) -> Int? {
-  saved =
-    json.try_decode<tables.Saved>(try read_file("out/{core}.json")) else panic("a table is valid")
-  saved.table.mhz
+fn saved_of(core: Str) -> tables.Saved? {
+  json.try_decode<tables.Saved>(try read_file("out/{core}.json")) else panic("a table is valid")
 }
+
+fn mhz_of(core: Str) -> Int? { saved_of(core)?.table.mhz }
+fn forecast_of(core: Str) -> Celsius? { saved_of(core)?.table.forecast }
 
 // Lands a log with one reading of cpu0, and returns that core's frequency.
 fn mhz_after(celsius: Int, minute: Int) -> Int? {
@@ -78,6 +85,25 @@ test "a restart doesn't release a core, even if only its cool log is left" with 
     remove_file("testdata/lab/2.csv")
     _ = start_daemon()
     expect mhz_of("cpu0") == 1800 and mhz_after(80, 3) == 1800
+  })
+}
+
+test "a core is throttled before its window is full, but isn't raised until then" with scenarios {
+  in_lab(() => {
+    land("weights-three.json", "-")
+    first = start_daemon()
+    expect mhz_after(88, 1) == 2400 and forecast_of("cpu0") == 88.5
+    expect mhz_after(92, 2) == 1800 and forecast_of("cpu0") == 94.1
+    before = read_file("out/cpu0.json")
+
+    stop(first)
+    for name in ["1.csv", "2.csv"] { remove_file("testdata/lab/{name}") }
+    _ = start_daemon()
+    for minute in [3, 4] {
+      expect mhz_after(60, minute) == 1800 and read_file("out/cpu0.json") == before
+    }
+
+    expect mhz_after(60, 5) == 3000 and forecast_of("cpu0") == 60.5
   })
 }
 
