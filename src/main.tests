@@ -445,7 +445,7 @@ type Event =
   | reading(Chip, Temperature, Report)
   | swap_weights(Report)
   | damage_table(Chip)
-  | restart
+  | restart(keeps_log: Bool)
 
 type Events = List<Event> where it.size <= 12
 
@@ -454,24 +454,26 @@ data PlainCore { readings: List<Int> = [], table: PlainTable = :missing }
 
 // The rules of README.md and NOTES.md, written without any of the program's code.
 fn PlainCore.update(edit self, chip: Chip, follows_trend: Bool) {
-  forecast = match @readings.reversed() {
-    [latest, ..] if not follows_trend => latest
-    [latest, before, ..] => 2 * latest - before
-    else => return
+  (forecast, has_too_few) = match @readings.reversed() {
+    [] => return
+    [latest, before, ..] if follows_trend => (2 * latest - before, false)
+    [latest, ..] => (latest, follows_trend)
   }
 
   if forecast > 125 { return }
-  var mhz = match @table {
+  previous = match @table {
     :missing => 3000
     :damaged => 1200
-    :saved(_, previous) => previous
+    :saved(_, saved) => saved
   }
 
+  var mhz = previous
   if forecast < chip.release { mhz = 3000 }
   for (past, cap) in [(0.0, 2400), (5.0, 1800), (10.0, 1200)] {
     if F64(forecast) >= chip.throttle + past { mhz = min(mhz, cap) }
   }
 
+  if has_too_few and mhz > previous { return }
   @table = :saved(forecast, mhz)
 }
 
@@ -521,16 +523,21 @@ test "the daemon agrees with a plain model" (events: Events) with scenarios {
           write_file("out/{chip.core}.json", "damaged")
           plain[Int(chip)].table = :damaged
         }
-        :restart => {
-          daemon.signal(:kill)
-          wait(1s)
+        :restart(keeps_log) => {
+          stop(daemon)
+          if not keeps_log {
+            log = ""
+            write_file("testdata/lab/soak.csv", log)
+            for edit core in plain { core.readings.clear() }
+          }
+
           daemon = start_daemon()
         }
       }
 
       wait(5s)
       for chip in Chip.all {
-        if event is :swap_weights(_) | :restart { plain[Int(chip)].update(chip, follows_trend) }
+        if event is :swap_weights(_) | :restart(_) { plain[Int(chip)].update(chip, follows_trend) }
         expect table_of(chip) == plain[Int(chip)].table
       }
     }

@@ -97,7 +97,7 @@ pub data Window { temperatures: List<Celsius>, ends: Moment }
 
 // Returns the latest `size` readings, or none if there aren't that many yet.
 pub fn Recent.window(self, size: Size) -> Window? {
-  claim (result is not none) == (0 < size <= @readings.size)
+  claim (result is not none) == (size > 0 and @readings.size > 0)
   claim if result is some(window) {
     window.temperatures == @readings[@readings.size - size..].map(reading => reading.celsius)
       and window.ends == @readings[@readings.size - 1].time
