@@ -22,7 +22,7 @@ It exits with 0 at SIGINT, SIGTERM or SIGHUP, with 2 for a bad option or policy,
 
     {"intercept": 0.5, "coefficients": [-0.6, 0.2, 1.4]}
 
-The forecast is the intercept plus each coefficient times one of the core's latest readings, oldest first. So the weights decide how long the window is, and how far ahead it looks.
+The forecast is the intercept plus each coefficient times one of the core's latest readings, oldest first. So the weights decide how long the window is, and how far ahead it looks. While a core has too few readings, the missing older ones count as equal to its oldest. That forecast is used like any other, except that if it would raise the core's frequency, the core keeps its table.
 
 **The policy** has the ladder, the limits, and any cores that have limits of their own. It's read at the start.
 
@@ -58,15 +58,15 @@ The forecast is the intercept plus each coefficient times one of the core's late
 **The tables**
 - Every frequency in a table that the daemon saves is a step of the ladder in the policy that it read. A table from an earlier ladder stays until the core gets a new one.
 - A hotter forecast never gets a higher step than a cooler one. That's so of the bands in any table, and of any two forecasts for a core that start from the same previous frequency.
-- Unless a core's forecast is below its release limit, it's never saved at a higher frequency than its file had. If that file is damaged, it gets the slowest step. A file that can't be read isn't taken for a missing one.
+- Unless a core's forecast is below its release limit and comes from a full window, it's never saved at a higher frequency than its file had. If that file is damaged, it counts as the slowest step. A file that can't be read isn't taken for a missing one.
 - A core is saved at just the step that the policy's rows above give. So it's never saved at full speed at or above its throttle limit, and always is below its release limit. No band from the release limit up is faster than that step. That each band has just the step that the next forecast would get is only tested.
 - A saved table reads back the same, as long as its file has the bytes that were written. It's never replaced by one whose latest reading is older, unless the file has been damaged or removed.
 
 **The forecasts**
 - Each reading that's parsed goes to the core that the parser named, and to no other. It's kept until another has the same time, or the core has a full window of later ones. Finding a log's lines and parsing them are only tested.
-- Python is given the latest window of one core's readings, oldest first, and the forecast goes to that core's table.
+- Python is given the latest window of one core's readings, oldest first and padded with the oldest if there are too few, and the forecast goes to that core's table.
 - A table is only saved for a forecast that Python has just returned, and that passed the check below. Converting temperatures to and from Python's numbers is only tested, on every hundredth of a degree.
-- Short of a disk error, a forecast that isn't discarded is saved unless the file already has that very table, comes from later readings, or holds the core below the whole ladder. That every new reading leads to such a forecast is only tested.
+- Short of a disk error, a forecast that isn't discarded is saved unless it would raise the core from too few readings, or the file already has that very table, comes from later readings, or holds the core below the whole ladder. That every new reading leads to such a forecast is only tested.
 
 None of this says that a hot core gets a new table. Without one it keeps its frequency, and NOTES.md lists the ways that can happen.
 

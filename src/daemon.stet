@@ -202,9 +202,9 @@ fn Daemon.update_table(self, core: Core) {
     latest is some(own) and temperatures == own.temperatures
   }
 
-  claim before tables.update(folder, policy, name, forecast, ends) {
+  claim before tables.update(folder, policy, name, forecast, source) {
     name == core
-      and latest?.ends == ends
+      and latest == source
       and last Model.forecast returned forecast
       and identical(folder, @setup.tables)
       and identical(policy, @setup.policy)
@@ -215,5 +215,5 @@ fn Daemon.update_table(self, core: Core) {
 
   window = @history.by_core[core].window(@model.window_size) else return
   forecast = @model.forecast(window.temperatures)
-  tables.update(@setup.tables, @setup.policy, core, forecast, window.ends)
+  tables.update(@setup.tables, @setup.policy, core, forecast, window)
 }

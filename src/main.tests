@@ -112,7 +112,7 @@ test "an impossible forecast leaves the table alone, and other cores go on" with
   in_lab(() => {
     land("weights-trend.json", "-")
     daemon = start_daemon()
-    expect mhz_after(80, 1) is none and mhz_after(83, 2) == 2400
+    expect mhz_after(80, 1) == 3000 and mhz_after(83, 2) == 2400
     before = read_file("out/cpu0.json")
     land("3.csv", line("cpu0", 120, 3) + line("cpu1", 50, 2) + line("cpu1", 50, 3))
     expect read_file("out/cpu0.json") == before and mhz_of("cpu1") == 3000
@@ -251,7 +251,7 @@ test "the newest weights are used, whatever their name, and a tie goes to the la
     })
 
     _ = start_daemon()
-    expect mhz_after(80, 1) is none and mhz_after(86, 2) == 1800
+    expect mhz_after(80, 1) == 3000 and mhz_after(86, 2) == 1800
     land("weights-latest.json", "-")
     expect table_of(:common) == :saved(86, 1800)
   })

@@ -93,19 +93,27 @@ fn Recent.add(edit self, reading: Reading, capacity: Size) -> Bool {
   true
 }
 
-pub data Window { temperatures: List<Celsius>, ends: Moment }
+pub data Window { temperatures: List<Celsius>, ends: Moment, is_padded: Bool }
 
-// Returns the latest `size` readings, or none if there aren't that many yet.
+// Returns the latest `size` readings. If there are too few, it's padded with the oldest.
 pub fn Recent.window(self, size: Size) -> Window? {
   claim (result is not none) == (size > 0 and @readings.size > 0)
   claim if result is some(window) {
-    window.temperatures == @readings[@readings.size - size..].map(reading => reading.celsius)
-      and window.ends == @readings[@readings.size - 1].time
+    window.ends == @readings[@readings.size - 1].time
+      and window.is_padded == (@readings.size < size)
+      and window.temperatures.size == size
+      and every i in 0..size {
+        window.temperatures[i] == @readings[max(@readings.size - size + i, 0)].celsius
+      }
   }
 
-  if @readings.size < size { return none }
   latest = @readings.last_items(size)
-  Window { temperatures: latest.map(reading => reading.celsius), ends: (try latest.last()).time }
+  padding = List.filled(size - latest.size, (try latest.first()).celsius)
+  Window {
+    temperatures: padding + latest.map(reading => reading.celsius),
+    ends: latest[latest.size - 1].time,
+    is_padded: latest.size < size,
+  }
 }
 
 // Every core's latest readings. Only `add` can change them.

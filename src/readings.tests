@@ -39,12 +39,14 @@ test "the window has the latest readings, in whatever order they came" (
   }
 
   seconds = by_second.keys().sorted()
-  if seconds.size < capacity {
+  if seconds.is_empty() {
     expect recent.window(capacity) is none
   } else {
+    padded = List.filled(capacity, seconds[0]) + seconds
     expect recent.window(capacity) == Window {
-      temperatures: seconds.last_items(capacity).map(second => by_second[second]),
+      temperatures: padded.last_items(capacity).map(second => by_second[second]),
       ends: noon + 1s * seconds[seconds.size - 1],
+      is_padded: seconds.size < capacity,
     }
   }
 }

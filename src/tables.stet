@@ -3,6 +3,7 @@
 import io
 import json { Json }
 import ./policy { Mhz, Policy }
+import ./readings { Window }
 import ./sensor { Celsius, Core }
 import ./throttle { Table }
 
@@ -63,8 +64,8 @@ fn Previous.mhz(self, policy: Policy) -> Mhz {
   }
 }
 
-// Saves the core's next table, given a forecast from its readings up to `latest_reading`.
-pub fn update(folder: Path, policy: Policy, core: Core, forecast: Celsius, latest_reading: Moment) {
+// Saves the core's next table, given a forecast from this window of its readings.
+pub fn update(folder: Path, policy: Policy, core: Core, forecast: Celsius, window: Window) {
   claim never uses files except [files.read, save]
   claim before save(place, name, next) {
     identical(place, folder)
@@ -82,15 +83,16 @@ pub fn update(folder: Path, policy: Policy, core: Core, forecast: Celsius, lates
         == next.table
   }
 
-  // A core is only saved at a higher frequency than its file had if it's below its release limit.
-  // A damaged file may have had any step, so until then the core gets the slowest.
+  // A core is only saved at a higher frequency than its file had if a full window puts it below its
+  // release limit. A damaged file may have had any step, so until then the core gets the slowest.
   claim before save(_, _, next) {
     last load(folder, core) returned previous
-      and (next.table.forecast < next.table.limits.release or match previous {
-        :missing => true
-        :damaged => every step in policy.ladder_mhz { next.table.mhz <= step }
-        :saved(was) => next.table.mhz <= was.table.mhz
-      })
+      and ((next.table.forecast < next.table.limits.release and not window.is_padded)
+        or match previous {
+          :missing => true
+          :damaged => every step in policy.ladder_mhz { next.table.mhz <= step }
+          :saved(was) => next.table.mhz <= was.table.mhz
+        })
   }
 
   // A hot core is never saved at full speed, and a cool one always is.
@@ -102,33 +104,35 @@ pub fn update(folder: Path, policy: Policy, core: Core, forecast: Celsius, lates
 
   // A table is never replaced by one from older readings.
   claim before save(_, _, next) {
-    next.latest_reading == latest_reading
+    next.latest_reading == window.ends
       and last load(folder, core) returned previous
-      and if previous is :saved(was) { was.latest_reading <= latest_reading }
+      and if previous is :saved(was) { was.latest_reading <= window.ends }
   }
 
-  // No forecast is dropped. The file is only left alone if it already has this very table from
-  // these readings, comes from later readings, or holds the core below the whole ladder.
+  // No forecast is dropped. The file is only left alone if a padded window would raise the core, or
+  // the file already has this very table from these readings, comes from later readings, or holds
+  // the core below the whole ladder.
   claim if succeeds {
     save returned _
       or (last load(folder, core) returned previous
+        and window.is_padded
+        and forecast < policy.limits_for(core).release
+        and previous.mhz(policy) < policy.fastest())
+      or (last load(folder, core) returned previous
         and previous is :saved(was)
-        and ((was.latest_reading == latest_reading
+        and ((was.latest_reading == window.ends
             and throttle.next_table(policy, policy.limits_for(core), was.table.mhz, forecast)
               == was.table)
-          or latest_reading < was.latest_reading
+          or window.ends < was.latest_reading
           or (was.table.mhz < policy.slowest() and forecast >= policy.limits_for(core).release)))
   }
 
   claim if fails { load failed _ or save failed _ }
 
   previous = load(folder, core)
-  if previous is :damaged {
-    Log.line("{core}: its table is damaged, so it's being replaced")
-  }
 
   // Old logs are read again after a restart, and their cool readings mustn't release a hot core.
-  if previous is :saved(was) and latest_reading < was.latest_reading {
+  if previous is :saved(was) and window.ends < was.latest_reading {
     return Log.line("{core}: keeping its table, which comes from later readings")
   }
 
@@ -138,8 +142,16 @@ pub fn update(folder: Path, policy: Policy, core: Core, forecast: Celsius, lates
       "{core}: keeping its table, since every step is above its {previous_mhz} MHz"
     )
 
-  next = Saved { latest_reading, table }
+  if window.is_padded and table.mhz > previous_mhz {
+    return Log.line("{core}: keeping its table, since it has too few readings to be raised")
+  }
+
+  next = Saved { latest_reading: window.ends, table }
   if previous == :saved(next) { return }
+  if previous is :damaged {
+    Log.line("{core}: its table is damaged, so it's being replaced")
+  }
+
   save(folder, core, next)
   if previous is not :saved(_) or table.mhz != previous_mhz {
     Log.line("{core}: {table.mhz} MHz for a forecast of {forecast} C")

@@ -15,9 +15,15 @@ fn saved_mhz() -> Int? {
   saved.table.mhz
 }
 
-fn mhz_after(forecast: Celsius, minute: Int, policy: Policy = lab) -> Int? {
+fn mhz_after(
+  forecast: Celsius,
+  minute: Int,
+  policy: Policy = lab,
+  is_padded: Bool = false,
+) -> Int? {
   io.make_folders("out")
-  update("out", policy, "cpu0", forecast, Moment.epoch() + 1m * minute)
+  window = Window { temperatures: [forecast], ends: Moment.epoch() + 1m * minute, is_padded }
+  update("out", policy, "cpu0", forecast, window)
   saved_mhz()
 }
 
@@ -40,6 +46,14 @@ test "a core whose table is damaged stays on the slowest step until it's release
   _ = mhz_after(50, 1)
   io.save("out/cpu0.json", each("", "\{}", "not json"))
   expect mhz_after(80, 2) == 1200 and mhz_after(70, 3) == 3000
+}
+
+test "a padded window doesn't raise a core whose table is damaged, but can replace the table" {
+  io.make_folders("out")
+  io.save("out/cpu0.json", "not json")
+  expect mhz_after(50, 1, is_padded: true) is none and io.read_text("out/cpu0.json") == "not json"
+  expect Log.lines == [`"cpu0": keeping its table, since it has too few readings to be raised`]
+  expect mhz_after(80, 2, is_padded: true) == 1200
 }
 
 test "a table that can't be read isn't taken for a missing one" {

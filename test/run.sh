@@ -37,6 +37,7 @@ exec 3> lab/soak.csv
 
 # The core is throttled before it gets hot, and held while it's between its limits.
 add_reading 70
+wait_for has_table 71.00 3000
 add_reading 80
 wait_for has_table 91.00 1800
 add_reading 79
