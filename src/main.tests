@@ -88,6 +88,21 @@ test "a restart doesn't release a core, even if only its cool log is left" with 
   })
 }
 
+test "of two readings with the same time the hotter counts, even after a restart" with scenarios {
+  in_lab(() => {
+    first = start_daemon()
+    land("z.csv", line("cpu0", 50, 1))
+    land("a.csv", line("cpu0", 95, 1))
+    expect table_of(:common) == :saved(95, 1200)
+
+    stop(first)
+    _ = start_daemon()
+    expect table_of(:common) == :saved(95, 1200)
+    land("m.csv", line("cpu0", 60, 1))
+    expect table_of(:common) == :saved(95, 1200) and mhz_after(60, 2) == 3000
+  })
+}
+
 test "a core is throttled before its window is full, but isn't raised until then" with scenarios {
   in_lab(() => {
     land("weights-three.json", "-")
