@@ -62,9 +62,12 @@ pub type Recent { pub readonly readings: List<Reading> = [] }
     every earlier in 0..later { @readings[earlier].time < @readings[later].time }
   }
 
-// Whether the reading is kept, or else is too old for a window of this size.
+// Whether the reading or a hotter one with its time is kept, or else it's too old for a window of
+// this size.
 spec fn Recent.accounts_for(self, reading: Reading, size: Size) -> Bool {
-  @readings.has(reading)
+  (any kept in @readings {
+    kept.time == reading.time and kept.celsius >= reading.celsius
+  })
     or (@readings.size >= size
       and every i in @readings.size - size..@readings.size { reading.time < @readings[i].time })
 }
@@ -77,10 +80,11 @@ fn Recent.add(edit self, reading: Reading, capacity: Size) -> Bool {
   claim result == (@readings != old @readings)
   claim @readings.size <= max(capacity, old @readings.size)
 
-  // No reading is made up, and none is dropped until there's a full window of later ones.
+  // No reading is made up, and none is dropped except for a hotter one or a full window of later
+  // ones.
   claim every kept in @readings { kept == reading or (old @readings).has(kept) }
   claim @accounts_for(reading, capacity)
-  claim every had in old @readings { had.time == reading.time or @accounts_for(had, capacity) }
+  claim every had in old @readings { @accounts_for(had, capacity) }
 
   at = @readings.partition_point(kept => kept.time < reading.time)
   if @readings.get(at)?.time == reading.time {
@@ -133,9 +137,7 @@ pub fn History.add(edit self, core: Core, reading: Reading, capacity: Size) -> B
   // The reading goes to its own core, and to no other.
   claim @by_core.get(core) is some(recent)
     and recent.accounts_for(reading, capacity)
-    and every had in before {
-      had.time == reading.time or recent.accounts_for(had, capacity)
-    }
+    and every had in before { recent.accounts_for(had, capacity) }
 
   claim every kept in @readings_of(core) { kept == reading or before.has(kept) }
   claim every other: Core {

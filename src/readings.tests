@@ -1,3 +1,5 @@
+import random
+
 const noon = Moment.from_seconds(1_799_323_200)  // 2027-01-07T12:00:00Z
 
 test "a line has a core, a temperature and a time" {
@@ -35,7 +37,7 @@ test "the window has the latest readings, in whatever order they came" (
     before = copy recent.readings
     has_changed = recent.add(Reading { celsius, time: noon + 1s * second }, capacity)
     expect has_changed == (recent.readings != before)
-    by_second[second] = celsius
+    by_second[second] = max(celsius, by_second.get(second) else celsius)
   }
 
   seconds = by_second.keys().sorted()
@@ -49,4 +51,26 @@ test "the window has the latest readings, in whatever order they came" (
       is_padded: seconds.size < capacity,
     }
   }
+}
+
+type Second = Int where 0 <= it <= 5
+type Capacity = Int where 1 <= it <= 4
+
+fn kept_of(arrivals: [(Second, Celsius)], capacity: Capacity) -> List<Reading> {
+  var recent = Recent {}
+  for (second, celsius) in arrivals {
+    _ = recent.add(Reading { celsius, time: noon + 1s * second }, capacity)
+  }
+
+  recent.readings
+}
+
+test "neither the order of readings nor reading them again changes which ones count" (
+  arrivals: List<(Second, Celsius)>,
+  capacity: Capacity,
+  seed: u64,
+) {
+  var shuffled = arrivals + arrivals, rng = random.new(seed)
+  rng.shuffle(edit shuffled)
+  expect kept_of(shuffled, capacity) == kept_of(arrivals, capacity)
 }
