@@ -1,7 +1,7 @@
 # Notes
 
 ## Open questions
-- **If two logs disagree about a core at the same instant, which is right?** The one that's read last wins. A restart, or weights with a longer window, has the logs read again in order of name. So a cool reading that a hot one had replaced can come back, and release the core. The alternative is for the hotter one to win, and then no log could correct a reading downward.
+- **Should a reading still count after a restart, if no log has it any more?** It doesn't, since a table holds no readings. So if the hotter of two with the same time is removed or edited out of its log, a restart goes by the cooler, and can release the core. The alternative is to save each core's window in its table.
 - **What if a clock was ahead, and is put right?** The wrong times still count as the latest, so a hot core can stay at full speed until the right time catches up. That's up to 5 minutes for a server's clock. If the daemon's was ahead too, it's as long as the error, unless the daemon is restarted without those logs and tables. A line that was skipped for being in the future also counts if its log is read again later, and can release a hot core. The alternative is to let older readings lower a frequency, and to refuse any that's later than its log's own time.
 - **When the ladder changes, does rule 1 or rule 3 come first?** Rule 3 does. A core that's held below the whole new ladder keeps its old frequency, even as it gets hotter. A core with no readings keeps its old table too, even above the new top step. The alternative is to move every table to the new ladder at the start, which would raise some.
 
@@ -14,6 +14,7 @@
 6. A core whose forecast is in range, and at or above its throttle limit, never gets full speed.
 7. When the model's process dies, it comes back with the same weights, and the daemon keeps going.
 8. A forecast from too few readings never raises a core's frequency.
+9. The order in which logs are read never changes which readings count.
 
 ## Other rules
 - The sensor's range is -40 to 125 °C. A forecast above it is discarded and logged, so the core keeps its table even at full speed.
@@ -22,7 +23,7 @@
 - A core with no previous table counts as running at full speed.
 - A core's previous table is whatever its file holds. A core whose table is removed counts as new. If the file is damaged, the core counts as being on the slowest step, so a cool forecast from too few readings leaves the file as it is.
 - If the ladder has changed, a held core goes to the fastest step that isn't above its previous frequency. If there's none, it keeps its old table until it's released.
-- A window is a core's latest readings by their times, from any logs, however far apart they are. A reading replaces one that has the same time, and only the latest window of a backlog gets a forecast.
+- A window is a core's latest readings by their times, from any logs, however far apart they are. Only the latest window of a backlog gets a forecast.
 - A table is never replaced by one that comes from older readings. A core whose readings stop keeps its table.
 - Readings and forecasts are rounded to a hundredth of a degree.
 - A log's line is skipped and reported if it's malformed, over 4 KB long, outside the sensor's range, or more than 5 minutes ahead of the daemon's clock. A last line that could still grow into a reading isn't reported until it has its newline.

@@ -16,7 +16,7 @@ It exits with 0 at SIGINT, SIGTERM or SIGHUP, with 2 for a bad option or policy,
 **Run it under something that restarts it.** It exits with 101 if Python dies just as it's handed new weights, or if the helper process that starts Python is killed. No table changes until it's started again.
 
 ## The files
-**Sensor logs** are the files named `*.csv` in the watched folder. They can land whole or keep growing. Each line is `core,celsius,time`, with no quotes and an RFC 3339 time, as in `node1-cpu0,83,2027-01-06T12:02:00Z`. The sensor's range is -40 to 125 °C.
+**Sensor logs** are the files named `*.csv` in the watched folder. They can land whole or keep growing. Each line is `core,celsius,time`, with no quotes and an RFC 3339 time, as in `node1-cpu0,83,2027-01-06T12:02:00Z`. The sensor's range is -40 to 125 °C. Of two readings of a core with the same time, the hotter counts, so a log can't correct a reading downward.
 
 **Weights** are the files named `weights*.json` in the same folder. The most recently modified one that loads is used, so drop a new one beside the old to retrain, and remove it to go back. The daemon needs one to start.
 
@@ -63,7 +63,7 @@ The forecast is the intercept plus each coefficient times one of the core's late
 - A saved table reads back the same, as long as its file has the bytes that were written. It's never replaced by one whose latest reading is older, unless the file has been damaged or removed.
 
 **The forecasts**
-- Each reading that's parsed goes to the core that the parser named, and to no other. It's kept until another has the same time, or the core has a full window of later ones. Finding a log's lines and parsing them are only tested.
+- Each reading that's parsed goes to the core that the parser named, and to no other. It's kept unless a hotter one has the same time, or the core has a full window of later ones. Finding a log's lines and parsing them are only tested, and so is that their order doesn't matter.
 - Python is given the latest window of one core's readings, oldest first and padded with the oldest if there are too few, and the forecast goes to that core's table.
 - A table is only saved for a forecast that Python has just returned, and that passed the check below. Converting temperatures to and from Python's numbers is only tested, on every hundredth of a degree.
 - Short of a disk error, a forecast that isn't discarded is saved unless it would raise the core from too few readings, or the file already has that very table, comes from later readings, or holds the core below the whole ladder. That every new reading leads to such a forecast is only tested.

@@ -74,8 +74,8 @@ spec fn Recent.accounts_for(self, reading: Reading, size: Size) -> Bool {
 
 fn Recent.new() -> Recent { Recent {} }
 
-// Keeps at most `capacity` readings, and returns whether they changed. A reading replaces one that
-// has the same time.
+// Keeps at most `capacity` readings, and returns whether they changed. Of two with the same time,
+// the hotter is kept.
 fn Recent.add(edit self, reading: Reading, capacity: Size) -> Bool {
   claim result == (@readings != old @readings)
   claim @readings.size <= max(capacity, old @readings.size)
@@ -88,7 +88,9 @@ fn Recent.add(edit self, reading: Reading, capacity: Size) -> Bool {
 
   at = @readings.partition_point(kept => kept.time < reading.time)
   if @readings.get(at)?.time == reading.time {
-    return replace(edit @readings[at], reading) != reading
+    if reading.celsius <= @readings[at].celsius { return false }
+    @readings[at] = reading
+    return true
   }
 
   if @readings.size - at >= capacity { return false }
