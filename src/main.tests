@@ -445,6 +445,111 @@ test "it doesn't start without weights, a valid policy and a folder of its own" 
   })
 }
 
+// Writes the table that the example's policy gives a core that has been held at `mhz`.
+fn write_table(core: Str, forecast: Int, mhz: Int, year: Int = 1970) {
+  bands = [(-40, 3000), (75, mhz), (85, min(mhz, 2400)), (90, min(mhz, 1800)), (95, 1200)].map(
+    ((from, step)) => "\{\"from\": {from}, \"mhz\": {step}}"
+  )
+  write_file(
+    "out/{core}.json",
+    """
+      \{"latest_reading": "{year}-01-01T00:00:00.000Z", "table": \{
+        "forecast": {forecast}, "mhz": {mhz}, "limits": \{"release": 75, "throttle": 85},
+        "bands": [{bands.join(", ")}]}}
+      """,
+  )
+}
+
+fn set_ladder(steps: [Int]) {
+  write_file(
+    "policy.json",
+    policy_json.replace("[1200, 1800, 2400, 3000]", json.encode(copy steps)),
+  )
+}
+
+fn files_of(cores: [Str]) -> List<Text?> { cores.map(core => read_file("out/{core}.json")) }
+
+fn steps_of(core: Str) -> List<Int> {
+  saved = saved_of(core) else return []
+  saved.table.bands.map(band => Int(band.mhz))
+}
+
+// Starts the daemon on another ladder, and checks that the forecasts and times stay as they were.
+fn start_three_cores_on(ladder: [Int]) {
+  cores: [(Str, Int, Int)] = [("a", 60, 3000), ("b", 87, 2400), ("c", 80, 1800)]
+  for (core, forecast, mhz) in cores { write_table(core, forecast, mhz) }
+  set_ladder(ladder)
+  _ = start_daemon()
+  for (core, forecast, _) in cores {
+    expect forecast_of(core)?.units == forecast * 100
+    expect saved_of(core)?.latest_reading == Moment.epoch()
+  }
+}
+
+test "tables are moved to a slower ladder at the start, with no readings" with scenarios {
+  in_lab(() => {
+    start_three_cores_on([1000, 1600, 2400])
+    expect mhz_of("a") == 2400 and steps_of("a") == [2400, 2400, 1600, 1000]
+    expect mhz_of("b") == 1600 and steps_of("b") == [2400, 1600, 1600, 1000]
+    expect mhz_of("c") == 1600 and steps_of("c") == [2400, 1600, 1600, 1000]
+  })
+}
+
+test "a faster top step raises no core until it has a reading" with scenarios {
+  in_lab(() => {
+    start_three_cores_on([1200, 1800, 2400, 3600])
+    expect mhz_of("a") == 2400 and steps_of("a") == [2400, 2400, 2400, 1800, 1200]
+    expect mhz_of("b") == 2400 and steps_of("b") == [3600, 2400, 2400, 1800, 1200]
+    expect mhz_of("c") == 1800 and steps_of("c") == [3600, 1800, 1800, 1800, 1200]
+    land("1.csv", line("a", 60, 1))
+    expect mhz_of("a") == 3600
+  })
+}
+
+fn expect_refusal(ladder: [Int], core: Str, mhz: Int) {
+  cores: [Str] = ["node1-cpu0", "node2-cpu0", "node3-cpu0", "node4-cpu0", "node5-cpu0"]
+  before = files_of(cores)
+  set_ladder(ladder)
+  daemon = start_daemon()
+  expect daemon.wait_for_exit(1s) == 2 and files_of(cores) == before
+  expect daemon.stderr()
+    == "throttle-forecaster: \"{core}\" is saved at {mhz} MHz, below the ladder's slowest step: "
+      + "put that step back, or remove its table\n"
+}
+
+test "it doesn't start if a held core is below the ladder" with scenarios {
+  in_lab(() => {
+    write_table("node1-cpu0", 80, 1800, year: 2026)
+    expect_refusal([2000, 2400, 3000], "node1-cpu0", 1800)
+  })
+}
+
+test "it doesn't start if a core is below the ladder, even if a log would release it"
+    with scenarios {
+  in_lab(() => {
+    write_table("node2-cpu0", 92, 1800)
+    land("cool.csv", line("node2-cpu0", 50, 5))
+    expect_refusal([2000, 2400, 3000], "node2-cpu0", 1800)
+  })
+}
+
+test "no table is moved if any core is below the ladder" with scenarios {
+  in_lab(() => {
+    write_table("node1-cpu0", 60, 3000, year: 2026)
+    write_file("out/node2-cpu0.json", "\{\n")
+    write_table("node3-cpu0", 97, 1200, year: 2026)
+    write_table("node4-cpu0", 80, 1800, year: 2026)
+    expect_refusal([1201, 1800, 2400], "node3-cpu0", 1200)
+  })
+}
+
+test "it doesn't start if a core is below the ladder, whatever its table's date" with scenarios {
+  in_lab(() => {
+    write_table("node5-cpu0", 95, 1200, year: 2099)
+    expect_refusal([1800, 2400, 3000], "node5-cpu0", 1200)
+  })
+}
+
 // One core has the policy's common limits, and the other has its own.
 table Chip | core: Str    | release: Int | throttle: F64 {
   common   | "cpu0"       | 75           | 85.0
