@@ -10,9 +10,11 @@ import server/scenarios {
   CommandResult, HostProcess, main_host, read_file, remove_file, run_command, set_disk_fault,
   start_command, wait, write_file,
 }
+import ./policy { Limits, Mhz }
 import ./ridge { Ridge }
 import ./sensor { Celsius }
 import ./tables
+import ./throttle
 
 const policy_json: Str = embed "../example/policy.json"
 const arguments = "--watch testdata/lab --tables out --policy policy.json"
@@ -661,6 +663,69 @@ test "the daemon agrees with a plain model" (events: Events) with scenarios {
         expect table_of(chip) == plain[Int(chip)].table
       }
     }
+  })
+}
+
+// Which of the steps from 1000 to 6000 MHz a ladder has.
+type Rungs = [Bool; 6] where it.count(has_step => has_step) >= 2
+
+fn ladder_of(rungs: Rungs) -> List<Int> {
+  [1, 2, 3, 4, 5, 6].filter(rung => rungs[rung - 1]).map(rung => 1000 * rung)
+}
+
+type Trouble = no_trouble | unreadable | full_disk
+
+test "after any change of ladder, a table is on it and no faster, or the daemon doesn't start" (
+  old_rungs: Rungs,
+  new_rungs: Rungs,
+  chip: Chip,
+  previous: u8,
+  forecast: Temperature,
+  trouble: Trouble,
+) with scenarios {
+  old_ladder = ladder_of(old_rungs)
+  ladder = ladder_of(new_rungs)
+  limits = Limits { release: 80, throttle: 90 }
+  earlier = Policy { ladder_mhz: old_ladder.map(step => Mhz(step)), band_width: 3, limits }
+  was = throttle.next_table(
+    earlier,
+    limits,
+    old_ladder[previous % old_ladder.size],
+    Celsius(forecast),
+  ) else panic("it's one ladder")
+  text = json.encode(tables.Saved { latest_reading: Moment.epoch() + 1m, table: was })
+  path = "out/{chip.core}.json"
+
+  in_lab(() => {
+    write_file(path, text)
+    set_ladder(ladder)
+    if trouble is :unreadable { main_host().edit_disk(disk => disk.denied = [path]) }
+    if trouble is :full_disk { set_disk_fault(:full, optional: true) }
+    daemon = start_daemon()
+    main_host().edit_disk(disk => disk.denied = [])
+    set_disk_fault(:ok)
+    if trouble is not :no_trouble { wait(10s) }
+
+    is_below = was.mhz < ladder[0]
+    expect daemon.wait_for_exit(1s)
+      == if is_below and trouble is not :unreadable { 2 } else { none }
+    if is_below or was.bands.all(band => ladder.has(band.mhz)) {
+      expect read_file(path) == text
+      return
+    }
+
+    // Each 5 degrees from the throttle limit up rules out another step, but never the slowest.
+    var allowed = copy ladder, heat = chip.throttle
+    while heat <= F64(forecast) and allowed.size > 1 {
+      _ = allowed.pop()
+      heat += 5.0
+    }
+
+    moved = saved_of(chip.core) else panic("no table is removed")
+    expect moved.table.mhz == allowed.last_where(step => step <= was.mhz)
+    expect moved.table.bands.all(band => ladder.has(band.mhz))
+    expect moved.table.forecast == was.forecast and moved.latest_reading == Moment.epoch() + 1m
+    expect moved.table.limits.release.units == chip.release * 100
   })
 }
 
