@@ -3,17 +3,17 @@
 ## Open questions
 - **Should a reading still count after a restart, if no log has it any more?** It doesn't, since a table holds no readings. So if the hotter of two with the same time is removed or edited out of its log, a restart goes by the cooler, and can release the core. The alternative is to save each core's window in its table.
 - **What if a clock was ahead, and is put right?** The wrong times still count as the latest, so a hot core can stay at full speed until the right time catches up. That's up to 5 minutes for a server's clock. If the daemon's was ahead too, it's as long as the error, unless the daemon is restarted without those logs and tables. A line that was skipped for being in the future also counts if its log is read again later, and can release a hot core. The alternative is to let older readings lower a frequency, and to refuse any that's later than its log's own time.
-- **When the ladder changes, does rule 1 or rule 3 come first?** Rule 3 does. A core that's held below the whole new ladder keeps its old frequency, even as it gets hotter. A core with no readings keeps its old table too, even above the new top step. The alternative is to move every table to the new ladder at the start, which would raise some.
+- **What if a table that couldn't be read at the start turns out to be below the ladder?** Moving it would raise its core, and exiting would leave every other core unwatched. So it's logged, and it keeps its old frequency until the core is released, or the next start refuses it. There, rules 3 and 8 come before rule 1.
 
 ## Rules that must always hold
-1. Every frequency in a table is a step of the ladder.
+1. Every frequency in a table is a step of the ladder. Once the daemon has started, that's so of every table that it could read and save.
 2. A hotter forecast never gets a higher step than a cooler one.
 3. While a core's forecast is between its release limit and its throttle limit, its frequency is never raised above the previous table's, even if the daemon has restarted.
 4. A forecast that isn't a number, or is outside the sensor's range, is discarded, and the core keeps its previous table.
 5. The release limit is always below the throttle limit.
 6. A core whose forecast is in range, and at or above its throttle limit, never gets full speed.
 7. When the model's process dies, it comes back with the same weights, and the daemon keeps going.
-8. A forecast from too few readings never raises a core's frequency.
+8. A forecast from too few readings never raises a core's frequency, and neither does moving a table to a new ladder.
 9. The order in which logs are read never changes which readings count.
 
 ## Other rules
@@ -22,7 +22,7 @@
 - While the model doesn't answer, cores keep their tables.
 - A core with no previous table counts as running at full speed.
 - A core's previous table is whatever its file holds. A core whose table is removed counts as new. If the file is damaged, the core counts as being on the slowest step, so a cool forecast from too few readings leaves the file as it is.
-- If the ladder has changed, a held core goes to the fastest step that isn't above its previous frequency. If there's none, it keeps its old table until it's released.
+- Tables are checked against the ladder before the weights are read, and moved after. So a start that fails for lack of weights changes no table.
 - A window is a core's latest readings by their times, from any logs, however far apart they are. Only the latest window of a backlog gets a forecast.
 - A table is never replaced by one that comes from older readings. A core whose readings stop keeps its table.
 - Readings and forecasts are rounded to a hundredth of a degree.

@@ -58,7 +58,8 @@ type Daemon {
   logs: Logs = Logs.new(),
   history: History = History.new(),
   changed_logs: Set<Text> = Set(),
-  due: Set<Core> = Set(),      // the cores that need a forecast
+  due: Set<Core>,              // the cores whose tables need updating
+  unmoved: Set<Core>,          // those whose tables may still be on another ladder
   unsaved: Set<Core> = Set(),  // those whose tables couldn't be read or saved
 }
   // Readings only change as the logs are read, and the policy never does.
@@ -67,14 +68,28 @@ type Daemon {
 
 // Runs until the task is canceled. `readable` is the model's access to the watched folder.
 pub fn run(setup: Setup, readable: grants.Readable) {
+  // No table is changed until they've all been checked against the ladder.
+  claim before Daemon.update_due_tables(_) { tables.check_ladder returned _ }
+
   folders = [HeldFolder("watched", setup.watched), HeldFolder("tables", setup.tables)]
+  unmoved = tables.check_ladder(setup.tables, setup.policy)
 
   // The watch begins before the first listing, so that no file can land unseen between the two.
   var watch = file_watch.watch_tree_filtered(setup.watched, [], skips_subfolders)
   candidates = weights.newest_first(setup.watched)
   choice = weights.choose(candidates, readable)
     else fail error.other("the watched folder has no usable weights*.json")
-  var daemon = Daemon { setup, candidates, choice, model: load_model(choice) }
+  var daemon = Daemon {
+    setup,
+    candidates,
+    choice,
+    model: load_model(choice),
+    due: unmoved,
+    unmoved,
+  }
+
+  // The tables are moved first, since a backlog of logs can take a while to read.
+  daemon.update_due_tables()
   daemon.notice_all_logs()
 
   var retry = Interval(retry_delay), survey = Interval(survey_delay)
@@ -181,7 +196,10 @@ fn Daemon.update_due_tables(edit self) {
   for core in replace(edit @due, Set()) {
     if tasks.is_canceled() { return }
     _ = @unsaved.swap_remove(core)
-    @update_table(core) catch e {
+    {
+      @move_table(core)
+      @update_table(core)
+    } catch e {
       if tasks.is_canceled() { return }
       match e {
         model.Problem(problem) => Log.line("{core}: keeping its table, since {problem}")
@@ -192,6 +210,12 @@ fn Daemon.update_due_tables(edit self) {
       }
     }
   }
+}
+
+fn Daemon.move_table(edit self, core: Core) {
+  if not @unmoved.has(core) { return }
+  tables.move_to_ladder(@setup.tables, @setup.policy, core)
+  _ = @unmoved.swap_remove(core)
 }
 
 fn Daemon.update_table(self, core: Core) {
@@ -213,7 +237,7 @@ fn Daemon.update_table(self, core: Core) {
   claim if succeeds and latest is not none { tables.update returned _ }
   claim if fails { Model.forecast failed _ or tables.update failed _ }
 
-  window = @history.by_core[core].window(@model.window_size) else return
+  window = @history.by_core.get(core)?.window(@model.window_size) else return
   forecast = @model.forecast(window.temperatures)
   tables.update(@setup.tables, @setup.policy, core, forecast, window)
 }

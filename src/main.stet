@@ -12,16 +12,28 @@ import ./policy { Policy }
 import ./readings
 import ./tables
 
-// Tables are only written by tables.update, and only from a forecast that wasn't discarded.
-claim never uses files except [files.read, io.make_folders, io.lock, tables.update]
+// A table is only written to move it to the ladder, or from a forecast that wasn't discarded.
+claim never uses files except [
+  files.read,
+  io.make_folders,
+  io.lock,
+  tables.move_to_ladder,
+  tables.update,
+]
+
 claim before tables.update(_, _, _, forecast, _) { last Model.forecast returned forecast }
 
-// The claims on these two methods cover every reading and every table, since there's no other way.
+// The claims on these two methods cover every reading and every forecast, since there's no other
+// way.
 claim never uses readings.History.add except [daemon.Daemon.read_changed_logs]
 claim never uses tables.update except [daemon.Daemon.update_table]
 
 // The ladder and the limits are the ones in the policy's file.
 claim before tables.update(_, used, _, _, _) {
+  any settings.json_file<Policy>(_) returned policy { identical(used, policy) }
+}
+
+claim before tables.move_to_ladder(_, used, _) {
   any settings.json_file<Policy>(_) returned policy { identical(used, policy) }
 }
 
@@ -67,7 +79,9 @@ fn main() -> u8 {
   (exit_code, _) = sockets.until_signal([:int, :term, :hup], 10s, () => {
     serve(setup, readable) catch e {
       // A signal makes the call that's in progress fail, which isn't worth reporting.
-      if not tasks.is_canceled() { return report(1, "{e}") }
+      if not tasks.is_canceled() {
+        return report(if e is tables.BelowLadder(_) { 2 } else { 1 }, "{e}")
+      }
     }
 
     u8(0)

@@ -508,6 +508,25 @@ test "a faster top step raises no core until it has a reading" with scenarios {
   })
 }
 
+test "a table that couldn't be moved is tried at its core's next reading, and holds up no other"
+    with scenarios {
+  in_lab(() => {
+    write_table("cpu0", 87, 2400)
+    write_file("out/cpu1.json", "damaged")
+    write_table("cpu2", 60, 3000)
+    set_ladder([1000, 1600, 2400])
+    main_host().edit_disk(disk => disk.denied = ["out/cpu0.json"])
+    _ = start_daemon()
+    main_host().edit_disk(disk => disk.denied = [])
+    expect read_file("out/cpu1.json") == "damaged" and mhz_of("cpu2") == 2400
+
+    // It's held at the step that it was moved to.
+    write_file("testdata/lab/1.csv", line("cpu0", 80, 1))
+    wait(1s)
+    expect table_of(:common) == :saved(80, 1600)
+  })
+}
+
 fn expect_refusal(ladder: [Int], core: Str, mhz: Int) {
   cores: [Str] = ["node1-cpu0", "node2-cpu0", "node3-cpu0", "node4-cpu0", "node5-cpu0"]
   before = files_of(cores)
@@ -746,5 +765,21 @@ test "whatever fails, a held core isn't raised, and a restart brings its table u
     wait(1s)
     _ = start_daemon()
     expect table_of(:common) == :saved(80, 1800)
+  })
+}
+
+test "whatever fails, a table is on the old ladder or the new one, and a restart moves it"
+    with scenarios {
+  in_lab(() => {
+    write_table("cpu0", 60, 3000)
+    set_ladder([1200, 2400, 3600])
+    main_host().run_function(() => io.sync_tree("."))
+
+    first = simulate(() => start_daemon())
+    expect table_of(:common) is :saved(60, 3000 | 2400)
+
+    stop(first)
+    _ = start_daemon()
+    expect table_of(:common) == :saved(60, 2400)
   })
 }

@@ -138,9 +138,7 @@ pub fn update(folder: Path, policy: Policy, core: Core, forecast: Celsius, windo
 
   previous_mhz = previous.mhz(policy)
   table = throttle.next_table(policy, policy.limits_for(core), previous_mhz, forecast)
-    else return Log.line(
-      "{core}: keeping its table, since every step is above its {previous_mhz} MHz"
-    )
+    else return report_below_ladder(core, previous_mhz)
 
   if window.is_padded and table.mhz > previous_mhz {
     return Log.line("{core}: keeping its table, since it has too few readings to be raised")
@@ -156,4 +154,84 @@ pub fn update(folder: Path, policy: Policy, core: Core, forecast: Celsius, windo
   if previous is not :saved(_) or table.mhz != previous_mhz {
     Log.line("{core}: {table.mhz} MHz for a forecast of {forecast} C")
   }
+}
+
+pub data BelowLadder { core: Core, mhz: Mhz }
+
+pub BelowLadder is Shown {
+  fn text(self) -> LogLine {
+    "{@core} is saved at {@mhz} MHz, below the ladder's slowest step: put that step back, or remove its table"
+  }
+}
+
+// Returns the cores whose tables are off the ladder, or may be since they can't be read.
+pub fn check_ladder(folder: Path, policy: Policy) -> Set<Core> {
+  // It fails for a core that's below the ladder, and passes over no other table that's off it.
+  claim if fails BelowLadder(_) {
+    last load returned previous and previous is :saved(was) and was.table.mhz < policy.slowest()
+  }
+
+  claim every load(_, core) returned previous {
+    if succeeds and previous is :saved(was) {
+      was.table.mhz >= policy.slowest() and (was.table.is_on_ladder(policy) or result.has(core))
+    }
+  }
+
+  var cores = Set<Core>()
+  for name in io.list_names(folder) {
+    core = Core.of(name.strip_suffix(".json") else continue) else continue
+
+    // Reading a named pipe could block the daemon forever.
+    if (io.stat(path_of(folder, core)) catch _ { none }) is some(stat) and stat.kind is not :file {
+      continue
+    }
+
+    previous = load(folder, core) catch _ {
+      cores.add(core)
+      continue
+    }
+
+    :saved(was) = previous else continue
+    if was.table.mhz < policy.slowest() { fail BelowLadder { core, mhz: was.table.mhz } }
+    if not was.table.is_on_ladder(policy) { cores.add(core) }
+  }
+
+  cores
+}
+
+pub fn move_to_ladder(folder: Path, policy: Policy, core: Core) {
+  claim never uses files except [files.read, save]
+
+  // Only a table that's off the ladder is replaced, and moved_to's claims are true of the new one.
+  claim before save(place, name, next) {
+    identical(place, folder)
+      and name == core
+      and last load(folder, core) returned previous
+      and previous is :saved(was)
+      and not was.table.is_on_ladder(policy)
+      and was.table.moved_to(policy, policy.limits_for(core)) == next.table
+      and next.latest_reading == was.latest_reading
+  }
+
+  // No table is left off the ladder, unless every step would raise its core.
+  claim if succeeds {
+    save returned _
+      or (last load(folder, core) returned previous
+        and if previous is :saved(was) {
+          was.table.is_on_ladder(policy) or was.table.mhz < policy.slowest()
+        })
+  }
+
+  claim if fails { load failed _ or save failed _ }
+
+  :saved(was) = load(folder, core) else return
+  if was.table.is_on_ladder(policy) { return }
+  table = was.table.moved_to(policy, policy.limits_for(core))
+    else return report_below_ladder(core, was.table.mhz)
+  save(folder, core, Saved { ..was, table })
+  Log.line("{core}: {table.mhz} MHz on the new ladder")
+}
+
+fn report_below_ladder(core: Core, mhz: Mhz) {
+  Log.line("{core}: keeping its table, since every step is above its {mhz} MHz")
 }

@@ -149,6 +149,41 @@ pub fn next_table(policy: Policy, limits: Limits, previous: Mhz, forecast: Celsi
   Table { forecast, mhz: mhz_at(bands, forecast), limits, bands }
 }
 
+pub fn Table.is_on_ladder(self, policy: Policy) -> Bool {
+  claim result
+    == (policy.ladder_mhz.has(@mhz) and every band in @bands { policy.ladder_mhz.has(band.mhz) })
+
+  @bands.all(band => policy.ladder_mhz.has(band.mhz))
+}
+
+// Returns the table for the same forecast under another policy, or none if that would raise the
+// core.
+pub fn Table.moved_to(self, policy: Policy, limits: Limits) -> Table? {
+  claim (result is none) == (@mhz < policy.slowest())
+  claim if result is some(moved) {
+    moved.is_on_ladder(policy) and moved.forecast == @forecast and moved.limits == limits
+  }
+
+  // It gets the fastest step that's above neither its frequency nor what its heat allows.
+  claim if result is some(moved) {
+    moved.mhz <= @mhz
+      and (@forecast < limits.throttle or moved.mhz <= hot_step(policy, limits, @forecast))
+      and every step in policy.ladder_mhz {
+        step <= moved.mhz
+          or step > @mhz
+          or (@forecast >= limits.throttle and step > hot_step(policy, limits, @forecast))
+      }
+  }
+
+  held = try policy.ladder_mhz.last_where(step => step <= @mhz)
+  next = try next_table(policy, limits, held, @forecast)
+  if next.mhz <= held { return next }
+
+  // The forecast is below the release limit, but it takes a new one to release the core.
+  bands = next.bands.map(band => Band { ..band, mhz: min(band.mhz, held) })
+  Table { ..next, mhz: held, bands }
+}
+
 // Of two forecasts for the same core, the hotter one never leaves it on a higher step. A core that
 // gets no new table stays at `previous`.
 pub proof fn hotter_never_leads_to_faster(

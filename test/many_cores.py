@@ -21,18 +21,36 @@ for hour in range(HOURS):
             for core in range(CORES):
                 log.write(f"cpu{core},{60 + core % 40 + hour},2020-01-01T{hour:02}:{minute:02}:00Z\n")
 
-arguments = "--watch lab --tables out --policy policy.json".split()
-daemon = subprocess.Popen([os.environ["PROGRAM"], *arguments], stderr=open("log", "w"))
-try:
-    deadline = time.monotonic() + 300
-    while Path("log").read_text().count("MHz") < CORES:
-        assert daemon.poll() is None and time.monotonic() < deadline, Path("log").read_text()[-1000:]
-        time.sleep(0.2)
-finally:
-    daemon.kill()
 
-for core in range(CORES):
-    table = json.loads(Path(f"out/cpu{core}.json").read_text())["table"]
-    forecast = 60 + core % 40 + HOURS - 1
-    steps_down = sum(forecast >= limit for limit in (85, 90, 95))
-    assert (table["forecast"], table["mhz"]) == (forecast, LADDER[-1 - steps_down]), (core, table)
+def run_until(message):
+    """Runs the daemon until it has logged this for every core."""
+    arguments = "--watch lab --tables out --policy policy.json".split()
+    daemon = subprocess.Popen([os.environ["PROGRAM"], *arguments], stderr=open("log", "w"))
+    try:
+        deadline = time.monotonic() + 300
+        while Path("log").read_text().count(message) < CORES:
+            assert daemon.poll() is None and time.monotonic() < deadline, Path("log").read_text()[-1000:]
+            time.sleep(0.2)
+    finally:
+        daemon.kill()
+        daemon.wait()
+
+
+def check_tables(ladder):
+    for core in range(CORES):
+        table = json.loads(Path(f"out/cpu{core}.json").read_text())["table"]
+        forecast = 60 + core % 40 + HOURS - 1
+        steps_down = sum(forecast >= limit for limit in (85, 90, 95))
+        assert (table["forecast"], table["mhz"]) == (forecast, ladder[-1 - steps_down]), (core, table)
+
+
+run_until("MHz")
+check_tables(LADDER)
+
+# Every step is lowered, and there are no readings left.
+for log in Path("lab").glob("*.csv"):
+    log.unlink()
+slower = [step - 100 for step in LADDER]
+Path("policy.json").write_text(json.dumps({**policy, "ladder_mhz": slower}))
+run_until("on the new ladder")
+check_tables(slower)

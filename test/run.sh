@@ -23,12 +23,12 @@ add_reading() {
   echo "cpu0,$1,2020-01-01T00:$minute:00Z" >&3
 }
 
-mkdir lab
+mkdir lab out
 cat > policy.json <<'END'
 {"ladder_mhz": [1200, 1800, 2400, 3000], "band_width": 5, "limits": {"release": 75, "throttle": 85}}
 END
 echo '{"intercept": 1, "coefficients": [-1, 2]}' > lab/weights-1.json
-mkfifo lab/pipe.csv lab/weights-pipe.json
+mkfifo lab/pipe.csv lab/weights-pipe.json out/pipe.json
 
 "$PROGRAM" --watch lab --tables out --policy policy.json 2> log &
 daemon=$!
