@@ -7,8 +7,8 @@ import json
 import sim
 import unix
 import server/scenarios {
-  CommandResult, HostProcess, main_host, read_file, remove_file, run_command, set_disk_fault,
-  start_command, wait, write_file,
+  CommandResult, HostProcess, main_host, move_clock, read_file, remove_file, run_command,
+  set_disk_fault, start_command, wait, write_file,
 }
 import ./policy { Limits, Mhz }
 import ./ridge { Ridge }
@@ -568,6 +568,37 @@ test "it doesn't start if a core is below the ladder, whatever its table's date"
   in_lab(() => {
     write_table("node5-cpu0", 95, 1200, year: 2099)
     expect_refusal([1800, 2400, 3000], "node5-cpu0", 1200)
+  })
+}
+
+fn daemon_time() -> Moment {
+  Moment.from_seconds(main_host().run_function(() => Clock.now()).seconds())
+}
+
+test "a table that's dated far ahead doesn't hold back a reading, but still holds its step"
+    with scenarios {
+  in_lab(() => {
+    write_table("a", 50, 3000, year: 2099)
+    write_table("b", 95, 1200, year: 2099)
+    _ = start_daemon()
+    taken = daemon_time() - 1m
+    land("1.csv", "a,95,{taken}\nb,80,{taken}\n")
+    expect forecast_of("a") == 95 and mhz_of("a") == 1200
+    expect forecast_of("b") == 80 and mhz_of("b") == 1200
+    expect saved_of("a")?.latest_reading == taken and saved_of("b")?.latest_reading == taken
+  })
+}
+
+test "a reading from before the clock was put right doesn't hold back a newer one" with scenarios {
+  in_lab(() => {
+    move_clock(24h)
+    _ = start_daemon()
+    land("1.csv", "cpu0,50,{daemon_time()}\n")
+    expect table_of(:common) == :saved(50, 3000)
+
+    move_clock(-24h)
+    land("2.csv", "cpu0,95,{daemon_time()}\n")
+    expect table_of(:common) == :saved(95, 1200)
   })
 }
 
