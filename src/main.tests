@@ -716,6 +716,49 @@ test "the daemon agrees with a plain model" (events: Events) with scenarios {
   })
 }
 
+type Minutes = Int where -12 <= it <= 12
+
+// The clock is set, the daemon may be restarted without its logs, and then the core has a reading.
+data Tick { clock_error: Minutes, restarts: Bool, celsius: Temperature }
+
+test "however the clock is set, only a time up to 5 minutes ahead holds back a reading" (
+  ticks: [Tick; 6],
+  follows_trend: Bool,
+) with scenarios {
+  sim.allow_panics(ticks.size)
+  in_lab(() => {
+    if follows_trend { land("weights-trend.json", "-") }
+    var daemon = start_daemon(), clock_error = 0
+    var plain = PlainCore {}, window = List<(Moment, Int)>()
+    for index, tick in ticks {
+      move_clock(1m * (tick.clock_error - clock_error))
+      clock_error = tick.clock_error
+      if tick.restarts {
+        stop(daemon)
+        for earlier in 0..index { write_file("testdata/lab/{earlier}.csv", "") }
+        window.clear()
+        daemon = start_daemon()
+      }
+
+      now = daemon_time()
+      dated = saved_of("cpu0")?.latest_reading else now
+      land("{index}.csv", "cpu0,{tick.celsius},{now}\n")
+
+      before = copy window
+      window.retain(((time, _)) => time <= now + 5m)
+      window.push((now, tick.celsius))
+      window = window.sorted().chunks_by(((time, _)) => time).map(tied => tied[tied.size - 1])
+      window = copy window.last_items(if follows_trend { 2 } else { 1 })
+      if window != before and not (window[window.size - 1].0 < dated <= now + 5m) {
+        plain.readings = window.map(((_, celsius)) => celsius)
+        plain.update(:common, follows_trend)
+      }
+
+      expect table_of(:common) == plain.table
+    }
+  })
+}
+
 // Which of the steps from 1000 to 6000 MHz a ladder has.
 type Rungs = [Bool; 6] where it.count(has_step => has_step) >= 2
 
