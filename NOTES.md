@@ -2,7 +2,7 @@
 
 ## Open questions
 - **Should a reading still count after a restart, if no log has it any more?** It doesn't, since a table holds no readings. So if the hotter of two with the same time is removed or edited out of its log, a restart goes by the cooler, and can release the core. The alternative is to save each core's window in its table.
-- **What if a clock was ahead, and is put right?** The wrong times still count as the latest, so a hot core can stay at full speed until the right time catches up. That's up to 5 minutes for a server's clock. If the daemon's was ahead too, it's as long as the error, unless the daemon is restarted without those logs and tables. A line that was skipped for being in the future also counts if its log is read again later, and can release a hot core. The alternative is to let older readings lower a frequency, and to refuse any that's later than its log's own time.
+- **Should old logs be able to release a core whose table is dated far ahead?** They can. Such a table's date says nothing about which readings are newer, so any that are read replace it, even cool ones from before the clock went wrong. It takes those logs being read again, as at a restart, before the core has a rightly dated reading. The alternative is to let such a table only be lowered at first.
 - **What if a table that couldn't be read at the start turns out to be below the ladder?** Moving it would raise its core, and exiting would leave every other core unwatched. So it's logged, and it keeps its old frequency until the core is released, or the next start refuses it. There, rules 3 and 8 come before rule 1.
 
 ## Rules that must always hold
@@ -24,7 +24,10 @@
 - A core's previous table is whatever its file holds. A core whose table is removed counts as new. If the file is damaged, the core counts as being on the slowest step, so a cool forecast from too few readings leaves the file as it is.
 - Tables are checked against the ladder before the weights are read, and moved after. So a start that fails for lack of weights changes no table.
 - A window is a core's latest readings by their times, from any logs, however far apart they are. Only the latest window of a backlog gets a forecast.
-- A table is never replaced by one that comes from older readings. A core whose readings stop keeps its table.
+- A table is never replaced by one that comes from older readings, unless it's dated more than 5 minutes ahead of the daemon's clock. A core whose readings stop keeps its table.
+- After a clock is put right, a core may follow the wrong times for up to 5 minutes.
+- Putting the daemon's clock right doesn't have the logs read again, since old cool readings could release a hot core. Each core's next reading brings its table up to date, from a window that leaves out the wrong times and any readings that they had crowded out.
+- A line that was skipped for being too far ahead counts if its log is read again once it no longer is.
 - Readings and forecasts are rounded to a hundredth of a degree.
 - A log's line is skipped and reported if it's malformed, over 4 KB long, outside the sensor's range, or more than 5 minutes ahead of the daemon's clock. A last line that could still grow into a reading isn't reported until it has its newline.
 - A log that can't be read is tried again when it next changes, and every 30 seconds.

@@ -54,6 +54,8 @@ The forecast is the intercept plus each coefficient times one of the core's late
       }
     }
 
+**If a clock was wrong,** a time more than 5 minutes ahead of the daemon's clock never holds back newer readings, whether it's in a saved table or in a reading that was taken earlier. Such a table's frequency still counts as the previous one. A time that's less far ahead is believed, so after a clock is put right, a core may follow the wrong times for up to 5 minutes.
+
 **After a change of ladder,** the daemon won't start if a core is saved below the slowest step. It names the core and changes no table, so put that step back or remove that table. Otherwise it moves each table that has any frequency off the ladder, even if its core has no readings. The core gets the fastest step that's above neither its saved frequency nor what the new policy allows for its saved forecast. The table gets the policy's limits, and keeps its forecast and its reading time. A cool core that this leaves below the top step has no faster band either, until a new forecast releases it. Other tables and damaged files are left alone, and a table that can't be read or saved is tried again later.
 
 ## What's proved
@@ -63,13 +65,13 @@ The forecast is the intercept plus each coefficient times one of the core's late
 - Unless a core's forecast is below its release limit and comes from a full window, it's never saved at a higher frequency than its file had. If that file is damaged, it counts as the slowest step. A file that can't be read isn't taken for a missing one.
 - A forecast saves a core at just the step that the policy's rows above give. So it's never saved at full speed at or above its throttle limit, and always is below its release limit. No band from the release limit up is faster than that step. That each band has just the step that the next forecast would get is only tested.
 - Moving a table never raises its core, gives it just the step described above, and keeps its forecast and its reading time. Only a table that's off the ladder is moved, and nothing is saved if one that was read at the start is below the ladder. That every table is found, and moved even if it takes another try, is only tested.
-- A saved table reads back the same, as long as its file has the bytes that were written. It's never replaced by one whose latest reading is older, unless the file has been damaged or removed.
+- A saved table reads back the same, as long as its file has the bytes that were written. It's never replaced by one whose latest reading is older, unless the file has been damaged or removed, or is dated more than 5 minutes ahead.
 
 **The forecasts**
-- Each reading that's parsed goes to the core that the parser named, and to no other. It's kept unless a hotter one has the same time, or the core has a full window of later ones. Finding a log's lines and parsing them are only tested, and so is that their order doesn't matter.
+- Each reading that's parsed goes to the core that the parser named, and to no other. It's kept unless a hotter one has the same time, the core has a full window of later ones, or the clock goes back to more than 5 minutes before it. A reading that far ahead is in no window, and crowds out none that's read from then on. Finding a log's lines and parsing them are only tested, and so is that their order doesn't matter.
 - Python is given the latest window of one core's readings, oldest first and padded with the oldest if there are too few, and the forecast goes to that core's table.
 - Unless it's being moved to a new ladder, a table is only saved for a forecast that Python has just returned, and that passed the check below. Converting temperatures to and from Python's numbers is only tested, on every hundredth of a degree.
-- Short of a disk error, a forecast that isn't discarded is saved unless it would raise the core from too few readings, or the file already has that very table, comes from later readings, or holds the core below the whole ladder. That every new reading leads to such a forecast is only tested.
+- Short of a disk error, a forecast that isn't discarded is saved unless it would raise the core from too few readings, or the file already has that very table, comes from later readings that are at most 5 minutes ahead, or holds the core below the whole ladder. That every new reading leads to such a forecast is only tested.
 
 None of this says that a hot core gets a new table. Without one it keeps its frequency, and NOTES.md lists the ways that can happen.
 

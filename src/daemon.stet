@@ -172,8 +172,9 @@ fn Daemon.notice_all_logs(edit self) {
 
 fn Daemon.read_changed_logs(edit self) {
   // Each reading that's parsed is added under the core that its line names, and nothing else is.
-  claim before History.add(_, core, reading, capacity) {
+  claim before History.add(_, core, reading, capacity, now) {
     capacity == old @model.window_size
+      and last Clock.now returned now
       and last readings.parse returned parsed
       and parsed == (core, reading)
   }
@@ -183,8 +184,9 @@ fn Daemon.read_changed_logs(edit self) {
   }
 
   for name in replace(edit @changed_logs, Set()) {
-    @logs.read_new(@setup.watched, name, (core, reading) => {
-      if @history.add(core, reading, @model.window_size) { @due.add(core) }
+    now = Clock.now()
+    @logs.read_new(@setup.watched, name, now, (core, reading) => {
+      if @history.add(core, reading, @model.window_size, now) { @due.add(core) }
     }) catch e {
       if tasks.is_canceled() { return }
       Log.line("a log can't be read: {e}")
@@ -198,7 +200,7 @@ fn Daemon.update_due_tables(edit self) {
     _ = @unsaved.swap_remove(core)
     {
       @move_table(core)
-      @update_table(core)
+      @update_table(core, Clock.now())
     } catch e {
       if tasks.is_canceled() { return }
       match e {
@@ -218,17 +220,18 @@ fn Daemon.move_table(edit self, core: Core) {
   _ = @unmoved.swap_remove(core)
 }
 
-fn Daemon.update_table(self, core: Core) {
+fn Daemon.update_table(self, core: Core, now: Moment) {
   // A core's table comes from the one forecast that's made of its own latest window.
-  spec latest = @history.by_core.get(core)?.window(@model.window_size)
+  spec latest = @history.by_core.get(core)?.window(@model.window_size, now)
   claim Model.forecast.calls.size <= 1
   claim before Model.forecast(_, temperatures) {
     latest is some(own) and temperatures == own.temperatures
   }
 
-  claim before tables.update(folder, policy, name, forecast, source) {
+  claim before tables.update(folder, policy, name, forecast, source, time) {
     name == core
       and latest == source
+      and time == now
       and last Model.forecast returned forecast
       and identical(folder, @setup.tables)
       and identical(policy, @setup.policy)
@@ -237,7 +240,7 @@ fn Daemon.update_table(self, core: Core) {
   claim if succeeds and latest is not none { tables.update returned _ }
   claim if fails { Model.forecast failed _ or tables.update failed _ }
 
-  window = @history.by_core.get(core)?.window(@model.window_size) else return
+  window = @history.by_core.get(core)?.window(@model.window_size, now) else return
   forecast = @model.forecast(window.temperatures)
-  tables.update(@setup.tables, @setup.policy, core, forecast, window)
+  tables.update(@setup.tables, @setup.policy, core, forecast, window, now)
 }

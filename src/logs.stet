@@ -87,7 +87,7 @@ pub fn Logs.out_of_date(self, folder: Path) -> List<Text> {
 }
 
 // Passes on a log's new readings, and reports its bad lines. A reading may be passed on twice.
-pub fn Logs.read_new(edit self, folder: Path, name: Str, add: fn(Core, Reading)) {
+pub fn Logs.read_new(edit self, folder: Path, name: Str, now: Moment, add: fn(Core, Reading)) {
   path: Path = "{folder}/{name}"
 
   // Reading a named pipe could block the daemon forever.
@@ -98,7 +98,6 @@ pub fn Logs.read_new(edit self, folder: Path, name: Str, add: fn(Core, Reading))
   var (place, tail) = @bookmarks.get(name)?.find_in(file, stat) else (Place {}, List<u8>())
   var at = place.offset, skipped = Skipped { last: place.last_skipped }
   began_at = at
-  now = Clock.now()
   while tasks.yield_now() and file.next_at(edit at) is some(chunk) {
     tail = concat([tail.last_items(max(tail_bytes - chunk.size, 0)), chunk.last_items(tail_bytes)])
     place.pass(chunk, (line_number, line) => {

@@ -11,7 +11,7 @@ fn Logs.see(edit self, contents: Str) -> List<Int> {
   io.make_folders("lab")
   io.save("lab/a.csv", contents)
   var seen = List<Int>()
-  @read_new("lab", "a.csv", (_, reading) => seen.push(reading.celsius.to_int(:down)))
+  @read_new("lab", "a.csv", Clock.now(), (_, reading) => seen.push(reading.celsius.to_int(:down)))
   seen
 }
 
@@ -97,7 +97,12 @@ test "a line that's too long is skipped, and no part of it is taken for a readin
 test "a log that's gone, or is a folder, has no readings" {
   var logs = Logs.new()
   io.make_folders("lab/folder.csv")
-  logs.read_new("lab", each("gone.csv", "folder.csv"), (_, _) => panic("there's no reading"))
+  logs.read_new(
+    "lab",
+    each("gone.csv", "folder.csv"),
+    Clock.now(),
+    (_, _) => panic("there's no reading"),
+  )
 }
 
 type Temperature = Int where 10 <= it <= 99
@@ -146,7 +151,12 @@ test "however a log changes, what was last read of each line is what it says now
       overwrite_log(log_of(lines))
     }
 
-    logs.read_new("lab", "a.csv", (core, reading) => seen[core] = reading.celsius.to_int(:down))
+    logs.read_new(
+      "lab",
+      "a.csv",
+      Clock.now(),
+      (core, reading) => seen[core] = reading.celsius.to_int(:down),
+    )
     for position, celsius in lines { expect seen.get("{position}") == celsius }
   }
 }
@@ -157,7 +167,12 @@ test "a log whose size is set before it's written is read as it's filled in" {
   growth = each(0, 10_000)
   for written, text in ["", line(50), line(50) + line(51)] {
     overwrite_log(text + "\u{0}".repeat(10_000 + written * growth - text.size))
-    logs.read_new("lab", "a.csv", (_, reading) => seen.push(reading.celsius.to_int(:down)))
+    logs.read_new(
+      "lab",
+      "a.csv",
+      Clock.now(),
+      (_, reading) => seen.push(reading.celsius.to_int(:down)),
+    )
   }
 
   expect seen.has(50) and seen.last() == 51 and Log.lines.is_empty()

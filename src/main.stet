@@ -21,7 +21,7 @@ claim never uses files except [
   tables.update,
 ]
 
-claim before tables.update(_, _, _, forecast, _) { last Model.forecast returned forecast }
+claim before tables.update(_, _, _, forecast, _, _) { last Model.forecast returned forecast }
 
 // The claims on these two methods cover every reading and every forecast, since there's no other
 // way.
@@ -29,7 +29,7 @@ claim never uses readings.History.add except [daemon.Daemon.read_changed_logs]
 claim never uses tables.update except [daemon.Daemon.update_table]
 
 // The ladder and the limits are the ones in the policy's file.
-claim before tables.update(_, used, _, _, _) {
+claim before tables.update(_, used, _, _, _, _) {
   any settings.json_file<Policy>(_) returned policy { identical(used, policy) }
 }
 

@@ -13,8 +13,14 @@ const byte_order_mark = "\u{feff}"
 // This is many times what a reading takes.
 pub const max_line_bytes = 4096
 
-// A reading from the far future would stay in its core's window until then.
 const max_clock_skew = 5m
+
+// Such a time comes from a wrong clock. Trusting it would hold back every reading until then.
+pub fn is_far_ahead(moment: Moment, now: Moment) -> Bool {
+  claim result == (moment > now + 5m)
+
+  moment > now + max_clock_skew
+}
 
 pub table BadLine | message: LogLine {
   too_long        | "the line is too long"
@@ -45,7 +51,7 @@ pub fn parse(line: [u8], now: Moment) -> (Core, Reading)? {
   degrees = number.trim().to_float() else fail BadLine.bad_temperature
   if not sensor.can_read(degrees) { fail BadLine.bad_temperature }
   taken = parse_time(timestamp.trim()) else fail BadLine.bad_time
-  if taken > now + max_clock_skew { fail BadLine.in_the_future }
+  if is_far_ahead(taken, now) { fail BadLine.in_the_future }
   (core, Reading { celsius: sensor.from_float(degrees), time: taken })
 }
 
@@ -74,6 +80,25 @@ spec fn Recent.accounts_for(self, reading: Reading, size: Size) -> Bool {
 
 fn Recent.new() -> Recent { Recent {} }
 
+// Leaves out the readings that are far ahead, as they can be once the clock has been put right.
+fn Recent.credible(self, now: Moment) -> [Reading] {
+  claim result.size <= @readings.size and result == @readings[..result.size]
+  claim every i in 0..@readings.size { (i >= result.size) == is_far_ahead(@readings[i].time, now) }
+
+  if not is_far_ahead(@readings.last()?.time else now, now) { return @readings }
+  @readings[..@readings.partition_point(kept => not is_far_ahead(kept.time, now))]
+}
+
+// Returns whether there were any.
+fn Recent.forget_far_ahead(edit self, now: Moment) -> Bool {
+  claim @readings == (old self).credible(now)
+  claim result == (@readings.size < old @readings.size)
+
+  size = @readings.size
+  @readings.truncate(@credible(now).size)
+  @readings.size < size
+}
+
 // Keeps at most `capacity` readings, and returns whether they changed. Of two with the same time,
 // the hotter is kept.
 fn Recent.add(edit self, reading: Reading, capacity: Size) -> Bool {
@@ -101,19 +126,20 @@ fn Recent.add(edit self, reading: Reading, capacity: Size) -> Bool {
 
 pub data Window { temperatures: List<Celsius>, ends: Moment, is_padded: Bool }
 
-// Returns the latest `size` readings. If there are too few, it's padded with the oldest.
-pub fn Recent.window(self, size: Size) -> Window? {
-  claim (result is not none) == (size > 0 and @readings.size > 0)
+// Returns the latest `size` credible readings. If there are too few, it's padded with the oldest.
+pub fn Recent.window(self, size: Size, now: Moment) -> Window? {
+  spec usable = @credible(now)
+  claim (result is not none) == (size > 0 and usable.size > 0)
   claim if result is some(window) {
-    window.ends == @readings[@readings.size - 1].time
-      and window.is_padded == (@readings.size < size)
+    window.ends == usable[usable.size - 1].time
+      and window.is_padded == (usable.size < size)
       and window.temperatures.size == size
       and every i in 0..size {
-        window.temperatures[i] == @readings[max(@readings.size - size + i, 0)].celsius
+        window.temperatures[i] == usable[max(usable.size - size + i, 0)].celsius
       }
   }
 
-  latest = @readings.last_items(size)
+  latest = @credible(now).last_items(size)
   padding = List.filled(size - latest.size, (try latest.first()).celsius)
   Window {
     temperatures: padding + latest.map(reading => reading.celsius),
@@ -131,20 +157,27 @@ spec fn History.readings_of(self, core: Core) -> [Reading] {
   if @by_core.get(core) is some(recent) { recent.readings } else { [] }
 }
 
-// Adds the reading as `Recent.add` does, and returns whether its core's readings changed.
-pub fn History.add(edit self, core: Core, reading: Reading, capacity: Size) -> Bool {
+// Forgets the core's readings that are far ahead, and then adds this one as `Recent.add` does.
+// Returns whether the core's readings changed.
+pub fn History.add(edit self, core: Core, reading: Reading, capacity: Size, now: Moment) -> Bool {
+  require not is_far_ahead(reading.time, now)
   spec before = (old self).readings_of(core)
   claim result == (@readings_of(core) != before)
 
   // The reading goes to its own core, and to no other.
   claim @by_core.get(core) is some(recent)
     and recent.accounts_for(reading, capacity)
-    and every had in before { recent.accounts_for(had, capacity) }
+    and every had in before {
+      is_far_ahead(had.time, now) or recent.accounts_for(had, capacity)
+    }
 
   claim every kept in @readings_of(core) { kept == reading or before.has(kept) }
+  claim every kept in @readings_of(core) { not is_far_ahead(kept.time, now) }
   claim every other: Core {
     other == core or @by_core.get(other) == (old @by_core).get(other)
   }
 
-  @by_core.get_or_insert(core, Recent.new()).add(reading, capacity)
+  edit recent = @by_core.get_or_insert(core, Recent.new())
+  has_forgotten = recent.forget_far_ahead(now)
+  recent.add(reading, capacity) or has_forgotten
 }

@@ -42,10 +42,10 @@ test "the window has the latest readings, in whatever order they came" (
 
   seconds = by_second.keys().sorted()
   if seconds.is_empty() {
-    expect recent.window(capacity) is none
+    expect recent.window(capacity, noon) is none
   } else {
     padded = List.filled(capacity, seconds[0]) + seconds
-    expect recent.window(capacity) == Window {
+    expect recent.window(capacity, noon) == Window {
       temperatures: padded.last_items(capacity).map(second => by_second[second]),
       ends: noon + 1s * seconds[seconds.size - 1],
       is_padded: seconds.size < capacity,
@@ -73,4 +73,15 @@ test "neither the order of readings nor reading them again changes which ones co
   var shuffled = arrivals + arrivals, rng = random.new(seed)
   rng.shuffle(edit shuffled)
   expect kept_of(shuffled, capacity) == kept_of(arrivals, capacity)
+}
+
+test "a reading that's far ahead is in no window, even before its core has another" {
+  var history = History.new()
+  for (celsius, minute) in [(95, 0), (60, 5), (50, 6)] {
+    reading = Reading { celsius: Celsius(celsius), time: noon + 1m * minute }
+    _ = history.add("cpu0", reading, 3, noon + 1h)
+  }
+
+  expect history.by_core["cpu0"].window(2, noon)?.temperatures == [95, 60]
+  expect history.by_core["cpu0"].window(2, noon - 6m) is none
 }

@@ -65,7 +65,14 @@ fn Previous.mhz(self, policy: Policy) -> Mhz {
 }
 
 // Saves the core's next table, given a forecast from this window of its readings.
-pub fn update(folder: Path, policy: Policy, core: Core, forecast: Celsius, window: Window) {
+pub fn update(
+  folder: Path,
+  policy: Policy,
+  core: Core,
+  forecast: Celsius,
+  window: Window,
+  now: Moment,
+) {
   claim never uses files except [files.read, save]
   claim before save(place, name, next) {
     identical(place, folder)
@@ -102,16 +109,18 @@ pub fn update(folder: Path, policy: Policy, core: Core, forecast: Celsius, windo
       and (forecast >= next.table.limits.release or next.table.mhz == policy.fastest())
   }
 
-  // A table is never replaced by one from older readings.
+  // A table is never replaced by one from older readings, unless its date is far ahead.
   claim before save(_, _, next) {
     next.latest_reading == window.ends
       and last load(folder, core) returned previous
-      and if previous is :saved(was) { was.latest_reading <= window.ends }
+      and if previous is :saved(was) {
+        was.latest_reading <= window.ends or was.latest_reading > now + 5m
+      }
   }
 
   // No forecast is dropped. The file is only left alone if a padded window would raise the core, or
-  // the file already has this very table from these readings, comes from later readings, or holds
-  // the core below the whole ladder.
+  // the file already has this very table from these readings, comes from later readings that
+  // aren't far ahead, or holds the core below the whole ladder.
   claim if succeeds {
     save returned _
       or (last load(folder, core) returned previous
@@ -123,7 +132,7 @@ pub fn update(folder: Path, policy: Policy, core: Core, forecast: Celsius, windo
         and ((was.latest_reading == window.ends
             and throttle.next_table(policy, policy.limits_for(core), was.table.mhz, forecast)
               == was.table)
-          or window.ends < was.latest_reading
+          or window.ends < was.latest_reading <= now + 5m
           or (was.table.mhz < policy.slowest() and forecast >= policy.limits_for(core).release)))
   }
 
@@ -132,7 +141,9 @@ pub fn update(folder: Path, policy: Policy, core: Core, forecast: Celsius, windo
   previous = load(folder, core)
 
   // Old logs are read again after a restart, and their cool readings mustn't release a hot core.
-  if previous is :saved(was) and window.ends < was.latest_reading {
+  if previous is :saved(was)
+      and window.ends < was.latest_reading
+      and not readings.is_far_ahead(was.latest_reading, now) {
     return Log.line("{core}: keeping its table, which comes from later readings")
   }
 

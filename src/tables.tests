@@ -10,6 +10,8 @@ const lab = Policy {
   limits: Limits { release: 75, throttle: 85 },
 }
 
+const now = Moment.epoch() + 1h
+
 fn saved_mhz() -> Int? {
   :saved(saved) = load("out", "cpu0") else return none
   saved.table.mhz
@@ -23,7 +25,7 @@ fn mhz_after(
 ) -> Int? {
   io.make_folders("out")
   window = Window { temperatures: [forecast], ends: Moment.epoch() + 1m * minute, is_padded }
-  update("out", policy, "cpu0", forecast, window)
+  update("out", policy, "cpu0", forecast, window, now)
   saved_mhz()
 }
 
@@ -35,6 +37,11 @@ test "each table follows from the one in the file, and changes of step are logge
 
 test "older readings don't replace a table, but a new forecast from the same ones does" {
   expect mhz_after(91, 2) == 1800 and mhz_after(50, 1) == 1800 and mhz_after(50, 2) == 3000
+}
+
+test "a table holds back older readings only if it's at most 5 minutes ahead of the clock" {
+  expect mhz_after(50, 66) == 3000 and mhz_after(86, 60) == 2400
+  expect mhz_after(86, 65) == 2400 and mhz_after(91, 60) == 2400
 }
 
 test "an unchanged forecast still brings a table up to its readings and its ladder" {
