@@ -61,7 +61,7 @@ The forecast is the intercept plus each coefficient times one of the core's late
 ## What's proved
 **The tables**
 - Every frequency in a table that the daemon saves is a step of the ladder in the policy that it read.
-- A hotter forecast never gets a higher step than a cooler one. That's so of the bands in any table, and of any two forecasts for a core that start from the same previous frequency.
+- A hotter forecast never gets a higher step than a cooler one. That's so of the bands in any table, and of any two forecasts from full windows, for a core that starts from the same previous frequency.
 - Unless a core's forecast is below its release limit and comes from a full window, it's never saved at a higher frequency than its file had. If that file is damaged, it counts as the slowest step. A file that can't be read isn't taken for a missing one.
 - A forecast saves a core at just the step that the policy's rows above give. So it's never saved at full speed at or above its throttle limit, and always is below its release limit. No band from the release limit up is faster than that step. That each band has just the step that the next forecast would get is only tested.
 - Moving a table never raises its core, gives it just the step described above, and keeps its forecast and its reading time. Only a table that's off the ladder is moved, and nothing is saved if one that was read at the start is below the ladder. That every table is found, and moved even if it takes another try, is only tested.

@@ -68,9 +68,6 @@ type Daemon {
 
 // Runs until the task is canceled. `readable` is the model's access to the watched folder.
 pub fn run(setup: Setup, readable: grants.Readable) {
-  // No table is changed until they've all been checked against the ladder.
-  claim before Daemon.update_due_tables(_) { tables.check_ladder returned _ }
-
   folders = [HeldFolder("watched", setup.watched), HeldFolder("tables", setup.tables)]
   unmoved = tables.check_ladder(setup.tables, setup.policy)
 
@@ -195,6 +192,8 @@ fn Daemon.read_changed_logs(edit self) {
 }
 
 fn Daemon.update_due_tables(edit self) {
+  claim before Daemon.update_table(_, _, now) { last Clock.now returned now }
+
   for core in replace(edit @due, Set()) {
     if tasks.is_canceled() { return }
     _ = @unsaved.swap_remove(core)

@@ -37,6 +37,13 @@ claim before tables.move_to_ladder(_, used, _) {
   any settings.json_file<Policy>(_) returned policy { identical(used, policy) }
 }
 
+// No table is changed until they've all been checked against the ladder.
+claim before tables.move_to_ladder(folder, used, _) { tables.check_ladder(folder, used) returned _ }
+
+claim before tables.update(folder, used, _, _, _, _) {
+  tables.check_ladder(folder, used) returned _
+}
+
 // Watches a folder of sensor logs, and keeps a throttle table for each core from its forecast
 // temperature.
 data Options {
