@@ -1,9 +1,7 @@
 # Notes
 
 ## Open questions
-- **Should a reading still count after a restart, if no log has it any more?** It doesn't, since a table holds no readings. So if the hotter of two with the same time is removed or edited out of its log, a restart goes by the cooler, and can release the core. The alternative is to save each core's window in its table.
-- **Should old logs be able to release a core whose table is dated far ahead?** They can. Such a table's date says nothing about which readings are newer, so any that are read replace it, even cool ones from before the clock went wrong. It takes those logs being read again, as at a restart, before the core has a rightly dated reading. The alternative is to let such a table only be lowered at first.
-- **What if a table that couldn't be read at the start turns out to be below the ladder?** Moving it would raise its core, and exiting would leave every other core unwatched. So it's logged, and it keeps its old frequency until the core is released, or the next start refuses it. There, rules 3 and 8 come before rule 1.
+None.
 
 ## Rules that must always hold
 1. Every frequency in a table is a step of the ladder. Once the daemon has started, that's so of every table that it could read and save.
@@ -15,6 +13,9 @@
 7. When the model's process dies, it comes back with the same weights, and the daemon keeps going.
 8. A forecast from too few readings never raises a core's frequency, and neither does moving a table to a new ladder.
 9. The order in which logs are read never changes which readings count.
+10. A check never exits with 0 if a core that it covers has an alarm, or a log couldn't be read.
+11. A check creates and changes nothing in either folder, and never keeps a daemon from starting or working.
+12. Each forecast that a check makes is the one that a newly started daemon would make from the same files.
 
 ## Other rules
 - The sensor's range is -40 to 125 °C. A forecast above it is discarded and logged, so the core keeps its table even at full speed.
@@ -23,8 +24,11 @@
 - A core with no previous table counts as running at full speed.
 - A core's previous table is whatever its file holds. A core whose table is removed counts as new. If the file is damaged, the core counts as being on the slowest step, so a cool forecast from too few readings leaves the file as it is.
 - Tables are checked against the ladder before the weights are read, and moved after. So a start that fails for lack of weights changes no table.
+- A table that couldn't be read at the start, and turns out to be below the ladder, is logged. It keeps its old frequency until the core is released, or the next start refuses it. There, rules 3 and 8 come before rule 1.
+- After a restart, a reading only counts if a log still has it. So if the hotter of two with the same time is removed from its log, a restart goes by the cooler, and can release the core.
 - A window is a core's latest readings by their times, from any logs, however far apart they are. Only the latest window of a backlog gets a forecast.
 - A table is never replaced by one that comes from older readings, unless it's dated more than 5 minutes ahead of the daemon's clock. A core whose readings stop keeps its table.
+- A table that's dated more than 5 minutes ahead gives way to any readings. So old cool logs that are read again, as at a restart, can release its core.
 - After a clock is put right, a core may follow the wrong times for up to 5 minutes.
 - Putting the daemon's clock right doesn't have the logs read again, since old cool readings could release a hot core. Each core's next reading brings its table up to date, from a window that leaves out the wrong times and any readings that they had crowded out.
 - A line that was skipped for being too far ahead counts if its log is read again once it no longer is.
@@ -44,3 +48,9 @@
 - The daemon is run by something that restarts it, since rule 7 has two exceptions, in which it exits with 101. One is if Python dies in the instant when it's first handed a new set of weights, which have been read and checked by then. The other is if the helper process that starts Python is killed.
 - A table that can't be read or saved is tried again about every 10 seconds, and at the core's next reading.
 - Only one daemon can use a tables folder, which can't be the watched folder. Any `NAME.json` there is taken for the table of a core with that name and may be replaced, so keep the policy elsewhere.
+- If files change during a check, a passing false alarm is better than a missed one. So a core can be reported as `hot`, `behind` or `stale` for a reading that the daemon is just about to act on.
+- For a check, a `NAME.json` in the tables folder that's a folder or a named pipe is an unreadable table, and a link to nothing is a missing one.
+- A `*.csv` that's a folder, a named pipe or a link to nothing isn't a log, so it doesn't affect a check's exit code. A link that loops or leaves the watched folder is a log that can't be read.
+- A log that can't be read makes a check exit with 1 whatever `--only` says, since it could hold any core's readings.
+- A check exits with 1 if its two folders are the same, as the daemon does, or if its report can't be written. A signal kills it, so it doesn't exit with 0 as the daemon would.
+- If the weights that a check chooses can't be handed to Python, no weights are usable.
