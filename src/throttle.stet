@@ -48,7 +48,7 @@ pub proof fn hotter_is_never_faster(table: Table, cooler: Celsius, hotter: Celsi
 
 // The most that a forecast at or above the throttle limit allows: one step below the top, and
 // another for each whole band that it's past that limit.
-spec fn hot_step(policy: Policy, limits: Limits, forecast: Celsius) -> Mhz {
+pub spec fn hot_step(policy: Policy, limits: Limits, forecast: Celsius) -> Mhz {
   require forecast >= limits.throttle
 
   bands_past = (forecast.units - limits.throttle.units) / policy.band_width.units
@@ -89,6 +89,18 @@ fn bands_under(policy: Policy, limits: Limits, ceiling: Mhz) -> List<Band> {
   }
 
   bands
+}
+
+// The step that this forecast sends a full-speed core to.
+pub fn allowed_step(policy: Policy, limits: Limits, forecast: Celsius) -> Mhz {
+  claim result
+    == if forecast < limits.throttle {
+      policy.fastest()
+    } else {
+      hot_step(policy, limits, forecast)
+    }
+
+  mhz_at(bands_under(policy, limits, policy.fastest()), forecast)
 }
 
 // Returns the table for a core that's running at `previous`. Returns none if the core may not speed

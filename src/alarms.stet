@@ -1,0 +1,97 @@
+// The ways in which a check can find a core unprotected.
+import ./policy { Mhz, Policy }
+import ./readings { Reading }
+import ./sensor { Celsius, Core }
+import ./tables { Previous }
+import ./throttle
+
+// A report lists them in this order.
+pub table Alarm | word: Str {
+  hot           | "hot"
+  maxed         | "maxed"
+  behind        | "behind"
+  no_forecast   | "no-forecast"
+  stale         | "stale"
+  silent        | "silent"
+  bad_table     | "bad-table"
+}
+
+// The times that count as recent.
+pub data Period { now: Moment, within: Duration }
+
+fn Period.has(self, moment: Moment) -> Bool {
+  claim result == (@now - @within <= moment <= @now + 5m)
+
+  moment >= @now - @within and not readings.is_far_ahead(moment, @now)
+}
+
+// What a check has found out about a core. A table that can't be read counts as damaged.
+pub data Status { core: Core, table: Previous, latest: Reading?, forecast: Celsius? }
+
+pub fn Status.saved_mhz(self) -> Mhz? {
+  :saved(saved) = @table else return none
+  saved.table.mhz
+}
+
+fn Status.raises(self, alarm: Alarm, policy: Policy, period: Period) -> Bool {
+  limits = policy.limits_for(@core)
+
+  // The daemon takes a damaged table for the slowest step, so that it can't raise the core. Here
+  // it's safer to assume that nothing holds the core back.
+  mhz = @saved_mhz() else policy.fastest()
+  has_recent_reading = @latest is some(reading) and period.has(reading.time)
+  has_recent_table = @table is :saved(saved) and period.has(saved.latest_reading)
+
+  match alarm {
+    :hot =>
+      @latest is some(reading) and reading.celsius >= limits.throttle and mhz >= policy.fastest()
+    :maxed => @latest is some(reading)
+      and mhz <= policy.slowest()
+      and throttle.allowed_step(policy, limits, reading.celsius) == policy.slowest()
+    :behind => @forecast is some(forecast)
+      and forecast >= limits.throttle
+      and mhz > throttle.allowed_step(policy, limits, forecast)
+    :no_forecast => @latest is not none and @forecast is none
+    :stale => has_recent_reading and not has_recent_table
+    :silent => not has_recent_reading and not has_recent_table
+    :bad_table => match @table {
+      :missing => false
+      :damaged => true
+      :saved(found) => readings.is_far_ahead(found.latest_reading, period.now)
+        or not found.table.is_on_ladder(policy)
+    }
+  }
+}
+
+pub fn Status.alarms(self, policy: Policy, period: Period) -> List<Alarm> {
+  // A core with no alarm has a recent table on the ladder. If it has a reading then it has a
+  // forecast too, and it's at full speed only if both are below its throttle limit.
+  spec limits = policy.limits_for(@core)
+  claim if result.is_empty() {
+    @table is :saved(saved)
+      and period.now - period.within <= saved.latest_reading <= period.now + 5m
+      and saved.table.is_on_ladder(policy)
+      and if @latest is some(reading) {
+        @forecast is some(forecast)
+          and (saved.table.mhz < policy.fastest()
+            or (reading.celsius < limits.throttle and forecast < limits.throttle))
+      }
+  }
+
+  // The daemon wouldn't slow it for its forecast.
+  claim if result.is_empty() and @table is :saved(saved) and @forecast is some(forecast) {
+    throttle.next_table(policy, limits, saved.table.mhz, forecast) is some(next)
+      and next.mhz >= saved.table.mhz
+  }
+
+  // A core that's cool, up to date and on the ladder raises no false alarm.
+  claim if @table is :saved(saved) and @latest is some(reading) and @forecast is some(forecast) {
+    result.is_empty()
+      or reading.celsius >= limits.throttle
+      or forecast >= limits.throttle
+      or not period.has(saved.latest_reading)
+      or not saved.table.is_on_ladder(policy)
+  }
+
+  Alarm.all.filter(alarm => @raises(alarm, policy, period))
+}
