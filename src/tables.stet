@@ -15,6 +15,13 @@ pub type Previous = missing | damaged | saved(Saved)
 
 fn path_of(folder: Path, core: Core) -> Path { "{folder}/{core}.json" }
 
+fn core_of(file_name: Str) -> Core? { Core.of(try file_name.strip_suffix(".json")) }
+
+// Reading a named pipe could block forever. A disk error is left to `load`.
+fn is_not_a_file(folder: Path, core: Core) -> Bool {
+  (io.stat(path_of(folder, core)) catch _ { none }) is some(stat) and stat.kind is not :file
+}
+
 // Whether a file with these contents has this table.
 spec fn holds(contents: [u8], saved: Saved) -> Bool {
   is_utf8(contents) and json.means(contents, saved)
@@ -42,6 +49,29 @@ pub fn load(folder: Path, core: Core) -> Previous {
   }
 
   :saved(json.decode<Saved>(contents) catch _ { return :damaged })
+}
+
+// Returns the tables of the cores whose names begin with the prefix. One that can't be read counts
+// as damaged, and a missing folder as empty.
+pub fn load_all(folder: Path, prefix: Str) -> Map<Core, Previous> {
+  var found = Map<Core, Previous>()
+  names = io.list_names(folder) catch io.Error { reason: :missing, .. } { return found }
+  for name in names {
+    core = core_of(name) else continue
+    if not core.starts_with(prefix) { continue }
+    table = load_or_damaged(folder, core)
+    if table is not :missing { found[core] = table }
+  }
+
+  found
+}
+
+fn load_or_damaged(folder: Path, core: Core) -> Previous {
+  if is_not_a_file(folder, core) { return :damaged }
+  load(folder, core) catch e {
+    Log.line("{core}: its table can't be read: {e}")
+    :damaged
+  }
 }
 
 fn save(folder: Path, core: Core, saved: Saved) {
@@ -190,12 +220,8 @@ pub fn check_ladder(folder: Path, policy: Policy) -> Set<Core> {
 
   var cores = Set<Core>()
   for name in io.list_names(folder) {
-    core = Core.of(name.strip_suffix(".json") else continue) else continue
-
-    // Reading a named pipe could block the daemon forever.
-    if (io.stat(path_of(folder, core)) catch _ { none }) is some(stat) and stat.kind is not :file {
-      continue
-    }
+    core = core_of(name) else continue
+    if is_not_a_file(folder, core) { continue }
 
     previous = load(folder, core) catch _ {
       cores.add(core)

@@ -86,3 +86,22 @@ test "a power cut leaves the old table or the new one, and the next follows from
   expect survivor == 2400 or survivor == 1800
   expect mhz_after(80, 3) == survivor
 }
+
+test "all the tables with a prefix are loaded, and one that can't be read counts as damaged" {
+  expect load_all("out", "").is_empty()
+  _ = mhz_after(91, 1)
+  for name in ["cpu1.json", "cpu2.json", "cpu3.txt", "cpu 4.json", "gpu0.json"] {
+    io.save("out/{name}", "not json")
+  }
+
+  io.make_folders("out/cpu5.json")
+  Fs.denied = ["out/cpu2.json"]
+  found = load_all("out", "cpu")
+  expect found.keys() == ["cpu0", "cpu1", "cpu2", "cpu5"]
+  expect found["cpu0"] == load("out", "cpu0") and found.count((_, table) => table is :damaged) == 3
+}
+
+test "a folder that can't be listed isn't taken for an empty one" {
+  io.save("out", "not a folder")
+  expect load_all("out", "") fails io.Error { reason: :not_folder, .. }
+}
