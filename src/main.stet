@@ -1,4 +1,4 @@
-// throttle-forecaster --watch FOLDER --tables FOLDER --policy FILE
+// throttle-forecaster --watch FOLDER --tables FOLDER --policy FILE [--check]
 import cli
 import error
 import grants
@@ -6,6 +6,8 @@ import io
 import settings
 import sockets
 import tasks
+import ./alarms { Period }
+import ./check
 import ./daemon
 import ./model { Model }
 import ./policy { Policy }
@@ -23,9 +25,9 @@ claim never uses files except [
 
 claim before tables.update(_, _, _, forecast, _, _) { last Model.forecast returned forecast }
 
-// The claims on these two methods cover every reading and every forecast, since there's no other
+// The claims on these functions cover every reading and every forecast, since there's no other
 // way.
-claim never uses readings.History.add except [daemon.Daemon.read_changed_logs]
+claim never uses readings.History.add except [daemon.Daemon.read_changed_logs, check.read_logs]
 claim never uses tables.update except [daemon.Daemon.update_table]
 
 // The ladder and the limits are the ones in the policy's file.
@@ -50,6 +52,7 @@ data Options {
   watch: cli.File,   // where the sensor logs and the model's weights land
   tables: cli.File,  // where to keep the throttle tables
   policy: cli.File,  // the frequency ladder and the limits, in JSON
+  check: Bool,       // report the cores that aren't protected, and exit
 }
 
 Options is cli.Cli {
@@ -62,10 +65,14 @@ fn report(exit_code: u8, message: LogLine) -> u8 {
   io.report(exit_code, "throttle-forecaster: {message}")
 }
 
-fn serve(setup: daemon.Setup, readable: grants.Readable) {
+fn refuse_same_folder(setup: daemon.Setup) {
   if io.is_same_file(setup.tables, setup.watched) {
     fail error.other("--tables and --watch must be different folders")
   }
+}
+
+fn serve(setup: daemon.Setup, readable: grants.Readable) {
+  refuse_same_folder(setup)
 
   // Two daemons could each raise a core that the other had just throttled.
   io.make_folders(setup.tables)
@@ -76,12 +83,22 @@ fn serve(setup: daemon.Setup, readable: grants.Readable) {
   daemon.run(setup, readable)
 }
 
+fn run_check(setup: daemon.Setup, readable: grants.Readable) -> u8 {
+  refuse_same_folder(setup)
+  check.run(setup, readable, Period { now: Clock.now(), within: 10m })
+}
+
 fn main() -> u8 {
   options = cli.read<Options>("throttle-forecaster") catch e { return cli.report(e) }
   policy = settings.json_file<Policy>(options.policy.path()) catch e { return report(2, "{e}") }
 
   setup = daemon.Setup { watched: options.watch.path(), tables: options.tables.path(), policy }
   readable = grants.readable(options.watch.path())
+
+  // This is outside until_signal, so that a check that's interrupted can't exit with 0.
+  if options.check {
+    return run_check(setup, readable) catch e { report(1, "{e}") }
+  }
 
   (exit_code, _) = sockets.until_signal([:int, :term, :hup], 10s, () => {
     serve(setup, readable) catch e {

@@ -857,3 +857,94 @@ test "whatever fails, a table is on the old ladder or the new one, and a restart
     expect table_of(:common) == :saved(60, 2400)
   })
 }
+
+fn check_with(options: Str = "") -> CommandResult {
+  run_command("{arguments} --check {options}".trim())
+}
+
+// The example's policy has limits for a core that these tests don't use.
+fn set_own_limits(cores: Str = "") {
+  common = `"ladder_mhz": [1200, 1800, 2400, 3000], "band_width": 5, "limits": {"release": 75, "throttle": 85}`
+  write_file("policy.json", "\{{common}, \"cores\": \{{cores}}}")
+}
+
+const all_calm = CommandResult { stdout: "alarms: 0 of 1 cores\n" }
+
+test "a check reports a core that runs away under a daemon, which goes on working" with scenarios {
+  sim.allow_panics(2)
+  in_lab(() => {
+    set_own_limits()
+    land("weights-three.json", "-")
+    _ = start_daemon()
+    start = daemon_time()
+    land("1.csv", "cpu0,60,{start}\n")
+    expect check_with() == all_calm
+
+    land("2.csv", "cpu0,110,{start + 1s}\ncpu0,120,{start + 2s}\ncpu0,124,{start + 3s}\n")
+    result = check_with()
+    expect result.exit_code == 3
+    expect result.stdout
+      == "cpu0 hot,no-forecast reading=124.00 forecast=- mhz=3000\nalarms: 1 of 1 cores\n"
+
+    land("3.csv", "cpu0,124,{start + 4s}\ncpu0,124,{start + 5s}\n")
+    expect check_with().stdout.starts_with("cpu0 maxed reading=124.00 forecast=124.50 mhz=1200\n")
+  })
+}
+
+// Starts a daemon, which gives cpu0 a recent table.
+fn start_calm_daemon() -> HostProcess {
+  set_own_limits()
+  land("calm.csv", "cpu0,60,{daemon_time()}\n")
+  start_daemon()
+}
+
+test "a check names a log that can't be read, reports from the rest and exits with 1"
+    with scenarios {
+  in_lab(() => {
+    stop(start_calm_daemon())
+    land("a.csv", line("cpu1", 91, 1))
+    main_host().edit_disk(disk => disk.denied = ["testdata/lab/a.csv"])
+    if each(true, false) { wait(10m) }
+    result = check_with()
+    expect result.exit_code == 1 and result.stderr.count("a.csv") == 1
+    expect result.stdout.ends_with(" of 1 cores\n")
+  })
+}
+
+test "a check counts a core whose table can't be read as at full speed" with scenarios {
+  in_lab(() => {
+    _ = start_calm_daemon()
+    land("1.csv", "cpu0,91,{daemon_time()}\n")
+    expect check_with() == all_calm
+    main_host().edit_disk(disk => disk.denied = ["out/cpu0.json"])
+    result = check_with()
+    expect result.exit_code == 3
+    expect result.stdout.starts_with(
+      "cpu0 hot,behind,stale,bad-table reading=91.00 forecast=91.00 mhz=-\n"
+    )
+  })
+}
+
+test "a check has no forecasts if the weights can't be handed to Python" with scenarios {
+  in_lab(() => {
+    stop(start_calm_daemon())
+    Ridge.load.answer_next(:timed_out)
+    result = check_with()
+    expect result.exit_code == 3 and result.stdout.starts_with("cpu0 no-forecast ")
+  })
+}
+
+test "a check prints no report if a folder can't be listed, or it covers no core" with scenarios {
+  in_lab(() => {
+    set_own_limits()
+    expect check_with() == refusal(1, "there are no cores to check")
+    stop(start_calm_daemon())
+    expect run_command("{arguments.replace("out", "testdata/lab")} --check")
+      == refusal(1, "--tables and --watch must be different folders")
+
+    folder = each("out", "testdata/lab")
+    main_host().edit_disk(disk => disk.denied = [folder])
+    result = check_with()
+    expect result.exit_code == 1 and result.stdout == "" and result.stderr.contains(folder)
+  })
+}

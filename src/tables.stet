@@ -94,6 +94,16 @@ fn Previous.mhz(self, policy: Policy) -> Mhz {
   }
 }
 
+// Whether the table comes from readings that are later than this. A date that's far ahead says
+// nothing about that.
+pub fn Previous.is_later_than(self, moment: Moment, now: Moment) -> Bool {
+  claim result == (self is :saved(was) and moment < was.latest_reading <= now + 5m)
+
+  self is :saved(saved)
+    and moment < saved.latest_reading
+    and not readings.is_far_ahead(saved.latest_reading, now)
+}
+
 // Saves the core's next table, given a forecast from this window of its readings.
 pub fn update(
   folder: Path,
@@ -171,9 +181,7 @@ pub fn update(
   previous = load(folder, core)
 
   // Old logs are read again after a restart, and their cool readings mustn't release a hot core.
-  if previous is :saved(was)
-      and window.ends < was.latest_reading
-      and not readings.is_far_ahead(was.latest_reading, now) {
+  if previous.is_later_than(window.ends, now) {
     return Log.line("{core}: keeping its table, which comes from later readings")
   }
 
