@@ -12,19 +12,20 @@ import ./sensor { Celsius, Core }
 import ./tables { Previous }
 import ./weights
 
-// Prints the report, and returns the exit code.
-pub fn run(setup: Setup, readable: grants.Readable, period: Period) -> u8 {
+// Prints the report on the cores whose names begin with the prefix, and returns the exit code.
+pub fn run(setup: Setup, readable: grants.Readable, prefix: Str, period: Period) -> u8 {
   claim never uses files except [files.read]
 
   // The tables come before the logs. Otherwise a daemon could save one from a reading that the
   // check had just missed, and the core would count as having no readings, however hot it was.
-  saved = tables.load_all(setup.tables, "")
+  saved = tables.load_all(setup.tables, prefix)
   loaded = newest_model(setup.watched, readable)
   (history, has_read_all) = read_logs(setup.watched, loaded?.window_size else 1, period.now)
 
   var cores = Set.of(history.by_core.keys())
   cores.extend(saved.keys())
   cores.extend(setup.policy.cores.keys())
+  cores.retain(core => core.starts_with(prefix))
   if cores.is_empty() { fail error.other("there are no cores to check") }
 
   statuses = cores.map(core => {

@@ -1,4 +1,5 @@
-// throttle-forecaster --watch FOLDER --tables FOLDER --policy FILE [--check]
+// throttle-forecaster --watch FOLDER --tables FOLDER --policy FILE
+//   [--check [--within MINUTES] [--only PREFIX] [--at TIME]]
 import cli
 import error
 import grants
@@ -49,16 +50,29 @@ claim before tables.update(folder, used, _, _, _, _) {
 // Watches a folder of sensor logs, and keeps a throttle table for each core from its forecast
 // temperature.
 data Options {
-  watch: cli.File,   // where the sensor logs and the model's weights land
-  tables: cli.File,  // where to keep the throttle tables
-  policy: cli.File,  // the frequency ladder and the limits, in JSON
-  check: Bool,       // report the cores that aren't protected, and exit
+  watch: cli.File,         // where the sensor logs and the model's weights land
+  tables: cli.File,        // where to keep the throttle tables
+  policy: cli.File,        // the frequency ladder and the limits, in JSON
+  check: Bool,             // report the cores that aren't protected, and exit
+  within: WithinMinutes?,  // for --check, how long a time stays recent, 10 by default
+  only: cli.AnyText?,      // for --check, cover only the cores whose names begin with this
+  at: Timestamp?,          // for --check, a time in RFC 3339 that stands for the clock
 }
+
+type WithinMinutes = Int where 1 <= it <= 1440
+
+// A Moment would accept forms that aren't RFC 3339, and that a log can't have.
+type Timestamp = Text
+  where readings.parse_time(it) is not none,
+    "must be in RFC 3339 form, such as 2027-01-06T12:00:00Z"
 
 Options is cli.Cli {
   watch as "--watch FOLDER"
   tables as "--tables FOLDER"
   policy as "--policy FILE"
+  within as "--within MINUTES"
+  only as "--only PREFIX"
+  at as "--at TIME"
 }
 
 fn report(exit_code: u8, message: LogLine) -> u8 {
@@ -83,13 +97,24 @@ fn serve(setup: daemon.Setup, readable: grants.Readable) {
   daemon.run(setup, readable)
 }
 
-fn run_check(setup: daemon.Setup, readable: grants.Readable) -> u8 {
+fn run_check(options: Options, setup: daemon.Setup, readable: grants.Readable) -> u8 {
   refuse_same_folder(setup)
-  check.run(setup, readable, Period { now: Clock.now(), within: 10m })
+  now = if options.at is some(at) {
+    readings.parse_time(at) else panic("a Timestamp parses")
+  } else {
+    Clock.now()
+  }
+
+  period = Period { now, within: 1m * (options.within else 10) }
+  check.run(setup, readable, options.only?.text() else "", period)
 }
 
 fn main() -> u8 {
   options = cli.read<Options>("throttle-forecaster") catch e { return cli.report(e) }
+  if not options.check and (options.within, options.only, options.at) is not (none, none, none) {
+    return report(2, "--within, --only and --at need --check")
+  }
+
   policy = settings.json_file<Policy>(options.policy.path()) catch e { return report(2, "{e}") }
 
   setup = daemon.Setup { watched: options.watch.path(), tables: options.tables.path(), policy }
@@ -97,7 +122,7 @@ fn main() -> u8 {
 
   // This is outside until_signal, so that a check that's interrupted can't exit with 0.
   if options.check {
-    return run_check(setup, readable) catch e { report(1, "{e}") }
+    return run_check(options, setup, readable) catch e { report(1, "{e}") }
   }
 
   (exit_code, _) = sockets.until_signal([:int, :term, :hup], 10s, () => {

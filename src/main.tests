@@ -948,3 +948,61 @@ test "a check prints no report if a folder can't be listed, or it covers no core
     expect result.exit_code == 1 and result.stdout == "" and result.stderr.contains(folder)
   })
 }
+
+test "a check's options are refused without --check, even at their defaults" with scenarios {
+  in_lab(() => {
+    result =
+      run_command("{arguments} {each("--within 10", "--only=", "--at 2026-01-01T12:00:00Z")}")
+    expect result.exit_code == 2 and result.stderr.contains("need --check")
+  })
+}
+
+test "a check exits with 2 for a bad option or policy" with scenarios {
+  in_lab(() => {
+    for options in [
+      "--within 0",
+      "--within 1441",
+      "--within 1.5",
+      "--within 10m",
+      "--only",
+      "--at noon",
+      "--at 2026-01-01",
+      "--at 2026-01-01T12:00:00",
+      "--at 2026-01-01T12:00:00+01",
+    ] {
+      expect (options, check_with(options).exit_code) == (options, 2)
+    }
+
+    write_file("policy.json", policy_json.replace("75", "85"))
+    expect check_with().exit_code == 2
+  })
+}
+
+test "--within and --at set which times are recent" with scenarios {
+  in_lab(() => {
+    set_own_limits()
+    write_table("cpu0", 60, 3000)
+    (within, last_moment) = each(
+      ("", "1970-01-01T00:10:00"),
+      ("--within 1", "1970-01-01T00:01:00"),
+      ("--within 1440", "1970-01-02T00:00:00"),
+    )
+    expect check_with("--at {last_moment}Z {within}") == all_calm
+    expect check_with("--at {last_moment}.001Z {within}").stdout.starts_with("cpu0 silent ")
+    expect check_with("--at {last_moment}.001+00:01 {within}") == all_calm
+  })
+}
+
+test "--only leaves out other cores' readings, tables and limits, but not an unreadable log"
+    with scenarios {
+  in_lab(() => {
+    write_table("-a", 60, 3000)
+    write_file("out/b-a.json", "damaged")
+    land("c.csv", line("c", 99, 0))
+    options = "--at 1970-01-01T00:00:00Z --only -a"
+    expect check_with(options) == all_calm
+    main_host().edit_disk(disk => disk.denied = ["testdata/lab/c.csv"])
+    result = check_with(options)
+    expect result.exit_code == 1 and result.stdout == all_calm.stdout
+  })
+}

@@ -32,7 +32,7 @@ pub table BadLine | message: LogLine {
 }
 
 // time.parse also accepts an offset such as +01, which may be the start of +01:30.
-fn parse_time(text: Str) -> Moment? {
+pub fn parse_time(text: Str) -> Moment? {
   if text.get(text.size - 3) is some('+' | '-') { return none }
   time.parse(text)
 }
