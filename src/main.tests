@@ -447,19 +447,19 @@ test "it doesn't start without weights, a valid policy and a folder of its own" 
   })
 }
 
-// Writes the table that the example's policy gives a core that has been held at `mhz`.
-fn write_table(core: Str, forecast: Int, mhz: Int, year: Int = 1970) {
-  bands = [(-40, 3000), (75, mhz), (85, min(mhz, 2400)), (90, min(mhz, 1800)), (95, 1200)].map(
-    ((from, step)) => "\{\"from\": {from}, \"mhz\": {step}}"
-  )
-  write_file(
-    "out/{core}.json",
+// The table that the example's policy gives a core that has been held at `mhz`.
+fn table_json(forecast: Celsius, mhz: Int, dated: Str) -> Text {
+  steps = [(-40, 3000), (75, mhz), (85, min(mhz, 2400)), (90, min(mhz, 1800)), (95, min(mhz, 1200))]
+  bands = steps.map(((from, step)) => "\{\"from\": {from}, \"mhz\": {step}}")
+  """
+    \{"latest_reading": "{dated}", "table": \{
+      "forecast": {forecast}, "mhz": {mhz}, "limits": \{"release": 75, "throttle": 85},
+      "bands": [{bands.join(", ")}]}}
     """
-      \{"latest_reading": "{year}-01-01T00:00:00.000Z", "table": \{
-        "forecast": {forecast}, "mhz": {mhz}, "limits": \{"release": 75, "throttle": 85},
-        "bands": [{bands.join(", ")}]}}
-      """,
-  )
+}
+
+fn write_table(core: Str, forecast: Int, mhz: Int, year: Int = 1970) {
+  write_file("out/{core}.json", table_json(Celsius(forecast), mhz, "{year}-01-01T00:00:00.000Z"))
 }
 
 fn set_ladder(steps: [Int]) {
@@ -1004,5 +1004,230 @@ test "--only leaves out other cores' readings, tables and limits, but not an unr
     main_host().edit_disk(disk => disk.denied = ["testdata/lab/c.csv"])
     result = check_with(options)
     expect result.exit_code == 1 and result.stdout == all_calm.stdout
+  })
+}
+
+// These cases are checked at noon on this day.
+fn at_time(time: Str) -> Text { "2026-01-01T{time}Z" }
+
+fn write_log(name: Str, rows: [(Str, Celsius, Str)]) {
+  lines = rows.map(((core, celsius, time)) => "{core},{celsius},{at_time(time)}\n")
+  write_file("testdata/lab/{name}", lines.join(""))
+}
+
+// Each core has a reading at each of the last three minutes.
+fn write_trends(trends: [(Str, Celsius, Celsius, Celsius)]) {
+  for (core, first, second, third) in trends {
+    write_log("{core}.csv", [
+      (core, first, "11:57:00"),
+      (core, second, "11:58:00"),
+      (core, third, "11:59:00"),
+    ])
+  }
+}
+
+fn write_tables(rows: [(Str, Celsius, Int, Str)]) {
+  for (core, forecast, mhz, time) in rows {
+    write_file("out/{core}.json", table_json(forecast, mhz, at_time(time)))
+  }
+}
+
+fn whole_disk() -> (Map<Text, List<u8>>, Map<Text, Bool>) {
+  var files = Map<Text, List<u8>>(), folders = Map<Text, Bool>()
+  main_host().edit_disk(disk => {
+    files = disk.files
+    folders = disk.folders
+  })
+
+  (files, folders)
+}
+
+fn expect_report(exit_code: Int, lines: [Str], options: Str = "") {
+  before = whole_disk()
+  result = check_with("--at {at_time("12:00:00")} {options}")
+  expect result.stdout == lines.map(text => "{text}\n").join("")
+  expect result.exit_code == exit_code and whole_disk() == before
+}
+
+test "a check passes cores that are cool, warm or held, despite a skipped line" with scenarios {
+  in_lab(() => {
+    set_own_limits()
+    land("weights-three.json", "-")
+    write_trends([("cool", 60, 61, 62), ("warm", 80, 81, 83), ("held", 84, 86, 87)])
+    land("row1.csv", "junk\n")
+    write_tables([
+      ("cool", 63.5, 3000, "11:59:00"),
+      ("warm", 84.9, 3000, "11:59:00"),
+      ("held", 89.1, 2400, "11:59:00"),
+    ])
+    expect_report(0, ["alarms: 0 of 3 cores"])
+  })
+}
+
+test "a check reports cores that are hot, maxed, behind or without a forecast" with scenarios {
+  sim.allow_panics(1)
+  in_lab(() => {
+    set_own_limits(`"own": {"release": 60, "throttle": 70.5}`)
+    land("weights-three.json", "-")
+    write_trends([
+      ("runaway", 110, 120, 124),
+      ("own", 70.5, 70.5, 70.5),
+      ("fan", 95, 95, 95),
+      ("near", 94.99, 94.99, 94.99),
+      ("late", 84, 86, 88),
+      ("climbing", 76, 80, 84),
+    ])
+    write_tables([
+      ("runaway", 60.5, 3000, "11:56:00"),
+      ("fan", 95.5, 1200, "11:59:00"),
+      ("near", 95.49, 1200, "11:59:00"),
+      ("late", 88.1, 2400, "11:58:00"),
+      ("climbing", 82.1, 3000, "11:58:00"),
+    ])
+    var own = table_json(65, 3000, at_time("11:56:00"))
+    for (common, its_own) in [("75", "60"), ("85", "70.5"), ("90", "75.5"), ("95", "80.5")] {
+      own = own.replace(common, its_own)
+    }
+
+    write_file("out/own.json", own)
+    expect_report(3, [
+      "own hot,behind reading=70.50 forecast=71.00 mhz=3000",
+      "runaway hot,no-forecast reading=124.00 forecast=- mhz=3000",
+      "fan maxed reading=95.00 forecast=95.50 mhz=1200",
+      "climbing behind reading=84.00 forecast=88.50 mhz=3000",
+      "late behind reading=88.00 forecast=90.50 mhz=2400",
+      "alarms: 5 of 6 cores",
+    ])
+  })
+}
+
+test "a check reports stale and silent cores, and ignores readings that a table is past"
+    with scenarios {
+  in_lab(() => {
+    set_own_limits(`"f": {"release": 60, "throttle": 70}`)
+    write_log("row1.csv", [
+      ("a", 60, "11:50:00"),
+      ("b", 60, "11:49:59"),
+      ("c", 61, "11:59:00"),
+      ("d", 95, "11:00:00"),
+      ("e", 60, "12:05:00"),
+      ("e", 99, "12:05:01"),
+    ])
+    write_tables([
+      ("a", 60, 3000, "11:50:00"),
+      ("b", 60, 3000, "11:49:59"),
+      ("c", 60, 3000, "11:49:59"),
+      ("d", 60, 3000, "11:58:00"),
+      ("e", 60, 3000, "12:05:00"),
+      ("g", 80, 1800, "11:00:00"),
+    ])
+    expect_report(3, [
+      "c stale reading=61.00 forecast=61.00 mhz=3000",
+      "b silent reading=60.00 forecast=60.00 mhz=3000",
+      "f silent reading=- forecast=- mhz=-",
+      "g silent reading=- forecast=- mhz=1800",
+      "alarms: 4 of 7 cores",
+    ])
+  })
+}
+
+test "a check of one node over an hour has alarms from readings of any age" with scenarios {
+  in_lab(() => {
+    set_own_limits()
+    write_log("row1.csv", [
+      ("node1-cpu0", 60, "11:00:00"),
+      ("node1-cpu2", 62, "10:59:59"),
+      ("node1-cpu10", 63, "10:59:59"),
+      ("node1-cpu3", 85, "09:01:00"),
+      ("node10-cpu0", 99, "11:59:00"),
+    ])
+    write_tables([
+      ("node1-cpu0", 60, 3000, "11:00:00"),
+      ("node1-cpu2", 62, 3000, "10:59:59"),
+      ("node1-cpu10", 63, 3000, "10:59:59"),
+      ("node1-cpu3", 84, 3000, "09:00:00"),
+    ])
+    expect_report(
+      3,
+      [
+        "node1-cpu3 hot,behind,silent reading=85.00 forecast=85.00 mhz=3000",
+        "node1-cpu10 silent reading=63.00 forecast=63.00 mhz=3000",
+        "node1-cpu2 silent reading=62.00 forecast=62.00 mhz=3000",
+        "alarms: 3 of 4 cores",
+      ],
+      "--within 60 --only node1-",
+    )
+  })
+}
+
+test "a check reports tables that are damaged, off the ladder or far ahead" with scenarios {
+  in_lab(() => {
+    set_own_limits()
+    write_log("row1.csv", [
+      ("a", 90, "11:59:00"),
+      ("b", 80, "11:59:00"),
+      ("c", 96, "11:59:00"),
+      ("d", 95, "11:59:00"),
+    ])
+    write_file("out/a.json", "\{\"latest_reading\": \"2026-01-\n")
+    write_file("out/b.json", table_json(80, 2400, at_time("11:59:00")).replace("3000", "3600"))
+    write_tables([("c", 96, 800, "11:59:00")])
+    write_table("d", 50, 3000, year: 2099)
+    expect_report(3, [
+      "a hot,behind,stale,bad-table reading=90.00 forecast=90.00 mhz=-",
+      "d hot,behind,stale,bad-table reading=95.00 forecast=95.00 mhz=3000",
+      "c maxed,bad-table reading=96.00 forecast=96.00 mhz=800",
+      "b bad-table reading=80.00 forecast=80.00 mhz=2400",
+      "alarms: 4 of 4 cores",
+    ])
+  })
+}
+
+test "a check forecasts by the daemon's rules, and doesn't make a missing tables folder"
+    with scenarios {
+  in_lab(() => {
+    set_own_limits()
+    land("weights-three.json", "-")
+    land("weights-cut.json", "-")
+    write_log("a.csv", [
+      ("new", 92, "11:59:00"),
+      ("tied", 70, "11:59:00"),
+      ("cold", -5.5, "11:59:00"),
+    ])
+    write_log("z.csv", [("new", 88, "11:58:00"), ("tied", 50, "11:59:00")])
+    expect_report(3, [
+      "new hot,behind,stale reading=92.00 forecast=94.10 mhz=-",
+      "cold stale reading=-5.50 forecast=-5.00 mhz=-",
+      "tied stale reading=70.00 forecast=70.50 mhz=-",
+      "alarms: 3 of 3 cores",
+    ])
+  })
+}
+
+test "a check still reports if no weights are usable" with scenarios {
+  in_lab(() => {
+    set_own_limits()
+    remove_file("testdata/lab/weights-latest.json")
+    land("weights-cut.json", "-")
+    write_log("row1.csv", [("a", 60, "11:59:00"), ("b", 70, "11:58:00"), ("b", 90, "11:59:00")])
+    write_tables([
+      ("a", 60, 3000, "11:59:00"),
+      ("b", 70, 3000, "11:58:00"),
+      ("c", 60, 3000, "11:59:00"),
+    ])
+    expect_report(3, [
+      "b hot,no-forecast reading=90.00 forecast=- mhz=3000",
+      "a no-forecast reading=60.00 forecast=- mhz=3000",
+      "alarms: 2 of 3 cores",
+    ])
+  })
+}
+
+test "a check exits with 1 if --only leaves it no core" with scenarios {
+  in_lab(() => {
+    set_own_limits()
+    write_log("row1.csv", [("node1-cpu0", 60, "11:59:00")])
+    write_tables([("node1-cpu0", 60, 3000, "11:59:00")])
+    expect_report(1, [], "--only node2-")
   })
 }
