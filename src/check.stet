@@ -47,17 +47,22 @@ fn newest_model(watched: Path, readable: grants.Readable) -> Model? {
 
 // Also returns whether every log could be read.
 fn read_logs(watched: Path, window_size: Size, now: Moment) -> (History, Bool) {
-  var history = History.new(), seen = Logs.new(), has_read_all = true
-  for name in seen.out_of_date(watched) {
-    seen.read_new(watched, name, now, (core, reading) => {
-      _ = history.add(core, reading, window_size, now)
-    }) catch e {
-      Log.line("a log can't be read: {e}")
-      has_read_all = false
+  var history = History.new(), seen = Logs.new(), unreadable = Set<Text>()
+
+  // The second look finds the logs that were renamed before the first one reached them.
+  for _ in 0..2 {
+    for name in seen.out_of_date(watched) {
+      if unreadable.has(name) { continue }
+      seen.read_new(watched, name, now, (core, reading) => {
+        _ = history.add(core, reading, window_size, now)
+      }) catch e {
+        Log.line("a log can't be read: {e}")
+        unreadable.add(name)
+      }
     }
   }
 
-  (history, has_read_all)
+  (history, unreadable.is_empty())
 }
 
 fn status_of(core: Core, table: Previous, history: History, loaded: Model?, now: Moment) -> Status {

@@ -1231,3 +1231,175 @@ test "a check exits with 1 if --only leaves it no core" with scenarios {
     expect_report(1, [], "--only node2-")
   })
 }
+
+type Upheaval = new_reading | log_renamed | log_rotated
+
+test "a maxed core is reported, whenever its files change during the check" with scenarios {
+  in_lab(() => {
+    set_own_limits()
+    write_log("b.csv", [("cpu0", 96, "11:58:00")])
+    write_tables([("cpu0", 96, 1200, "11:58:00")])
+    upheaval = each(Upheaval.all)
+    operation = each(1..=40)
+    (result, change) = sim.pause_at_file_operation(
+      operation,
+      1m,
+      () => check_with("--at {at_time("12:00:00")}"),
+      _ => match upheaval {
+        :new_reading => {
+          write_log("b.csv", [("cpu0", 96, "11:58:00"), ("cpu0", 96, "11:59:00")])
+          write_tables([("cpu0", 96, 1200, "11:59:00")])
+        }
+        :log_renamed =>
+          main_host().run_function(() => io.rename("testdata/lab/b.csv", "testdata/lab/a.csv"))
+        :log_rotated => {
+          write_log("a.csv", [("cpu0", 96, "11:58:00")])
+          write_log("b.csv", [])
+        }
+      },
+    )
+
+    if operation == 40 { expect change is none }  // So no operation was left out.
+    expect result.stdout
+      == "cpu0 maxed reading=96.00 forecast=96.00 mhz=1200\nalarms: 1 of 1 cores\n"
+
+    // A log that's renamed just as it's opened, or emptied in the middle of a read, can't be read.
+    has_lost_log = match upheaval {
+      :new_reading => false
+      :log_renamed => result.stderr.contains(`b.csv": no such file`)
+      :log_rotated => result.stderr.contains(`b.csv": it's busy`)
+    }
+
+    expect result.exit_code == if has_lost_log { 1 } else { 3 }
+  })
+}
+
+test "a daemon starts and works while checks are running" with scenarios {
+  in_lab(() => {
+    stop(start_calm_daemon())
+    land("1.csv", "cpu0,96,{daemon_time()}\n")
+    (checks, daemon) = simulate(only: [], () => {
+      first = start_command("{arguments} --check")
+      started = start_command(arguments)
+      second = start_command("{arguments} --check")
+      wait(5s)
+      ([first, second], started)
+    })
+
+    // The core is hot until its table is saved, and maxed from then on.
+    for running in checks { expect running.wait_for_exit(1s) == 3 }
+    expect daemon.wait_for_exit(1s) is none and mhz_of("cpu0") == 1200
+  })
+}
+
+// A log's line and a core's table, dated so many minutes from the clock.
+data Sample { chip: Chip, celsius: Temperature, minute: Minutes, is_in_second_log: Bool }
+type Samples = List<Sample> where it.size <= 8
+
+table Step | mhz: Int {
+  below    | 800
+  slowest  | 1200
+  slow     | 1800
+  between  | 2000
+  fast     | 2400
+  top      | 3000
+}
+
+type TableFile = missing | damaged | saved(Step, Minutes)
+
+// A core's readings as minutes and degrees, latest first.
+fn plain_readings(samples: [Sample], chip: Chip) -> List<(Int, Int)> {
+  own = samples.filter(sample => sample.chip == chip and sample.minute <= 5)
+  timed = own.map(sample => (Int(sample.minute), Int(sample.celsius))).sorted().reversed()
+  timed.chunks_by(((minute, _)) => minute).map(tied => tied[0])
+}
+
+// This is for weights-trend.json.
+fn plain_forecast(latest_first: [(Int, Int)]) -> Int? {
+  (_, latest) = try latest_first.first()
+  forecast = 2 * latest - (latest_first.get(1)?.1 else latest)
+  if forecast <= 125 { forecast } else { none }
+}
+
+// README.md's table of alarms, written without any of the program's code. Returns the core's line,
+// after the position of its first alarm.
+fn plain_line(chip: Chip, samples: [Sample], file: TableFile) -> (Int, Text)? {
+  (mhz, dated): (Int?, Int?) = match file {
+    :saved(step, minute) => (step.mhz, Int(minute))
+    :missing | :damaged => (none, none)
+  }
+
+  var own = plain_readings(samples, chip)
+  if own.first() is some((last, _)) and dated is some(minute) and last < minute <= 5 { own.clear() }
+  reading = own.first()?.1
+  forecast = plain_forecast(own)
+  speed = mhz else 3000
+  is_table_recent = dated is some(minute) and -10 <= minute <= 5
+  is_reading_recent = own.any(((minute, _)) => minute >= -10)
+  caps = [(0.0, 2400), (5.0, 1800), (10.0, 1200)]
+
+  rules: [(Str, Bool)] = [
+    ("hot", reading is some(degrees) and F64(degrees) >= chip.throttle and speed == 3000),
+    ("maxed", reading is some(degrees) and F64(degrees) >= chip.throttle + 10.0 and speed <= 1200),
+    (
+      "behind",
+      forecast is some(degrees)
+        and caps.any(((past, cap)) => F64(degrees) >= chip.throttle + past and speed > cap),
+    ),
+    ("no-forecast", reading is not none and forecast is none),
+    ("stale", is_reading_recent and not is_table_recent),
+    ("silent", not is_reading_recent and not is_table_recent),
+    ("bad-table", file is :damaged | :saved(:below | :between, _) | :saved(_, 6..=12)),
+  ]
+  first = try rules.find_where(((_, applies)) => applies)
+  words = rules.filter(((_, applies)) => applies).map(((word, _)) => word).join(",")
+  shown = [reading, forecast].map(value => value.map(degrees => "{degrees}.00") else "-")
+  saved = mhz.map(step => "{step}") else "-"
+  (first, "{chip.core} {words} reading={shown[0]} forecast={shown[1]} mhz={saved}\n")
+}
+
+test "a check agrees with a plain model, and a new daemon makes the same forecasts" (
+  samples: Samples,
+  files: [TableFile; 2],
+) with scenarios {
+  sim.allow_panics(4)
+  in_lab(() => {
+    land("weights-trend.json", "-")
+    now = daemon_time()
+    var logs: [Text; 2] = ["", ""]
+    for sample in samples {
+      text = "{sample.chip.core},{sample.celsius},{now + 1m * sample.minute}\n"
+      logs[if sample.is_in_second_log { 1 } else { 0 }].add(text)
+    }
+
+    for index, text in logs { write_file("testdata/lab/{index}.csv", text) }
+    for chip in Chip.all {
+      path = "out/{chip.core}.json"
+      match files[Int(chip)] {
+        :missing => {}
+        :damaged => write_file(path, "damaged")
+        :saved(step, minute) => write_file(path, table_json(80, step.mhz, "{now + 1m * minute}"))
+      }
+    }
+
+    covered = Chip.all.filter(chip => {
+      chip is :special or files[Int(chip)] is not :missing or plain_readings(samples, chip).size > 0
+    })
+
+    lines = covered.filter_map(chip => plain_line(chip, samples, files[Int(chip)])).sorted()
+    result = check_with("--at {now}")
+    expect result.stdout
+      == lines.map(((_, text)) => text).join("") + "alarms: {lines.size} of {covered.size} cores\n"
+    expect result.exit_code == if lines.is_empty() { 0 } else { 3 }
+
+    // With no tables to hold them back, all of the daemon's forecasts are saved.
+    for chip in Chip.all {
+      if files[Int(chip)] is not :missing { remove_file("out/{chip.core}.json") }
+    }
+
+    _ = start_daemon()
+    for chip in Chip.all {
+      expect forecast_of(chip.core)?.to_int(:down) == plain_forecast(plain_readings(samples, chip))
+    }
+  })
+}
