@@ -6,6 +6,7 @@ import ./alarms { Period, Status }
 import ./daemon { Setup }
 import ./logs { Logs }
 import ./model { Model }
+import ./policy { Policy }
 import ./readings { History }
 import ./report { Report }
 import ./sensor { Celsius, Core }
@@ -16,16 +17,35 @@ import ./weights
 pub fn run(setup: Setup, readable: grants.Readable, prefix: Str, period: Period) -> u8 {
   claim never uses files except [files.read]
 
+  // It only returns 0 if every log that it found was read, and no core that it covers has an alarm.
+  claim if succeeds and result == 0 {
+    Logs.read_new never failed
+      and last Report.new(statuses, used, judged) returned _
+      and identical(used, setup.policy)
+      and judged == period
+      and every status in statuses { status.alarms(setup.policy, period).is_empty() }
+  }
+
+  // Each core that's covered is judged.
+  claim before Report.new(statuses, _, _) {
+    last covered_cores returned cores
+      and statuses.size == cores.size
+      and every i in 0..cores.size { statuses[i].core == cores[i] }
+  }
+
+  // The cores keep as many readings as the weights need.
+  claim before read_logs(_, window_size, now) {
+    now == period.now
+      and any newest_model returned loaded { window_size == (loaded?.window_size else 1) }
+  }
+
   // The tables come before the logs. Otherwise a daemon could save one from a reading that the
   // check had just missed, and the core would count as having no readings, however hot it was.
   saved = tables.load_all(setup.tables, prefix)
   loaded = newest_model(setup.watched, readable)
   (history, has_read_all) = read_logs(setup.watched, loaded?.window_size else 1, period.now)
 
-  var cores = Set.of(history.by_core.keys())
-  cores.extend(saved.keys())
-  cores.extend(setup.policy.cores.keys())
-  cores.retain(core => core.starts_with(prefix))
+  cores = covered_cores(history, saved, setup.policy, prefix)
   if cores.is_empty() { fail error.other("there are no cores to check") }
 
   statuses = cores.map(core => {
@@ -47,6 +67,20 @@ fn newest_model(watched: Path, readable: grants.Readable) -> Model? {
 
 // Also returns whether every log could be read.
 fn read_logs(watched: Path, window_size: Size, now: Moment) -> (History, Bool) {
+  claim if succeeds and result.1 { Logs.read_new never failed }
+
+  // Each reading that's parsed is added under the core that its line names, and nothing else is.
+  claim before History.add(_, core, reading, capacity, time) {
+    capacity == window_size
+      and time == now
+      and last readings.parse returned parsed
+      and parsed == (core, reading)
+  }
+
+  claim after readings.parse returned some((core, reading)) {
+    History.add(core: core, reading: reading) called
+  }
+
   var history = History.new(), seen = Logs.new(), unreadable = Set<Text>()
 
   // The second look finds the logs that were renamed before the first one reached them.
@@ -65,7 +99,27 @@ fn read_logs(watched: Path, window_size: Size, now: Moment) -> (History, Bool) {
   (history, unreadable.is_empty())
 }
 
+fn covered_cores(
+  history: History,
+  saved: Map<Core, Previous>,
+  policy: Policy,
+  prefix: Str,
+) -> List<Core> {
+  claim every core: Core {
+    result.has(core)
+      == (core.starts_with(prefix)
+        and (history.by_core.has(core) or saved.has(core) or policy.cores.has(core)))
+  }
+
+  var cores = Set.of(history.by_core.keys())
+  cores.extend(saved.keys())
+  cores.extend(policy.cores.keys())
+  cores.keys().filter(core => core.starts_with(prefix))
+}
+
 fn status_of(core: Core, table: Previous, history: History, loaded: Model?, now: Moment) -> Status {
+  claim result.core == core and result.table == table
+
   latest = history.by_core.get(core)?.readings.last()
   if latest is some(reading) and not table.is_later_than(reading.time, now) {
     return Status { core, table, latest, forecast: forecast_of(core, history, loaded, now) }
@@ -75,6 +129,14 @@ fn status_of(core: Core, table: Previous, history: History, loaded: Model?, now:
 }
 
 fn forecast_of(core: Core, history: History, loaded: Model?, now: Moment) -> Celsius? {
+  // As in the daemon, it's the model's forecast from the core's own latest window.
+  claim before Model.forecast(used, temperatures) {
+    history.by_core.get(core)?.window(used.window_size, now) is some(own)
+      and temperatures == own.temperatures
+  }
+
+  claim if result is some(forecast) { last Model.forecast returned forecast }
+
   usable = try loaded
   window = try history.by_core.get(core)?.window(usable.window_size, now)
   usable.forecast(window.temperatures) catch problem {

@@ -98,6 +98,8 @@ fn serve(setup: daemon.Setup, readable: grants.Readable) {
 }
 
 fn run_check(options: Options, setup: daemon.Setup, readable: grants.Readable) -> u8 {
+  claim never uses files except [files.read]
+
   refuse_same_folder(setup)
   now = if options.at is some(at) {
     readings.parse_time(at) else panic("a Timestamp parses")
@@ -110,6 +112,13 @@ fn run_check(options: Options, setup: daemon.Setup, readable: grants.Readable) -
 }
 
 fn main() -> u8 {
+  // A check never takes the daemon's lock or makes its folder, and has no other way to exit with 0.
+  claim before serve(_, _) {
+    last cli.read<Options>(_, _, _, _, _) returned options and not options.check
+  }
+
+  claim result != 0 or run_check never called or check.run returned 0
+
   options = cli.read<Options>("throttle-forecaster") catch e { return cli.report(e) }
   if not options.check and (options.within, options.only, options.at) is not (none, none, none) {
     return report(2, "--within, --only and --at need --check")
