@@ -47,6 +47,13 @@ def check_tables(ladder):
 run_until("MHz")
 check_tables(LADDER)
 
+# A check makes the same forecasts, and only reports the cores that need the slowest step.
+arguments = f"--watch lab --tables out --policy policy.json --check --at 2020-01-01T{HOURS:02}:00:00Z".split()
+check = subprocess.run([os.environ["PROGRAM"], *arguments], capture_output=True, text=True)
+latest = {f"cpu{core}": 60 + core % 40 + HOURS - 1 for core in range(CORES)}
+maxed = [f"{core} maxed reading={c}.00 forecast={c}.00 mhz=1200" for core, c in sorted(latest.items()) if c >= 95]
+assert (check.returncode, check.stdout.splitlines()) == (3, [*maxed, f"alarms: {len(maxed)} of {CORES} cores"])
+
 # Every step is lowered, and there are no readings left.
 for log in Path("lab").glob("*.csv"):
     log.unlink()
