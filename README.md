@@ -15,6 +15,44 @@ It exits with 0 at SIGINT, SIGTERM or SIGHUP, with 2 for a bad option or policy 
 
 **Run it under something that restarts it.** It exits with 101 if Python dies just as it's handed new weights, or if the helper process that starts Python is killed. No table changes until it's started again.
 
+## Checking which cores aren't protected
+Add `--check` to print a report and exit, whether or not a daemon is running. It changes nothing and takes no lock, so monitoring can run it every minute. Once the daemon has run on the example:
+
+    $ tmp/main --watch example/lab --tables tmp/tables --policy example/policy.json --check --at 2027-01-06T12:03:00Z
+    node9-cpu0 silent reading=- forecast=- mhz=-
+    alarms: 1 of 3 cores
+
+These options are refused without `--check`:
+- `--within MINUTES` is from 1 to 1440, and 10 by default. A time is **recent** from that long before the clock to 5 minutes after it, both included.
+- `--only PREFIX` covers only the cores whose names begin with it.
+- `--at TIME`, in RFC 3339, stands for the clock.
+
+It covers each core that has a reading, a table or limits of its own. It reads logs, chooses weights and forecasts as a newly started daemon would, and uses the policy's limits. A core whose table is missing, damaged or unreadable counts as at full speed, and a missing tables folder is an empty one. A core whose table comes from later readings than the logs have counts as having no readings, unless that table is dated more than 5 minutes ahead.
+
+A core gets each alarm that applies, however old its readings are:
+
+| Alarm | When |
+|-|-|
+| `hot` | Its latest reading is at or above its throttle limit, and it's at the top step or above |
+| `maxed` | It's at the slowest step or below, and its latest reading, as a forecast, would send a full-speed core to that step |
+| `behind` | Its forecast is at or above its throttle limit, and it's faster than that forecast allows |
+| `no-forecast` | It has a reading, but its forecast is discarded or no weights are usable |
+| `stale` | It has a recent reading, but no table with a recent time |
+| `silent` | It has neither a recent reading nor such a table |
+| `bad-table` | Its table is damaged, unreadable, dated more than 5 minutes ahead, or has any frequency off the ladder |
+
+Alarms are listed in that order, and lines go by their first alarm and then by the name's bytes. `reading` is the latest one, `forecast` is the check's own, `mhz` is the saved frequency, and `-` means there's none.
+
+| Exit code | When |
+|-|-|
+| 0 | No core has an alarm. Skipped lines don't count |
+| 3 | Some core has an alarm |
+| 2 | An option or the policy is bad |
+| 1, with no report | A folder can't be listed, the two folders are the same, or it covers no core |
+| 1, with a report | A log can't be read. It's named on standard error, and the report comes from the rest |
+
+Treat any other ending as a failed check too, such as a signal, or 101 if Python dies just as it's handed the weights.
+
 ## The files
 **Sensor logs** are the files named `*.csv` in the watched folder. They can land whole or keep growing. Each line is `core,celsius,time`, with no quotes and an RFC 3339 time, as in `node1-cpu0,83,2027-01-06T12:02:00Z`. The sensor's range is -40 to 125 °C. Of two readings of a core with the same time, the hotter counts, so a log can't correct a reading downward.
 
@@ -75,10 +113,17 @@ The forecast is the intercept plus each coefficient times one of the core's late
 
 None of this says that a hot core gets a new table. Without one it keeps its frequency, and NOTES.md lists the ways that can happen.
 
+**A check**
+- It only exits with 0 if every log that it tried was read without an error, and it found no alarm for any core that it covers. Those are just the cores with the prefix for which it found a reading, a table or limits. Finding the logs and the tables, and picking out each core's table and latest reading, are only tested.
+- A core with no alarm has a table that's recent and on the ladder. If it counts as having a reading then it has a forecast too, for which the daemon wouldn't slow it, and it's at full speed only if both are below its throttle limit. A core with such a table, whose reading and forecast are both below that limit, has no alarm. Just which alarms the other cores get, and the report's text, are only tested.
+- Its own code only reads files, and it never takes the daemon's lock.
+- Each of its forecasts is the model's, from that core's latest window of the readings that were parsed. That a new daemon makes the same ones is only tested.
+
 **Checked as it runs:** each forecast from Python is a number in the sensor's range, or else it's discarded. Each release limit is below its throttle limit, or else the policy is refused.
 
 **Only tested:**
 - The Python model, choosing the weights, reading the policy's JSON, and naming each table's file.
 - That the model comes back with the same weights if its process dies while it's idle, reading weights or making a forecast. The last is tried on a copy of the model that aborts on one reading.
 - Noticing logs and weights, even when the system loses file events or sends none, and the exit codes.
+- That a check still reports an alarm if a reading lands, or a log is renamed or rotated, while it runs. It looks at the logs twice, so it could miss a log that's renamed during both looks.
 - Surviving a kill, a failing disk or a power cut.
