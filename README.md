@@ -114,10 +114,10 @@ The forecast is the intercept plus each coefficient times one of the core's late
 None of this says that a hot core gets a new table. Without one it keeps its frequency, and NOTES.md lists the ways that can happen.
 
 **A check**
-- It only exits with 0 if every log that it tried was read without an error, and it found no alarm for any core that it covers. Those are just the cores with the prefix for which it found a reading, a table or limits. Finding the logs and the tables, and picking out each core's table and latest reading, are only tested.
+- It only exits with 0 if every log that it tried was read without an error, and it found no alarm for any core that it covers. Those are just the cores with the prefix for which it found a reading, a table or limits. Reading its options, finding the logs and the tables, and pairing each core with its table, latest reading and forecast are only tested.
 - A core with no alarm has a table that's recent and on the ladder. If it counts as having a reading then it has a forecast too, for which the daemon wouldn't slow it, and it's at full speed only if both are below its throttle limit. A core with such a table, whose reading and forecast are both below that limit, has no alarm. Just which alarms the other cores get, and the report's text, are only tested.
 - Its own code only reads files, and it never takes the daemon's lock.
-- Each of its forecasts is the model's, from that core's latest window of the readings that were parsed. That a new daemon makes the same ones is only tested.
+- For each forecast, the model is given one core's latest window of the readings that were parsed. That a new daemon makes the same forecasts is only tested.
 
 **Checked as it runs:** each forecast from Python is a number in the sensor's range, or else it's discarded. Each release limit is below its throttle limit, or else the policy is refused.
 

@@ -113,6 +113,7 @@ fn run_check(options: Options, setup: daemon.Setup, readable: grants.Readable) -
 
 fn main() -> u8 {
   // A check never takes the daemon's lock or makes its folder, and has no other way to exit with 0.
+  claim never uses files except [files.read, serve]
   claim before serve(_, _) {
     last cli.read<Options>(_, _, _, _, _) returned options and not options.check
   }
