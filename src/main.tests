@@ -1278,6 +1278,9 @@ test "a daemon starts and works while checks are running" with scenarios {
   in_lab(() => {
     stop(start_calm_daemon())
     land("1.csv", "cpu0,96,{daemon_time()}\n")
+
+    // Otherwise a call to Python can be held up for seconds, and outlast the wait below.
+    sim.set_max_delay(50ms)
     (checks, daemon) = simulate(only: [], () => {
       first = start_command("{arguments} --check")
       started = start_command(arguments)
