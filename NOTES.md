@@ -1,7 +1,8 @@
 # Notes
 
 ## Open questions
-None.
+1. **Should a new floor lift a core that's already below it?** The ticket on floors says that such a core gets its floor at its next forecast. But between its limits that would break rule 3, and lifting it only from its throttle limit up would break rule 2. So for now it stays where it is until it's released, and a check has no alarm for being below a floor.
+2. **Should a core whose table is damaged count as being at its floor?** For now it does, since the slowest step would break rule 13 for a core that was at its floor or above. The cost is that a core that was still below a new floor when its file was damaged is lifted to it.
 
 ## Rules that must always hold
 1. Every frequency in a table is a step of the ladder. Once the daemon has started, that's so of every table that it could read and save.
@@ -16,13 +17,18 @@ None.
 10. A check never exits with 0 if a core that it covers has an alarm, or a log couldn't be read.
 11. A check creates and changes nothing in either folder, and never keeps a daemon from starting or working.
 12. Each forecast that a check makes is the one that a newly started daemon would make from the same files.
+13. No forecast takes a core from its floor, or above it, to below it, and neither does moving its table to a new ladder.
+14. A floor changes no other core's tables or alarms.
+15. A floor is a step of the ladder, and never the top one.
 
 ## Other rules
 - The sensor's range is -40 to 125 °C. A forecast above it is discarded and logged, so the core keeps its table even at full speed.
 - A core that's cooling isn't raised until its forecast is below its release limit.
 - While the model doesn't answer, cores keep their tables.
 - A core with no previous table counts as running at full speed.
-- A core's previous table is whatever its file holds. A core whose table is removed counts as new. If the file is damaged, the core counts as being on the slowest step, so a cool forecast from too few readings leaves the file as it is.
+- A core's previous table is whatever its file holds. A core whose table is removed counts as new. If the file is damaged, the core counts as being at its floor, or on the slowest step if it has none, so a cool forecast from too few readings leaves the file as it is.
+- A core that's below its floor is neither raised nor slowed any further until its forecast is below its release limit. Its bands from that limit up have its own step. There, rules 2, 3 and 8 come before the floor.
+- A change of floors alone moves no table. But a table that's moved to a new ladder goes by the floors that were just read, even if its core has had no forecast since.
 - Tables are checked against the ladder before the weights are read, and moved after. So a start that fails for lack of weights changes no table.
 - A table that couldn't be read at the start, and turns out to be below the ladder, is logged. It keeps its old frequency until the core is released, or the next start refuses it. There, rules 3 and 8 come before rule 1.
 - After a restart, a reading only counts if a log still has it. So if the hotter of two with the same time is removed from its log, a restart goes by the cooler, and can release the core.
