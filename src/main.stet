@@ -4,7 +4,6 @@ import cli
 import error
 import grants
 import io
-import settings
 import sockets
 import tasks
 import ./alarms { Period }
@@ -31,13 +30,13 @@ claim before tables.update(_, _, _, forecast, _, _) { last Model.forecast return
 claim never uses readings.History.add except [daemon.Daemon.read_changed_logs, check.read_logs]
 claim never uses tables.update except [daemon.Daemon.update_table]
 
-// The ladder and the limits are the ones in the policy's file.
+// The ladder, the limits and the floors are the ones in the policy's file.
 claim before tables.update(_, used, _, _, _, _) {
-  any settings.json_file<Policy>(_) returned policy { identical(used, policy) }
+  any Policy.read(_) returned policy { identical(used, policy) }
 }
 
 claim before tables.move_to_ladder(_, used, _) {
-  any settings.json_file<Policy>(_) returned policy { identical(used, policy) }
+  any Policy.read(_) returned policy { identical(used, policy) }
 }
 
 // No table is changed until they've all been checked against the ladder.
@@ -52,7 +51,7 @@ claim before tables.update(folder, used, _, _, _, _) {
 data Options {
   watch: cli.File,         // where the sensor logs and the model's weights land
   tables: cli.File,        // where to keep the throttle tables
-  policy: cli.File,        // the frequency ladder and the limits, in JSON
+  policy: cli.File,        // the frequency ladder, the limits and any floors, in JSON
   check: Bool,             // report the cores that aren't protected, and exit
   within: WithinMinutes?,  // for --check, how long a time stays recent, 10 by default
   only: cli.AnyText?,      // for --check, cover only the cores whose names begin with this
@@ -125,7 +124,7 @@ fn main() -> u8 {
     return report(2, "--within, --only and --at need --check")
   }
 
-  policy = settings.json_file<Policy>(options.policy.path()) catch e { return report(2, "{e}") }
+  policy = Policy.read(options.policy.path()) catch e { return report(2, "{e}") }
 
   setup = daemon.Setup { watched: options.watch.path(), tables: options.tables.path(), policy }
   readable = grants.readable(options.watch.path())

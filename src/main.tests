@@ -447,6 +447,43 @@ test "it doesn't start without weights, a valid policy and a folder of its own" 
   })
 }
 
+// Gives the policy these floors, in place of any that it has.
+fn set_floors(floors: Str) {
+  text = read_file("policy.json") else panic("the lab has a policy")
+  (rest, _) = text.trim().trim_suffix("}").cut_text(`, "floors"`)
+  write_file("policy.json", "{rest}, \"floors\": \{{floors}}}")
+}
+
+test "it doesn't start if a floor is off the ladder, and names that core" with scenarios {
+  in_lab(() => {
+    set_floors(`"node4-cpu0": 1800, "node4-cpu1": 2000`)
+    message = `the floor of node4-cpu1 must be a step of the ladder other than the top one`
+    expect run_command(arguments) == refusal(2, message)
+  })
+}
+
+test "the daemon and a check refuse any number that isn't a step below the top one" with scenarios {
+  in_lab(() => {
+    core = each("node5-cpu0", "row.5", "n".repeat(200))
+    for number in [
+      "3000",
+      "3600",
+      "1199",
+      "1801",
+      "1800.5",
+      "0",
+      "-1800",
+      "1e999",
+      "9".repeat(30),
+    ] {
+      set_floors("\"{core}\": {number}")
+      for result in [run_command(arguments), check_with("--at {at_time("12:00:00")}")] {
+        expect result.exit_code == 2 and result.stdout == "" and result.stderr.contains(core)
+      }
+    }
+  })
+}
+
 // The table that the example's policy gives a core that has been held at `mhz`.
 fn table_json(forecast: Celsius, mhz: Int, dated: Str) -> Text {
   steps = [(-40, 3000), (75, mhz), (85, min(mhz, 2400)), (90, min(mhz, 1800)), (95, min(mhz, 1200))]

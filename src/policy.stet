@@ -1,5 +1,6 @@
 // The lab's choices: the frequency ladder, and the temperatures at which each core moves on it.
 import json { Json }
+import settings
 import ./sensor { Celsius, Core, Degrees }
 
 pub type Mhz = Int where it > 0
@@ -28,14 +29,76 @@ pub data Policy {
   limits: Limits,
   // The cores that have limits of their own.
   cores: Map<Core, Limits> = Map(),
+  // The cores that have a lowest frequency of their own.
+  floors: Map<Core, Mhz> = Map(),
+} where every _, floor in floors { can_be_floor(floor, ladder_mhz) }
+
+fn can_be_floor(mhz: Mhz, ladder: Ladder) -> Bool {
+  ladder.has(mhz) and mhz < ladder[ladder.size - 1]
 }
 
-pub Policy is Json
+// A policy as its file has it. A floor can be any number here, since the JSON reader's errors
+// wouldn't name its core.
+data Draft {
+  ladder_mhz: Ladder,
+  band_width: BandWidth,
+  limits: Limits,
+  cores: Map<Core, Limits> = Map(),
+  floors: Map<Core, json.Number> = Map(),
+}
+
+Draft is Json
+
+pub data BadFloor { core: Core }
+
+pub BadFloor is Shown {
+  fn text(self) -> LogLine {
+    "the floor of {@core} must be a step of the ladder other than the top one"
+  }
+}
+
+pub fn Policy.read(file: Path) -> Policy {
+  claim before settings.json_file<Draft>(path, _) { identical(path, file) }
+  claim if succeeds {
+    last settings.json_file<Draft> returned draft
+      and result.ladder_mhz == draft.ladder_mhz
+      and result.band_width == draft.band_width
+      and result.limits == draft.limits
+      and identical(result.cores, draft.cores)
+  }
+
+  settings.json_file<Draft>(file).to_policy()
+}
+
+fn Draft.to_policy(self) -> Policy {
+  var floors = Map<Core, Mhz>()
+  for core, number in @floors {
+    floors[core] = @ladder_mhz.first_where(step => {
+      number.compare(json.Number.from_int(step)) == 0 and can_be_floor(step, @ladder_mhz)
+    }) else fail BadFloor { core }
+  }
+
+  Policy {
+    ladder_mhz: @ladder_mhz,
+    band_width: @band_width,
+    limits: @limits,
+    cores: @cores,
+    floors,
+  }
+}
 
 pub fn Policy.limits_for(self, core: Core) -> Limits {
   claim result == if @cores.has(core) { @cores[core] } else { @limits }
 
   @cores.get(core) else @limits
+}
+
+// A core with no floor of its own can go down to the slowest step.
+pub fn Policy.floor_for(self, core: Core) -> Mhz {
+  claim result == if @floors.has(core) { @floors[core] } else { @slowest() }
+  claim @ladder_mhz.has(result) and result < @fastest()
+
+  @floors.get(core) else @slowest()
 }
 
 pub fn Policy.slowest(self) -> Mhz {
