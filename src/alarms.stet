@@ -47,10 +47,10 @@ fn Status.raises(self, alarm: Alarm, policy: Policy, period: Period) -> Bool {
       @latest is some(reading) and reading.celsius >= limits.throttle and mhz >= policy.fastest()
     :maxed => @latest is some(reading)
       and mhz <= policy.slowest()
-      and throttle.allowed_step(policy, limits, reading.celsius) == policy.slowest()
+      and throttle.allowed_step(policy, @core, reading.celsius) == policy.slowest()
     :behind => @forecast is some(forecast)
       and forecast >= limits.throttle
-      and mhz > throttle.allowed_step(policy, limits, forecast)
+      and mhz > throttle.allowed_step(policy, @core, forecast)
     :no_forecast => @latest is not none and @forecast is none
     :stale => has_recent_reading and not has_recent_table
     :silent => not has_recent_reading and not has_recent_table
@@ -80,7 +80,7 @@ pub fn Status.alarms(self, policy: Policy, period: Period) -> List<Alarm> {
 
   // The daemon wouldn't slow it for its forecast.
   claim if result.is_empty() and @table is :saved(saved) and @forecast is some(forecast) {
-    throttle.next_table(policy, limits, saved.table.mhz, forecast) is some(next)
+    throttle.next_table(policy, @core, saved.table.mhz, forecast) is some(next)
       and next.mhz >= saved.table.mhz
   }
 

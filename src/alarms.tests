@@ -8,7 +8,7 @@ const now = Moment.epoch() + 24h
 fn held_at(mhz: Mhz, dated: Moment = now) -> Previous {
   var steps: List<Mhz> = copy lab.ladder_mhz
   steps.push_unique(mhz)
-  table = throttle.next_table(Policy { ..lab, ladder_mhz: steps.sorted() }, limits, mhz, 80)
+  table = throttle.next_table(Policy { ..lab, ladder_mhz: steps.sorted() }, "cpu0", mhz, 80)
     else panic("it's a step of that ladder")
   :saved(tables.Saved { latest_reading: dated, table })
 }

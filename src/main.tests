@@ -485,8 +485,9 @@ test "the daemon and a check refuse any number that isn't a step below the top o
 }
 
 // The table that the example's policy gives a core that has been held at `mhz`.
-fn table_json(forecast: Celsius, mhz: Int, dated: Str) -> Text {
-  steps = [(-40, 3000), (75, mhz), (85, min(mhz, 2400)), (90, min(mhz, 1800)), (95, min(mhz, 1200))]
+fn table_json(forecast: Celsius, mhz: Int, dated: Str, floor: Int = 1200) -> Text {
+  hot = [(85, 2400), (90, 1800), (95, 1200)].map(((from, cap)) => (from, min(mhz, max(cap, floor))))
+  steps = [(-40, 3000), (75, mhz)] + hot
   bands = steps.map(((from, step)) => "\{\"from\": {from}, \"mhz\": {step}}")
   """
     \{"latest_reading": "{dated}", "table": \{
@@ -561,6 +562,63 @@ test "a table that couldn't be moved is tried at its core's next reading, and ho
     write_file("testdata/lab/1.csv", line("cpu0", 80, 1))
     wait(1s)
     expect table_of(:common) == :saved(80, 1600)
+  })
+}
+
+test "a core stops at its floor, and one with none goes on down" with scenarios {
+  in_lab(() => {
+    set_floors(`"a": 1800`)
+    _ = start_daemon()
+    var steps = List<(Int?, Int?)>()
+    for minute, celsius in [87, 97, 80, 70] {
+      land("{minute}.csv", line("a", celsius, minute) + line("b", celsius, minute))
+      steps.push((mhz_of("a"), mhz_of("b")))
+      if minute > 0 { continue }
+      expect saved_of("a")?.table.bands.map(band => "{band.from}").join(" ")
+        == "-40.00 75.00 85.00 90.00 95.00"
+      expect steps_of("a") == [3000, 2400, 2400, 1800, 1800]
+    }
+
+    expect steps == [(2400, 2400), (1800, 1200), (1800, 1200), (3000, 3000)]
+  })
+}
+
+test "a floor that's removed stops counting at the core's next forecast" with scenarios {
+  in_lab(() => {
+    set_floors(`"a": 2400`)
+    first = start_daemon()
+    land("1.csv", line("a", 97, 1))
+    expect mhz_of("a") == 2400
+    stop(first)
+    write_file("policy.json", policy_json)
+    _ = start_daemon()
+    expect mhz_of("a") == 1200
+  })
+}
+
+test "a new floor changes no table without a forecast, and raises no core that isn't released"
+    with scenarios {
+  in_lab(() => {
+    write_table("cpu0", 97, 1200)
+    before = read_file("out/cpu0.json")
+    set_floors(`"cpu0": 1800`)
+    _ = start_daemon()
+    expect read_file("out/cpu0.json") == before
+    expect mhz_after(97, 1) == 1200 and mhz_after(86, 2) == 1200 and mhz_after(80, 3) == 1200
+    expect mhz_after(70, 4) == 3000 and mhz_after(97, 5) == 1800
+  })
+}
+
+test "a move to a new ladder stops at a core's floor, and doesn't raise one that's below it"
+    with scenarios {
+  in_lab(() => {
+    write_file("out/at.json", table_json(97, 1800, "1970-01-01T00:00:00Z", floor: 1800))
+    write_table("below", 97, 1200)
+    set_ladder([1200, 1800, 2400, 3600])
+    set_floors(`"at": 1800, "below": 1800`)
+    _ = start_daemon()
+    expect mhz_of("at") == 1800 and steps_of("at") == [3600, 1800, 1800, 1800, 1800]
+    expect mhz_of("below") == 1200 and steps_of("below") == [3600, 1200, 1200, 1200, 1200]
   })
 }
 
@@ -645,6 +703,21 @@ table Chip | core: Str    | release: Int | throttle: F64 {
   special  | "node9-cpu0" | 60           | 70.5
 }
 
+table Floor | mhz: Int? {
+  no_floor  | none
+  slowest   | 1200
+  slow      | 1800
+  fast      | 2400
+}
+
+// One for each chip.
+type Floors = [Floor; 2]
+
+fn set_chip_floors(floors: Floors) {
+  entries = Chip.all.filter_map(chip => floors[Int(chip)].mhz.map(mhz => "\"{chip.core}\": {mhz}"))
+  set_floors(entries.join(", "))
+}
+
 type Temperature = Int where 55 <= it <= 105
 
 // What the system says about a change to a file.
@@ -654,12 +727,12 @@ type Event =
   | reading(Chip, Temperature, Report)
   | swap_weights(Report)
   | damage_table(Chip)
-  | restart(keeps_log: Bool)
+  | restart(keeps_log: Bool, floors: Floors)
 
 type Events = List<Event> where it.size <= 12
 
 type PlainTable = missing | damaged | saved(forecast: Int, mhz: Int)
-data PlainCore { readings: List<Int> = [], table: PlainTable = :missing }
+data PlainCore { readings: List<Int> = [], table: PlainTable = :missing, floor: Int? = none }
 
 // The rules of README.md and NOTES.md, written without any of the program's code.
 fn PlainCore.update(edit self, chip: Chip, follows_trend: Bool) {
@@ -672,7 +745,7 @@ fn PlainCore.update(edit self, chip: Chip, follows_trend: Bool) {
   if forecast > 125 { return }
   previous = match @table {
     :missing => 3000
-    :damaged => 1200
+    :damaged => @floor else 1200
     :saved(_, saved) => saved
   }
 
@@ -681,6 +754,9 @@ fn PlainCore.update(edit self, chip: Chip, follows_trend: Bool) {
   for (past, cap) in [(0.0, 2400), (5.0, 1800), (10.0, 1200)] {
     if F64(forecast) >= chip.throttle + past { mhz = min(mhz, cap) }
   }
+
+  // It gets its floor instead of a step below it, unless that would raise it before it's released.
+  if @floor is some(floor) and mhz < floor { mhz = min(floor, previous) }
 
   if has_too_few and mhz > previous { return }
   @table = :saved(forecast, mhz)
@@ -710,12 +786,13 @@ fn change_file(name: Str, contents: Str?, report: Report) {
   if report is :events_lost { report_lost_events() } else { wait(30s) }
 }
 
-test "the daemon agrees with a plain model" (events: Events) with scenarios {
+test "the daemon agrees with a plain model" (first_floors: Floors, events: Events) with scenarios {
   // Each event may bring an impossible forecast for each core.
   sim.allow_panics(2 * events.size)
   in_lab(() => {
+    set_chip_floors(first_floors)
     var daemon = start_daemon(), log = "", follows_trend = false
-    var plain = Chip.all.map(_ => PlainCore {})
+    var plain = first_floors.map(floor => PlainCore { floor: floor.mhz })
     for minute, event in events {
       match event {
         :reading(chip, celsius, report) => {
@@ -732,8 +809,10 @@ test "the daemon agrees with a plain model" (events: Events) with scenarios {
           write_file("out/{chip.core}.json", "damaged")
           plain[Int(chip)].table = :damaged
         }
-        :restart(keeps_log) => {
+        :restart(keeps_log, floors) => {
           stop(daemon)
+          set_chip_floors(floors)
+          for index, floor in floors { plain[index].floor = floor.mhz }
           if not keeps_log {
             log = ""
             write_file("testdata/lab/soak.csv", log)
@@ -746,7 +825,10 @@ test "the daemon agrees with a plain model" (events: Events) with scenarios {
 
       wait(5s)
       for chip in Chip.all {
-        if event is :swap_weights(_) | :restart(_) { plain[Int(chip)].update(chip, follows_trend) }
+        if event is :swap_weights(_) | :restart(_, _) {
+          plain[Int(chip)].update(chip, follows_trend)
+        }
+
         expect table_of(chip) == plain[Int(chip)].table
       }
     }
@@ -812,6 +894,7 @@ test "after any change of ladder, a table is on it and no faster, or the daemon 
   previous: u8,
   forecast: Temperature,
   trouble: Trouble,
+  floor_rung: u8?,
 ) with scenarios {
   old_ladder = ladder_of(old_rungs)
   ladder = ladder_of(new_rungs)
@@ -819,16 +902,18 @@ test "after any change of ladder, a table is on it and no faster, or the daemon 
   earlier = Policy { ladder_mhz: old_ladder.map(step => Mhz(step)), band_width: 3, limits }
   was = throttle.next_table(
     earlier,
-    limits,
+    chip.core,
     old_ladder[previous % old_ladder.size],
     Celsius(forecast),
   ) else panic("it's one ladder")
   text = json.encode(tables.Saved { latest_reading: Moment.epoch() + 1m, table: was })
   path = "out/{chip.core}.json"
+  floor = floor_rung.map(rung => ladder[rung % (ladder.size - 1)])
 
   in_lab(() => {
     write_file(path, text)
     set_ladder(ladder)
+    if floor is some(mhz) { set_floors("\"{chip.core}\": {mhz}") }
     if trouble is :unreadable { main_host().edit_disk(disk => disk.denied = [path]) }
     if trouble is :full_disk { set_disk_fault(:full, optional: true) }
     daemon = start_daemon()
@@ -844,9 +929,10 @@ test "after any change of ladder, a table is on it and no faster, or the daemon 
       return
     }
 
-    // Each 5 degrees from the throttle limit up rules out another step, but never the slowest.
+    // Each 5 degrees from the throttle limit up rules out another step, but never the slowest, or
+    // the core's floor.
     var allowed = copy ladder, heat = chip.throttle
-    while heat <= F64(forecast) and allowed.size > 1 {
+    while heat <= F64(forecast) and allowed.size > 1 and allowed.last() != floor {
       _ = allowed.pop()
       heat += 5.0
     }

@@ -9,7 +9,7 @@ const lab = Policy { ladder_mhz: [1200, 1800, 2400, 3000], band_width: 5, limits
 const now = Moment.epoch()
 
 fn at_full_speed(core: Core, celsius: Celsius, forecast: Celsius?) -> Status {
-  table = throttle.next_table(lab, limits, 3000, 60) else panic("a cool core always gets a table")
+  table = throttle.next_table(lab, core, 3000, 60) else panic("a cool core always gets a table")
   Status {
     core,
     table: :saved(tables.Saved { latest_reading: now, table }),

@@ -82,14 +82,15 @@ fn save(folder: Path, core: Core, saved: Saved) {
   io.save(path_of(folder, core), "{json.pretty(json.encode(saved))}\n")
 }
 
-// A core with no table hasn't been throttled. One whose table is damaged may have been on any step.
-fn Previous.mhz(self, policy: Policy) -> Mhz {
+// A core with no table hasn't been throttled. One whose table is damaged may have been on any step,
+// so it counts as being on the lowest that it may be given.
+fn Previous.mhz(self, policy: Policy, core: Core) -> Mhz {
   claim if self is :missing { result == policy.fastest() }
   claim if self is :saved(was) { result == was.table.mhz }
 
   match self {
     :missing => policy.fastest()
-    :damaged => policy.slowest()
+    :damaged => policy.floor_for(core)
     :saved(saved) => saved.table.mhz
   }
 }
@@ -126,20 +127,31 @@ pub fn update(
   // it.
   claim before save(_, _, next) {
     last load(folder, core) returned previous
-      and throttle.next_table(policy, policy.limits_for(core), previous.mhz(policy), forecast)
-        == next.table
+      and throttle.next_table(policy, core, previous.mhz(policy, core), forecast) == next.table
   }
 
   // A core is only saved at a higher frequency than its file had if a full window puts it below its
-  // release limit. A damaged file may have had any step, so until then the core gets the slowest.
+  // release limit. A damaged file may have had any step, so until then the core gets its floor,
+  // or the slowest step if it has none.
   claim before save(_, _, next) {
     last load(folder, core) returned previous
       and ((next.table.forecast < next.table.limits.release and not window.is_padded)
         or match previous {
           :missing => true
-          :damaged => every step in policy.ladder_mhz { next.table.mhz <= step }
+          :damaged => next.table.mhz == policy.floor_for(core)
           :saved(was) => next.table.mhz <= was.table.mhz
         })
+  }
+
+  // A core is only saved below its floor if its file shows that it was there already, and then it's
+  // slowed no further than the ladder requires.
+  claim before save(_, _, next) {
+    last load(folder, core) returned previous
+      and if policy.floors.get(core) is some(floor) and not next.table.is_at_least(floor) {
+        previous is :saved(was)
+          and was.table.mhz < floor
+          and every step in policy.ladder_mhz { step <= next.table.mhz or step > was.table.mhz }
+      }
   }
 
   // A hot core is never saved at full speed, and a cool one always is.
@@ -166,12 +178,11 @@ pub fn update(
       or (last load(folder, core) returned previous
         and window.is_padded
         and forecast < policy.limits_for(core).release
-        and previous.mhz(policy) < policy.fastest())
+        and previous.mhz(policy, core) < policy.fastest())
       or (last load(folder, core) returned previous
         and previous is :saved(was)
         and ((was.latest_reading == window.ends
-            and throttle.next_table(policy, policy.limits_for(core), was.table.mhz, forecast)
-              == was.table)
+            and throttle.next_table(policy, core, was.table.mhz, forecast) == was.table)
           or window.ends < was.latest_reading <= now + 5m
           or (was.table.mhz < policy.slowest() and forecast >= policy.limits_for(core).release)))
   }
@@ -185,8 +196,8 @@ pub fn update(
     return Log.line("{core}: keeping its table, which comes from later readings")
   }
 
-  previous_mhz = previous.mhz(policy)
-  table = throttle.next_table(policy, policy.limits_for(core), previous_mhz, forecast)
+  previous_mhz = previous.mhz(policy, core)
+  table = throttle.next_table(policy, core, previous_mhz, forecast)
     else return report_below_ladder(core, previous_mhz)
 
   if window.is_padded and table.mhz > previous_mhz {
@@ -254,7 +265,7 @@ pub fn move_to_ladder(folder: Path, policy: Policy, core: Core) {
       and last load(folder, core) returned previous
       and previous is :saved(was)
       and not was.table.is_on_ladder(policy)
-      and was.table.moved_to(policy, policy.limits_for(core)) == next.table
+      and was.table.moved_to(policy, core) == next.table
       and next.latest_reading == was.latest_reading
   }
 
@@ -271,8 +282,7 @@ pub fn move_to_ladder(folder: Path, policy: Policy, core: Core) {
 
   :saved(was) = load(folder, core) else return
   if was.table.is_on_ladder(policy) { return }
-  table = was.table.moved_to(policy, policy.limits_for(core))
-    else return report_below_ladder(core, was.table.mhz)
+  table = was.table.moved_to(policy, core) else return report_below_ladder(core, was.table.mhz)
   save(folder, core, Saved { ..was, table })
   Log.line("{core}: {table.mhz} MHz on the new ladder")
 }

@@ -55,6 +55,13 @@ test "a core whose table is damaged stays on the slowest step until it's release
   expect mhz_after(80, 2) == 1200 and mhz_after(70, 3) == 3000
 }
 
+test "a core whose table is damaged is held at its floor, and no lower" {
+  floored = Policy { ..lab, floors: Map.of_pairs([("cpu0", 1800)]) }
+  expect mhz_after(50, 1, floored) == 3000
+  io.save("out/cpu0.json", "not json")
+  expect mhz_after(each(80, 86, 97), 2, floored, each(false, true)) == 1800
+}
+
 test "a padded window doesn't raise a core whose table is damaged, but can replace the table" {
   io.make_folders("out")
   io.save("out/cpu0.json", "not json")

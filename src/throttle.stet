@@ -1,7 +1,7 @@
 // Throttle tables, and how a forecast leads from one to the next.
 import json { Json }
 import ./policy { Limits, Mhz, Policy }
-import ./sensor { Celsius }
+import ./sensor { Celsius, Core }
 
 // A band begins at `from`, and ends just below the next one.
 pub data Band { from: Celsius, mhz: Mhz }
@@ -47,28 +47,33 @@ pub proof fn hotter_is_never_faster(table: Table, cooler: Celsius, hotter: Celsi
 }
 
 // The most that a forecast at or above the throttle limit allows: one step below the top, and
-// another for each whole band that it's past that limit.
-pub spec fn hot_step(policy: Policy, limits: Limits, forecast: Celsius) -> Mhz {
-  require forecast >= limits.throttle
+// another for each whole band that it's past that limit, but always at least the core's floor.
+pub spec fn hot_step(policy: Policy, core: Core, forecast: Celsius) -> Mhz {
+  require forecast >= policy.limits_for(core).throttle
 
-  bands_past = (forecast.units - limits.throttle.units) / policy.band_width.units
-  policy.ladder_mhz[max(policy.ladder_mhz.size - 2 - bands_past, 0)]
+  bands_past = (forecast.units - policy.limits_for(core).throttle.units) / policy.band_width.units
+  max(policy.ladder_mhz[max(policy.ladder_mhz.size - 2 - bands_past, 0)], policy.floor_for(core))
 }
 
 // Below the release limit a core gets full speed. From there up it gets at most `ceiling`, and from
-// the throttle limit up each band is another step below full speed.
-fn bands_under(policy: Policy, limits: Limits, ceiling: Mhz) -> List<Band> {
+// the throttle limit up each band is another step below full speed, down to its floor. The ceiling
+// comes before the floor, so that a new floor can't raise a core that hasn't been released.
+fn bands_under(policy: Policy, core: Core, ceiling: Mhz) -> List<Band> {
   require policy.ladder_mhz.has(ceiling)
+  spec own = policy.limits_for(core)
   claim are_in_order(result)
   claim every band in result { policy.ladder_mhz.has(band.mhz) }
-  claim result.size >= 3 and result[1] == Band { from: limits.release, mhz: ceiling }
-  claim result[2].from == limits.throttle and result[2].mhz < policy.fastest()
+  claim every band in result { band.mhz >= min(ceiling, policy.floor_for(core)) }
+  claim result.size >= 3 and result[1] == Band { from: own.release, mhz: ceiling }
+  claim result[2].from == own.throttle and result[2].mhz < policy.fastest()
   claim every forecast: Celsius {
-    if forecast >= limits.throttle {
-      mhz_at(result, forecast) == min(ceiling, hot_step(policy, limits, forecast))
+    if forecast >= own.throttle {
+      mhz_at(result, forecast) == min(ceiling, hot_step(policy, core, forecast))
     }
   }
 
+  limits = policy.limits_for(core)
+  floor = policy.floor_for(core)
   var bands: List<Band> = [
     Band { from: sensor.coldest, mhz: policy.fastest() },
     Band { from: limits.release, mhz: ceiling },
@@ -76,15 +81,15 @@ fn bands_under(policy: Policy, limits: Limits, ceiling: Mhz) -> List<Band> {
   var from = limits.throttle
   for step in reverse 0..policy.ladder_mhz.size - 1 {
     invariant bands[bands.size - 1].from < from
-    invariant bands[bands.size - 1].mhz >= min(ceiling, policy.ladder_mhz[step])
+    invariant bands[bands.size - 1].mhz >= min(ceiling, max(policy.ladder_mhz[step], floor))
     invariant bands.size == policy.ladder_mhz.size + 1 - step
     invariant from.units == limits.throttle.units + (bands.size - 2) * policy.band_width.units
     invariant every i in 2..bands.size {
       bands[i].from.units == limits.throttle.units + (i - 2) * policy.band_width.units
-        and bands[i].mhz == min(ceiling, policy.ladder_mhz[policy.ladder_mhz.size - i])
+        and bands[i].mhz == min(ceiling, max(policy.ladder_mhz[policy.ladder_mhz.size - i], floor))
     }
 
-    bands.push(Band { from, mhz: min(ceiling, policy.ladder_mhz[step]) })
+    bands.push(Band { from, mhz: min(ceiling, max(policy.ladder_mhz[step], floor)) })
     from = Celsius.of(from + policy.band_width) else break
   }
 
@@ -92,20 +97,21 @@ fn bands_under(policy: Policy, limits: Limits, ceiling: Mhz) -> List<Band> {
 }
 
 // The step that this forecast sends a full-speed core to.
-pub fn allowed_step(policy: Policy, limits: Limits, forecast: Celsius) -> Mhz {
+pub fn allowed_step(policy: Policy, core: Core, forecast: Celsius) -> Mhz {
   claim result
-    == if forecast < limits.throttle {
+    == if forecast < policy.limits_for(core).throttle {
       policy.fastest()
     } else {
-      hot_step(policy, limits, forecast)
+      hot_step(policy, core, forecast)
     }
 
-  mhz_at(bands_under(policy, limits, policy.fastest()), forecast)
+  mhz_at(bands_under(policy, core, policy.fastest()), forecast)
 }
 
 // Returns the table for a core that's running at `previous`. Returns none if the core may not speed
 // up and every step is faster than that, which takes a change of ladder.
-pub fn next_table(policy: Policy, limits: Limits, previous: Mhz, forecast: Celsius) -> Table? {
+pub fn next_table(policy: Policy, core: Core, previous: Mhz, forecast: Celsius) -> Table? {
+  spec limits = policy.limits_for(core)
   claim (result is none) == (forecast >= limits.release and previous < policy.slowest())
   claim if result is some(table) { table.forecast == forecast and table.limits == limits }
 
@@ -128,6 +134,11 @@ pub fn next_table(policy: Policy, limits: Limits, previous: Mhz, forecast: Celsi
   // A hot core never gets full speed.
   claim if result is some(table) and forecast >= limits.throttle { table.mhz < policy.fastest() }
 
+  // No forecast takes a core from its floor, or above it, to below it, and nor can the bands.
+  claim if result is some(table) and previous >= policy.floor_for(core) {
+    table.is_at_least(policy.floor_for(core))
+  }
+
   // No soak test is slowed for nothing.
   claim if result is some(table) and forecast < limits.release { table.mhz == policy.fastest() }
   claim if result is some(table) and limits.release <= forecast < limits.throttle {
@@ -137,18 +148,19 @@ pub fn next_table(policy: Policy, limits: Limits, previous: Mhz, forecast: Celsi
   // From the release limit up, it gets the fastest step that's above neither its previous frequency
   // nor what its heat allows.
   claim if result is some(table) and forecast >= limits.throttle {
-    table.mhz <= hot_step(policy, limits, forecast)
+    table.mhz <= hot_step(policy, core, forecast)
   }
 
   claim if result is some(table) and forecast >= limits.release {
     every step in policy.ladder_mhz {
       step <= table.mhz
         or step > previous
-        or (forecast >= limits.throttle and step > hot_step(policy, limits, forecast))
+        or (forecast >= limits.throttle and step > hot_step(policy, core, forecast))
     }
   }
 
-  held: Mhz = if forecast < limits.release {
+  own = policy.limits_for(core)
+  held: Mhz = if forecast < own.release {
     policy.fastest()
   } else {
     try policy.ladder_mhz.last_where(step => step <= previous)
@@ -156,9 +168,13 @@ pub fn next_table(policy: Policy, limits: Limits, previous: Mhz, forecast: Celsi
 
   // The step that this forecast gets is the new ceiling, so the table shows what the next forecast
   // will get.
-  ceiling = mhz_at(bands_under(policy, limits, held), forecast)
-  bands = bands_under(policy, limits, ceiling)
-  Table { forecast, mhz: mhz_at(bands, forecast), limits, bands }
+  ceiling = mhz_at(bands_under(policy, core, held), forecast)
+  bands = bands_under(policy, core, ceiling)
+  Table { forecast, mhz: mhz_at(bands, forecast), limits: own, bands }
+}
+
+pub spec fn Table.is_at_least(self, floor: Mhz) -> Bool {
+  @mhz >= floor and every band in @bands { band.mhz >= floor }
 }
 
 pub fn Table.is_on_ladder(self, policy: Policy) -> Bool {
@@ -170,7 +186,8 @@ pub fn Table.is_on_ladder(self, policy: Policy) -> Bool {
 
 // Returns the table for the same forecast under another policy, or none if that would raise the
 // core.
-pub fn Table.moved_to(self, policy: Policy, limits: Limits) -> Table? {
+pub fn Table.moved_to(self, policy: Policy, core: Core) -> Table? {
+  spec limits = policy.limits_for(core)
   claim (result is none) == (@mhz < policy.slowest())
   claim if result is some(moved) {
     moved.is_on_ladder(policy) and moved.forecast == @forecast and moved.limits == limits
@@ -179,16 +196,21 @@ pub fn Table.moved_to(self, policy: Policy, limits: Limits) -> Table? {
   // It gets the fastest step that's above neither its frequency nor what its heat allows.
   claim if result is some(moved) {
     moved.mhz <= @mhz
-      and (@forecast < limits.throttle or moved.mhz <= hot_step(policy, limits, @forecast))
+      and (@forecast < limits.throttle or moved.mhz <= hot_step(policy, core, @forecast))
       and every step in policy.ladder_mhz {
         step <= moved.mhz
           or step > @mhz
-          or (@forecast >= limits.throttle and step > hot_step(policy, limits, @forecast))
+          or (@forecast >= limits.throttle and step > hot_step(policy, core, @forecast))
       }
   }
 
+  // A move doesn't take a core below its floor either.
+  claim if result is some(moved) and @mhz >= policy.floor_for(core) {
+    moved.is_at_least(policy.floor_for(core))
+  }
+
   held = try policy.ladder_mhz.last_where(step => step <= @mhz)
-  next = try next_table(policy, limits, held, @forecast)
+  next = try next_table(policy, core, held, @forecast)
   if next.mhz <= held { return next }
 
   // The forecast is below the release limit, but it takes a new one to release the core.
@@ -200,12 +222,12 @@ pub fn Table.moved_to(self, policy: Policy, limits: Limits) -> Table? {
 // gets no new table stays at `previous`.
 pub proof fn hotter_never_leads_to_faster(
   policy: Policy,
-  limits: Limits,
+  core: Core,
   previous: Mhz,
   cooler: Celsius,
   hotter: Celsius,
 ) {
   require cooler <= hotter
-  claim (next_table(policy, limits, previous, hotter)?.mhz else previous)
-    <= (next_table(policy, limits, previous, cooler)?.mhz else previous)
+  claim (next_table(policy, core, previous, hotter)?.mhz else previous)
+    <= (next_table(policy, core, previous, cooler)?.mhz else previous)
 }

@@ -3,8 +3,11 @@ import json
 const limits = Limits { release: 75, throttle: 85 }
 const lab = Policy { ladder_mhz: [1200, 1800, 2400, 3000], band_width: 5, limits }
 
-fn after(previous: Mhz, forecast: Celsius) -> Table {
-  next_table(lab, limits, previous, forecast) else panic("the ladder has a step that's slow enough")
+fn with_floor(floor: Mhz) -> Policy { Policy { ..lab, floors: Map.of_pairs([("cpu0", floor)]) } }
+
+fn after(previous: Mhz, forecast: Celsius, policy: Policy = lab) -> Table {
+  next_table(policy, "cpu0", previous, forecast)
+    else panic("the ladder has a step that's slow enough")
 }
 
 fn bands_of(table: Table) -> Text { table.bands.map(band => "{band.from}:{band.mhz}").join(" ") }
@@ -26,14 +29,29 @@ test "a throttled core's bands are held at its step" {
 }
 
 test "no band begins above the sensor's range" {
-  table = next_table(lab, Limits { release: 100, throttle: 120 }, 3000, 125)
+  table =
+    next_table(Policy { ..lab, limits: Limits { release: 100, throttle: 120 } }, "cpu0", 3000, 125)
   expect table.map(made => bands_of(made)) == "-40.00:3000 100.00:1800 120.00:1800 125.00:1800"
 }
 
 test "a frequency from another ladder is never raised between the limits" {
   expect after(2000, 80).mhz == 1800 and after(9000, 80).mhz == 3000
-  expect next_table(lab, limits, 800, 80) is none
+  expect next_table(lab, "cpu0", 800, 80) is none
   expect after(800, 70).mhz == 3000
+}
+
+test "a core below its floor stays where it is until it's released" {
+  floored = with_floor(2400)
+  held = after(each(1800, 2000), each(75, 84.99, 85, 97, 125), floored)
+  expect held.mhz == 1800
+  expect bands_of(held) == "-40.00:3000 75.00:1800 85.00:1800 90.00:1800 95.00:1800"
+  expect bands_of(after(held.mhz, 74.99, floored))
+    == "-40.00:3000 75.00:3000 85.00:2400 90.00:2400 95.00:2400"
+}
+
+test "a floor at the slowest step changes nothing" (previous: Mhz, forecast: Celsius) {
+  expect next_table(with_floor(1200), "cpu0", previous, forecast)
+    == next_table(lab, "cpu0", previous, forecast)
 }
 
 test "a table that breaks its rules can't be read" {
@@ -48,17 +66,22 @@ test "matches a simple model, and each table foretells the next" (
   own: Limits,
   band_width: policy.BandWidth,
 ) {
-  wide = Policy { ..lab, band_width }
+  lowest = each(0, 1, 2)
+  floored = if lowest == 0 { lab } else { with_floor(lab.ladder_mhz[lowest]) }
+  wide = Policy { ..floored, band_width, limits: own }
   var step = 3, previous: Table? = none
   for forecast in forecasts {
     if forecast < own.release { step = 3 }
     if forecast >= own.throttle {
-      step = min(step, max(2 - (forecast - own.throttle).units / band_width.units, 0))
+      step = min(step, max(2 - (forecast - own.throttle).units / band_width.units, lowest))
     }
 
-    table = next_table(wide, own, previous?.mhz else 3000, forecast) else panic("it's one ladder")
+    table =
+      next_table(wide, "cpu0", previous?.mhz else 3000, forecast) else panic("it's one ladder")
     expect table.mhz == lab.ladder_mhz[step]
     if previous is some(last) { expect table.mhz == mhz_at(last.bands, forecast) }
+    unfloored = after(3000, forecast, Policy { ..wide, floors: Map() })
+    expect table.bands.map(band => band.from) == unfloored.bands.map(band => band.from)
     previous = table
   }
 }
