@@ -35,9 +35,10 @@ pub fn Status.saved_mhz(self) -> Mhz? {
 
 fn Status.raises(self, alarm: Alarm, policy: Policy, period: Period) -> Bool {
   limits = policy.limits_for(@core)
+  floor = policy.floor_for(@core)
 
-  // The daemon takes a damaged table for the slowest step, so that it can't raise the core. Here
-  // it's safer to assume that nothing holds the core back.
+  // The daemon takes a damaged table for the core's lowest step, so that it can't raise the core.
+  // Here it's safer to assume that nothing holds the core back.
   mhz = @saved_mhz() else policy.fastest()
   has_recent_reading = @latest is some(reading) and period.has(reading.time)
   has_recent_table = @table is :saved(saved) and period.has(saved.latest_reading)
@@ -46,8 +47,8 @@ fn Status.raises(self, alarm: Alarm, policy: Policy, period: Period) -> Bool {
     :hot =>
       @latest is some(reading) and reading.celsius >= limits.throttle and mhz >= policy.fastest()
     :maxed => @latest is some(reading)
-      and mhz <= policy.slowest()
-      and throttle.allowed_step(policy, @core, reading.celsius) == policy.slowest()
+      and mhz <= floor
+      and throttle.allowed_step(policy, @core, reading.celsius) == floor
     :behind => @forecast is some(forecast)
       and forecast >= limits.throttle
       and mhz > throttle.allowed_step(policy, @core, forecast)
@@ -82,6 +83,15 @@ pub fn Status.alarms(self, policy: Policy, period: Period) -> List<Alarm> {
   claim if result.is_empty() and @table is :saved(saved) and @forecast is some(forecast) {
     throttle.next_table(policy, @core, saved.table.mhz, forecast) is some(next)
       and next.mhz >= saved.table.mhz
+  }
+
+  // If a core is so hot that only its floor keeps it from being slowed further, that's reported.
+  claim if policy.floors.get(@core) is some(floor) and @latest is some(reading) {
+    if @table is :saved(saved) and saved.table.mhz <= floor {
+      result.has(:maxed)
+        == (reading.celsius >= limits.throttle
+          and throttle.hot_step(policy, @core, reading.celsius) == floor)
+    }
   }
 
   // A core that's cool, up to date and on the ladder raises no false alarm.

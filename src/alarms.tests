@@ -47,6 +47,14 @@ test "a core is behind if it's faster than a hot forecast allows" {
   expect alarms_of(held_at(3600), 60, 60) == [:bad_table]
 }
 
+test "a floor stands for the slowest step, and every forecast allows it" {
+  floored = Policy { ..lab, floors: Map.of_pairs([("cpu0", 1800)]) }
+  at_or_below = held_at(each(1800, 1200))
+  expect alarms_of(at_or_below, 89.99, 125, policy: floored) == []
+  expect alarms_of(at_or_below, each(90, 125), 125, policy: floored) == [:maxed]
+  expect alarms_of(held_at(2400), 125, 125, policy: floored) == [:behind]
+}
+
 test "a core is judged by the policy's limits for it, and not by its table's" {
   own = Policy { ..lab, cores: Map.of_pairs([("cpu0", Limits { release: 60, throttle: 70 })]) }
   expect alarms_of(held_at(3000), 70, 70, policy: own) == [:hot, :behind]

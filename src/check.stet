@@ -108,12 +108,16 @@ fn covered_cores(
   claim every core: Core {
     result.has(core)
       == (core.starts_with(prefix)
-        and (history.by_core.has(core) or saved.has(core) or policy.cores.has(core)))
+        and (history.by_core.has(core)
+          or saved.has(core)
+          or policy.cores.has(core)
+          or policy.floors.has(core)))
   }
 
   var cores = Set.of(history.by_core.keys())
   cores.extend(saved.keys())
   cores.extend(policy.cores.keys())
+  cores.extend(policy.floors.keys())
   cores.keys().filter(core => core.starts_with(prefix))
 }
 

@@ -1149,10 +1149,15 @@ fn write_trends(trends: [(Str, Celsius, Celsius, Celsius)]) {
   }
 }
 
-fn write_tables(rows: [(Str, Celsius, Int, Str)]) {
+fn write_tables(rows: [(Str, Celsius, Int, Str)], floor: Int = 1200) {
   for (core, forecast, mhz, time) in rows {
-    write_file("out/{core}.json", table_json(forecast, mhz, at_time(time)))
+    write_file("out/{core}.json", table_json(forecast, mhz, at_time(time), floor))
   }
+}
+
+// Moves a table's limits to 60 and 70.5, and its bands with them.
+fn with_own_limits(table: Str) -> Text {
+  table.replace("75", "60").replace("85", "70.5").replace("90", "75.5").replace("95", "80.5")
 }
 
 fn whole_disk() -> (Map<Text, List<u8>>, Map<Text, Bool>) {
@@ -1207,12 +1212,7 @@ test "a check reports cores that are hot, maxed, behind or without a forecast" w
       ("late", 88.1, 2400, "11:58:00"),
       ("climbing", 82.1, 3000, "11:58:00"),
     ])
-    var own = table_json(65, 3000, at_time("11:56:00"))
-    for (common, its_own) in [("75", "60"), ("85", "70.5"), ("90", "75.5"), ("95", "80.5")] {
-      own = own.replace(common, its_own)
-    }
-
-    write_file("out/own.json", own)
+    write_file("out/own.json", with_own_limits(table_json(65, 3000, at_time("11:56:00"))))
     expect_report(3, [
       "own hot,behind reading=70.50 forecast=71.00 mhz=3000",
       "runaway hot,no-forecast reading=124.00 forecast=- mhz=3000",
@@ -1355,6 +1355,74 @@ test "a check exits with 1 if --only leaves it no core" with scenarios {
   })
 }
 
+test "a check reports a core that's maxed at its floor, and not as behind" with scenarios {
+  in_lab(() => {
+    set_own_limits()
+    set_floors(`"above": 1800, "edge": 1800, "full": 1800, "held": 1800, "near": 1800`)
+    write_log("row1.csv", [
+      ("above", 97, "11:59:00"),
+      ("edge", 90, "11:59:00"),
+      ("full", 97, "11:59:00"),
+      ("held", 97, "11:59:00"),
+      ("near", 89.99, "11:59:00"),
+      ("plain", 97, "11:59:00"),
+    ])
+    write_tables([("plain", 92, 1800, "11:59:00")])
+    write_tables(
+      [
+        ("above", 87, 2400, "11:59:00"),
+        ("edge", 90, 1800, "11:59:00"),
+        ("full", 60, 3000, "11:59:00"),
+        ("held", 97, 1800, "11:59:00"),
+        ("near", 89.99, 1800, "11:59:00"),
+      ],
+      floor: 1800,
+    )
+    expect_report(3, [
+      "full hot,behind reading=97.00 forecast=97.00 mhz=3000",
+      "edge maxed reading=90.00 forecast=90.00 mhz=1800",
+      "held maxed reading=97.00 forecast=97.00 mhz=1800",
+      "above behind reading=97.00 forecast=97.00 mhz=2400",
+      "plain behind reading=97.00 forecast=97.00 mhz=1800",
+      "alarms: 5 of 6 cores",
+    ])
+  })
+}
+
+test "a check covers each core that has a floor, and goes by its own limits" with scenarios {
+  in_lab(() => {
+    limits = `{"release": 60, "throttle": 70.5}`
+    set_own_limits("\"own\": {limits}, \"own2\": {limits}")
+    set_floors(`"own": 2400, "own2": 2400, "low": 1200, "tpyo": 1800`)
+    write_log("row1.csv", [
+      ("own", 70.5, "11:59:00"),
+      ("own2", 70.49, "11:59:00"),
+      ("low", 94.99, "11:59:00"),
+    ])
+    dated = at_time("11:59:00")
+    write_file("out/own.json", with_own_limits(table_json(70.5, 2400, dated, floor: 2400)))
+    write_file("out/own2.json", with_own_limits(table_json(70.49, 2400, dated, floor: 2400)))
+    write_tables([("low", 94.99, 1200, "11:59:00")])
+    expect_report(3, [
+      "own maxed reading=70.50 forecast=70.50 mhz=2400",
+      "tpyo silent reading=- forecast=- mhz=-",
+      "alarms: 2 of 4 cores",
+    ])
+    expect_report(0, ["alarms: 0 of 1 cores"], "--only low")
+  })
+}
+
+test "a check passes a core at its floor if only its forecast is hotter than that" with scenarios {
+  in_lab(() => {
+    set_own_limits()
+    set_floors(`"rising": 1800`)
+    land("weights-three.json", "-")
+    write_trends([("rising", 78, 84, 89)])
+    write_tables([("rising", 95.1, 1800, "11:59:00")], floor: 1800)
+    expect_report(0, ["alarms: 0 of 1 cores"])
+  })
+}
+
 type Upheaval = new_reading | log_renamed | log_rotated
 
 test "a maxed core is reported, whenever its files change during the check" with scenarios {
@@ -1449,7 +1517,7 @@ fn plain_forecast(latest_first: [(Int, Int)]) -> Int? {
 
 // README.md's table of alarms, written without any of the program's code. Returns the core's line,
 // after the position of its first alarm.
-fn plain_line(chip: Chip, samples: [Sample], file: TableFile) -> (Int, Text)? {
+fn plain_line(chip: Chip, samples: [Sample], file: TableFile, floor: Floor) -> (Int, Text)? {
   (mhz, dated): (Int?, Int?) = match file {
     :saved(step, minute) => (step.mhz, Int(minute))
     :missing | :damaged => (none, none)
@@ -1462,11 +1530,17 @@ fn plain_line(chip: Chip, samples: [Sample], file: TableFile) -> (Int, Text)? {
   speed = mhz else 3000
   is_table_recent = dated is some(minute) and -10 <= minute <= 5
   is_reading_recent = own.any(((minute, _)) => minute >= -10)
-  caps = [(0.0, 2400), (5.0, 1800), (10.0, 1200)]
+  lowest = floor.mhz else 1200
+  caps = [(0.0, 2400), (5.0, 1800), (10.0, 1200)].filter(((_, cap)) => cap >= lowest)
 
   rules: [(Str, Bool)] = [
     ("hot", reading is some(degrees) and F64(degrees) >= chip.throttle and speed == 3000),
-    ("maxed", reading is some(degrees) and F64(degrees) >= chip.throttle + 10.0 and speed <= 1200),
+    (
+      "maxed",
+      reading is some(degrees)
+        and F64(degrees) >= chip.throttle + caps[caps.size - 1].0
+        and speed <= lowest,
+    ),
     (
       "behind",
       forecast is some(degrees)
@@ -1487,10 +1561,12 @@ fn plain_line(chip: Chip, samples: [Sample], file: TableFile) -> (Int, Text)? {
 test "a check agrees with a plain model, and a new daemon makes the same forecasts" (
   samples: Samples,
   files: [TableFile; 2],
+  floors: Floors,
 ) with scenarios {
   sim.allow_panics(4)
   in_lab(() => {
     land("weights-trend.json", "-")
+    set_chip_floors(floors)
     now = daemon_time()
     var logs: [Text; 2] = ["", ""]
     for sample in samples {
@@ -1509,10 +1585,15 @@ test "a check agrees with a plain model, and a new daemon makes the same forecas
     }
 
     covered = Chip.all.filter(chip => {
-      chip is :special or files[Int(chip)] is not :missing or plain_readings(samples, chip).size > 0
+      chip is :special
+        or floors[Int(chip)] is not :no_floor
+        or files[Int(chip)] is not :missing
+        or plain_readings(samples, chip).size > 0
     })
 
-    lines = covered.filter_map(chip => plain_line(chip, samples, files[Int(chip)])).sorted()
+    lines = covered
+      .filter_map(chip => plain_line(chip, samples, files[Int(chip)], floors[Int(chip)]))
+      .sorted()
     result = check_with("--at {now}")
     expect result.stdout
       == lines.map(((_, text)) => text).join("") + "alarms: {lines.size} of {covered.size} cores\n"
