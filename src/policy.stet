@@ -65,9 +65,20 @@ pub fn Policy.read(file: Path) -> Policy {
       and result.band_width == draft.band_width
       and result.limits == draft.limits
       and identical(result.cores, draft.cores)
+      and result.has_floors(draft.floors)
   }
 
   settings.json_file<Draft>(file).to_policy()
+}
+
+// No floor is lost, changed or made up.
+spec fn Policy.has_floors(self, written: Map<Core, json.Number>) -> Bool {
+  every core: Core {
+    @floors.has(core) == written.has(core)
+      and if @floors.has(core) {
+        written[core].compare(json.Number.from_int(@floors[core])) == 0
+      }
+  }
 }
 
 fn Draft.to_policy(self) -> Policy {

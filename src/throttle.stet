@@ -231,3 +231,15 @@ pub proof fn hotter_never_leads_to_faster(
   claim (next_table(policy, core, previous, hotter)?.mhz else previous)
     <= (next_table(policy, core, previous, cooler)?.mhz else previous)
 }
+
+// A core with no floor gets the step that it would if no core had one.
+pub proof fn floors_leave_other_cores_alone(
+  policy: Policy,
+  core: Core,
+  previous: Mhz,
+  forecast: Celsius,
+) {
+  require not policy.floors.has(core)
+  claim next_table(policy, core, previous, forecast)?.mhz
+    == next_table(Policy { ..policy, floors: Map() }, core, previous, forecast)?.mhz
+}
