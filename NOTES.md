@@ -28,6 +28,7 @@
 - A core with no previous table counts as running at full speed.
 - A core's previous table is whatever its file holds. A core whose table is removed counts as new. If the file is damaged, the core counts as being at its floor, or on the slowest step if it has none, so a cool forecast from too few readings leaves the file as it is.
 - A core that's below its floor is neither raised nor slowed any further until its forecast is below its release limit. Its bands from that limit up have its own step. There, rules 2, 3 and 8 come before the floor.
+- A floor is compared with the steps by its exact value, so 1800.0 is 1800. If several are bad, only the first is named.
 - A change of floors alone moves no table. But a table that's moved to a new ladder goes by the floors that were just read, even if its core has had no forecast since.
 - Tables are checked against the ladder before the weights are read, and moved after. So a start that fails for lack of weights changes no table.
 - A table that couldn't be read at the start, and turns out to be below the ladder, is logged. It keeps its old frequency until the core is released, or the next start refuses it. There, rules 3 and 8 come before rule 1.

@@ -27,15 +27,15 @@ These options are refused without `--check`:
 - `--only PREFIX` covers only the cores whose names begin with it.
 - `--at TIME`, in RFC 3339, stands for the clock.
 
-It covers each core that has a reading, a table or limits of its own. It reads logs, chooses weights and forecasts as a newly started daemon would, and uses the policy's limits. A core whose table is missing, damaged or unreadable counts as at full speed, and a missing tables folder is an empty one. A core whose table comes from later readings than the logs have counts as having no readings, unless that table is dated more than 5 minutes ahead.
+It covers each core that has a reading, a table, a floor or limits of its own, so a name that's misspelled in the policy shows up as `silent`. It reads logs, chooses weights and forecasts as a newly started daemon would, and uses the policy's limits and floors. A core whose table is missing, damaged or unreadable counts as at full speed, and a missing tables folder is an empty one. A core whose table comes from later readings than the logs have counts as having no readings, unless that table is dated more than 5 minutes ahead.
 
 A core gets each alarm that applies, however old its readings are:
 
 | Alarm | When |
 |-|-|
 | `hot` | Its latest reading is at or above its throttle limit, and it's at the top step or above |
-| `maxed` | It's at the slowest step or below, and its latest reading, as a forecast, would send a full-speed core to that step |
-| `behind` | Its forecast is at or above its throttle limit, and it's faster than that forecast allows |
+| `maxed` | It's at the slowest step or below, and its latest reading, as a forecast, would send a full-speed core to that step. If it has a floor, that stands for the slowest step |
+| `behind` | Its forecast is at or above its throttle limit, and it's faster than that forecast allows. Every forecast allows a core its floor |
 | `no-forecast` | It has a reading, but its forecast is discarded or no weights are usable |
 | `stale` | It has a recent reading, but no table with a recent time |
 | `silent` | It has neither a recent reading nor such a table |
@@ -62,20 +62,27 @@ Treat any other ending as a failed check too, such as a signal, or 101 if Python
 
 The forecast is the intercept plus each coefficient times one of the core's latest readings, oldest first. So the weights decide how long the window is, and how far ahead it looks. While a core has too few readings, the missing older ones count as equal to its oldest. That forecast is used like any other, except that if it would raise the core's frequency, the core keeps its table.
 
-**The policy** has the ladder, the limits, and any cores that have limits of their own. It's read at the start.
+**The policy** has the ladder, the limits, and any cores that have floors or limits of their own. It's read at the start.
 
     {
       "ladder_mhz": [1200, 1800, 2400, 3000],
       "band_width": 5,
       "limits": {"release": 75, "throttle": 85},
-      "cores": {"node9-cpu0": {"release": 60, "throttle": 70.5}}
+      "cores": {"node9-cpu0": {"release": 60, "throttle": 70.5}},
+      "floors": {"node4-cpu0": 1800}
     }
 
 | A core's forecast | Its frequency |
 |-|-|
 | Below the release limit | The top step |
 | From there to just below the throttle limit | What it was before |
-| From the throttle limit up | One step below the top, and another for each `band_width` degrees, but never more than it was before |
+| From the throttle limit up | One step below the top, and another for each `band_width` degrees as far as its floor, but never more than it was before |
+
+**A floor** is the lowest frequency that a core is throttled to, in MHz, for a soak test that's void below a set speed. `floors` is optional, and a core can have one with or without limits of its own. A floor is any step of the ladder but the top one. For any other number the policy is refused with exit code 2, and standard error names the core.
+- Where a core would get a step below its floor, it gets its floor. That goes for its frequency and for each band, and the bands begin where they would without one. If that isn't enough to cool it, a check reports it as `maxed`.
+- A floor that's added, changed or removed counts from the core's next forecast after a restart.
+- **A floor doesn't lift a core that's already below it.** That core stays where it is until its forecast is below its release limit, and a check has no alarm for that. So look at its table before you start a soak test.
+- A core whose table is damaged counts as being at its floor.
 
 **A table** is saved as `CORE.json` in the tables folder, and is replaced atomically. `table.mhz` is the cap to apply now. Each band runs up to the next, and gives the step that a forecast in it would get. This is the example's node1-cpu0.json, on fewer lines:
 
@@ -94,14 +101,15 @@ The forecast is the intercept plus each coefficient times one of the core's late
 
 **If a clock was wrong,** a time more than 5 minutes ahead of the daemon's clock never holds back newer readings, whether it's in a saved table or in a reading that was taken earlier. Such a table's frequency still counts as the previous one. A time that's less far ahead is believed, so after a clock is put right, a core may follow the wrong times for up to 5 minutes.
 
-**After a change of ladder,** the daemon won't start if a core is saved below the slowest step. It names the core and changes no table, so put that step back or remove that table. Otherwise it moves each table that has any frequency off the ladder, even if its core has no readings. The core gets the fastest step that's above neither its saved frequency nor what the new policy allows for its saved forecast. The table gets the policy's limits, and keeps its forecast and its reading time. A cool core that this leaves below the top step has no faster band either, until a new forecast releases it. Other tables and damaged files are left alone, and a table that can't be read or saved is tried again later.
+**After a change of ladder,** the daemon won't start if a core is saved below the slowest step. It names the core and changes no table, so put that step back or remove that table. Otherwise it moves each table that has any frequency off the ladder, even if its core has no readings. The core gets the fastest step that's above neither its saved frequency nor what the new policy allows for its saved forecast, which is at least its floor. The table gets the policy's limits, and keeps its forecast and its reading time. A cool core that this leaves below the top step has no faster band either, until a new forecast releases it. Other tables and damaged files are left alone, and a table that can't be read or saved is tried again later.
 
 ## What's proved
 **The tables**
 - Every frequency in a table that the daemon saves is a step of the ladder in the policy that it read.
 - A hotter forecast never gets a higher step than a cooler one. That's so of the bands in any table, and of any two forecasts from full windows, for a core that starts from the same previous frequency.
-- Unless a core's forecast is below its release limit and comes from a full window, it's never saved at a higher frequency than its file had. If that file is damaged, it counts as the slowest step. A file that can't be read isn't taken for a missing one.
+- Unless a core's forecast is below its release limit and comes from a full window, it's never saved at a higher frequency than its file had. If that file is damaged, it counts as the core's floor, or the slowest step if it has none. A file that can't be read isn't taken for a missing one.
 - A forecast saves a core at just the step that the policy's rows above give. So it's never saved at full speed at or above its throttle limit, and always is below its release limit. No band from the release limit up is faster than that step. That each band has just the step that the next forecast would get is only tested.
+- Neither a forecast nor a move to a new ladder saves a core or any of its bands below its floor, unless its file already had the core below it. The floors are just the ones in the policy's JSON. A core with no floor gets the step that it would if no core had one. That its whole table and its alarms are the same too, and that a floor moves no band's beginning, is only tested.
 - Moving a table never raises its core, gives it just the step described above, and keeps its forecast and its reading time. Only a table that's off the ladder is moved, and nothing is saved if one that was read at the start is below the ladder. That every table is found, and moved even if it takes another try, is only tested.
 - A saved table reads back the same, as long as its file has the bytes that were written. It's never replaced by one whose latest reading is older, unless the file has been damaged or removed, or is dated more than 5 minutes ahead.
 
@@ -114,12 +122,12 @@ The forecast is the intercept plus each coefficient times one of the core's late
 None of this says that a hot core gets a new table. Without one it keeps its frequency, and NOTES.md lists the ways that can happen.
 
 **A check**
-- It only exits with 0 if every log that it tried was read without an error, and it found no alarm for any core that it covers. Those are just the cores with the prefix for which it found a reading, a table or limits. Reading its options, finding the logs and the tables, and pairing each core with its table, latest reading and forecast are only tested.
-- A core with no alarm has a table that's recent and on the ladder. If it counts as having a reading then it has a forecast too, for which the daemon wouldn't slow it, and it's at full speed only if both are below its throttle limit. A core with such a table, whose reading and forecast are both below that limit, has no alarm. Just which alarms the other cores get, and the report's text, are only tested.
+- It only exits with 0 if every log that it tried was read without an error, and it found no alarm for any core that it covers. Those are just the cores with the prefix for which it found a reading, a table, a floor or limits. Reading its options, finding the logs and the tables, and pairing each core with its table, latest reading and forecast are only tested.
+- A core with no alarm has a table that's recent and on the ladder. If it counts as having a reading then it has a forecast too, for which the daemon wouldn't slow it, and it's at full speed only if both are below its throttle limit. A core with such a table, whose reading and forecast are both below that limit, has no alarm. One that's saved at its floor or below is `maxed` just when its latest reading calls for that floor. Just which alarms the other cores get, and the report's text, are only tested.
 - Its own code only reads files, and it never takes the daemon's lock.
 - For each forecast, the model is given one core's latest window of the readings that were parsed. That a new daemon makes the same forecasts is only tested.
 
-**Checked as it runs:** each forecast from Python is a number in the sensor's range, or else it's discarded. Each release limit is below its throttle limit, or else the policy is refused.
+**Checked as it runs:** each forecast from Python is a number in the sensor's range, or else it's discarded. Each release limit is below its throttle limit, and each floor is a step below the top one, or else the policy is refused.
 
 **Only tested:**
 - The Python model, choosing the weights, reading the policy's JSON, and naming each table's file.

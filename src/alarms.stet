@@ -85,7 +85,7 @@ pub fn Status.alarms(self, policy: Policy, period: Period) -> List<Alarm> {
       and next.mhz >= saved.table.mhz
   }
 
-  // If a core is so hot that only its floor keeps it from being slowed further, that's reported.
+  // A core at its floor or below is maxed just when its latest reading calls for that floor.
   claim if policy.floors.get(@core) is some(floor) and @latest is some(reading) {
     if @table is :saved(saved) and saved.table.mhz <= floor {
       result.has(:maxed)
