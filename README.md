@@ -109,7 +109,7 @@ The forecast is the intercept plus each coefficient times one of the core's late
 - A hotter forecast never gets a higher step than a cooler one. That's so of the bands in any table, and of any two forecasts from full windows, for a core that starts from the same previous frequency.
 - Unless a core's forecast is below its release limit and comes from a full window, it's never saved at a higher frequency than its file had. If that file is damaged, it counts as the core's floor, or the slowest step if it has none. A file that can't be read isn't taken for a missing one.
 - A forecast saves a core at just the step that the policy's rows above give. So it's never saved at full speed at or above its throttle limit, and always is below its release limit. No band from the release limit up is faster than that step. That each band has just the step that the next forecast would get is only tested.
-- Neither a forecast nor a move to a new ladder saves a core or any of its bands below its floor, unless its file already had the core below it. The floors are just the ones in the policy's JSON. A core with no floor gets the step that it would if no core had one. That its whole table and its alarms are the same too, and that a floor moves no band's beginning, is only tested.
+- Neither a forecast nor a move to a new ladder saves a core or any of its bands below its floor, unless its file already had the core below it. The floors are just the ones that were read from the policy's JSON. A core with no floor gets the step that it would if no core had one. That its whole table and its alarms are the same too, and that a floor moves no band's beginning, is only tested.
 - Moving a table never raises its core, gives it just the step described above, and keeps its forecast and its reading time. Only a table that's off the ladder is moved, and nothing is saved if one that was read at the start is below the ladder. That every table is found, and moved even if it takes another try, is only tested.
 - A saved table reads back the same, as long as its file has the bytes that were written. It's never replaced by one whose latest reading is older, unless the file has been damaged or removed, or is dated more than 5 minutes ahead.
 
