@@ -104,33 +104,53 @@ The forecast is the intercept plus each coefficient times one of the core's late
 **After a change of ladder,** the daemon won't start if a core is saved below the slowest step. It names the core and changes no table, so put that step back or remove that table. Otherwise it moves each table that has any frequency off the ladder, even if its core has no readings. The core gets the fastest step that's above neither its saved frequency nor what the new policy allows for its saved forecast, which is at least its floor. The table gets the policy's limits, and keeps its forecast and its reading time. A cool core that this leaves below the top step has no faster band either, until a new forecast releases it. Other tables and damaged files are left alone, and a table that can't be read or saved is tried again later.
 
 ## What's proved
+These proofs are about the tables that get saved. None says that a hot core gets a new one. Without one it keeps its frequency, and NOTES.md lists the ways that can happen.
+
 **The tables**
 - Every frequency in a table that the daemon saves is a step of the ladder in the policy that it read.
 - A hotter forecast never gets a higher step than a cooler one. That's so of the bands in any table, and of any two forecasts from full windows, for a core that starts from the same previous frequency.
-- Unless a core's forecast is below its release limit and comes from a full window, it's never saved at a higher frequency than its file had. If that file is damaged, it counts as the core's floor, or the slowest step if it has none. A file that can't be read isn't taken for a missing one.
-- A forecast saves a core at just the step that the policy's rows above give. So it's never saved at full speed at or above its throttle limit, and always is below its release limit. No band from the release limit up is faster than that step. That each band has just the step that the next forecast would get is only tested.
-- Neither a forecast nor a move to a new ladder saves a core or any of its bands below its floor, unless its file already had the core below it. The floors are just the ones that were read from the policy's JSON. A core with no floor gets the step that it would if no core had one. That its whole table and its alarms are the same too, and that a floor moves no band's beginning, is only tested.
-- Moving a table never raises its core, gives it just the step described above, and keeps its forecast and its reading time. Only a table that's off the ladder is moved, and nothing is saved if one that was read at the start is below the ladder. That every table is found, and moved even if it takes another try, is only tested.
+- A core is only saved at a higher frequency than its file had if a forecast from a full window is below its release limit. The exception is a damaged file, which counts as the core's floor, or the slowest step if it has none. A file that can't be read isn't taken for a missing one.
+- A forecast saves a core at just the step that the policy's rows above give. So a core is never saved at full speed at or above its throttle limit, and is always saved at full speed below its release limit.
+- No band from the release limit up is faster than the core's own step. That each band has just the step that the next forecast would get is only tested.
+- A move to a new ladder never raises a core. It gets the fastest step that's above neither its saved frequency nor what its saved forecast allows, and keeps that forecast and its reading time.
+- Only a table that's off the ladder is moved, and nothing is saved if a table that was read at the start is below the ladder. That every table is found, and moved even if it takes another try, is only tested.
 - A saved table reads back the same, as long as its file has the bytes that were written. It's never replaced by one whose latest reading is older, unless the file has been damaged or removed, or is dated more than 5 minutes ahead.
 
-**The forecasts**
-- Each reading that's parsed goes to the core that the parser named, and to no other. It's kept unless a hotter one has the same time, the core has a full window of later ones, or the clock goes back to more than 5 minutes before it. A reading that far ahead is in no window, and crowds out none that's read from then on. Finding a log's lines and parsing them are only tested, and so is that their order doesn't matter.
-- Python is given the latest window of one core's readings, oldest first and padded with the oldest if there are too few, and the forecast goes to that core's table.
-- Unless it's being moved to a new ladder, a table is only saved for a forecast that Python has just returned, and that passed the check below. Converting temperatures to and from Python's numbers is only tested, on every hundredth of a degree.
-- Short of a disk error, a forecast that isn't discarded is saved unless it would raise the core from too few readings, or the file already has that very table, comes from later readings that are at most 5 minutes ahead, or holds the core below the whole ladder. That every new reading leads to such a forecast is only tested.
+**Floors**
+- A core that's at or above its floor is never saved below it, and nor is any of its bands, whether by a forecast or by a move to a new ladder.
+- **That only covers the floor in the policy now, and not an earlier one.** If you raise a floor above a core's frequency and take that frequency off the ladder, the move slows the core to below both floors. A core at a floor of 1800 goes to 1200 if that step and its floor become 1900. See bug 1 in REVIEWS.md.
+- The floors that are used are just the ones that were read from the policy's JSON.
+- A core with no floor gets the step that it would if no core had one. That its whole table and its alarms are the same too, and that a floor moves no band's beginning, is only tested.
 
-None of this says that a hot core gets a new table. Without one it keeps its frequency, and NOTES.md lists the ways that can happen.
+**The forecasts**
+- Each reading that's parsed goes to the core that the parser named, and to no other. It's kept unless a hotter one has the same time, the core has a full window of later ones, or the clock goes back to more than 5 minutes before it.
+- A reading that's more than 5 minutes ahead of the clock is in no window, and crowds out no new reading.
+- Python is given the latest window of one core's readings, oldest first and padded with the oldest if there are too few. The forecast goes to that core's table.
+- Apart from a move to a new ladder, a table is only saved for a forecast that Python has just returned, and that's a number in the sensor's range.
+- A forecast that isn't discarded is saved, unless:
+  - it would raise the core from too few readings
+  - the file already has that very table
+  - the file comes from later readings that are at most 5 minutes ahead
+  - the file holds the core below the whole ladder
+  - the file can't be read or saved
 
 **A check**
-- It only exits with 0 if every log that it tried was read without an error, and it found no alarm for any core that it covers. Those are just the cores with the prefix for which it found a reading, a table, a floor or limits. Reading its options, finding the logs and the tables, and pairing each core with its table, latest reading and forecast are only tested.
-- A core with no alarm has a table that's recent and on the ladder. If it counts as having a reading then it has a forecast too, for which the daemon wouldn't slow it, and it's at full speed only if both are below its throttle limit. A core with such a table, whose reading and forecast are both below that limit, has no alarm. One that's saved at its floor or below is `maxed` just when its latest reading calls for that floor. Just which alarms the other cores get, and the report's text, are only tested.
-- Its own code only reads files, and it never takes the daemon's lock.
-- For each forecast, the model is given one core's latest window of the readings that were parsed. That a new daemon makes the same forecasts is only tested.
+- It only exits with 0 if every log that it tried was read without an error, and it found no alarm for any core that it covers. It covers just the cores with the prefix for which it found a reading, a table, a floor or limits.
+- A core with no alarm has a table that's recent and on the ladder. If it has a reading, then it also has a forecast for which the daemon wouldn't slow it, and it's at full speed only if both are below its throttle limit.
+- A core has no alarm if its table is recent and on the ladder, and its reading and its forecast are both below its throttle limit.
+- A core that has a floor, and is saved at or below it, is `maxed` just when its latest reading would send a full-speed core to that floor.
+- For each forecast, the model is given one core's latest window of the readings that were parsed.
+- The check's own code only reads files, and it never takes the daemon's lock.
 
-**Checked as it runs:** each forecast from Python is a number in the sensor's range, or else it's discarded. Each release limit is below its throttle limit, and each floor is a step below the top one, or else the policy is refused.
+**Exit code 0 doesn't prove that each core is cool, or at or above its floor.** There's no alarm for being below a floor. And a check can't go by a reading that was skipped, such as one above 125 °C, or whose log is gone. So a core can be hot and pass, for as long as its table is recent.
+
+**Checked as it runs:** a forecast from Python is discarded unless it's a number in the sensor's range. The policy is refused unless each release limit is below its throttle limit, and each floor is a step of the ladder other than the top one.
 
 **Only tested:**
 - The Python model, choosing the weights, reading the policy's JSON, and naming each table's file.
+- Finding a log's lines and parsing them, that their order doesn't matter, and that every new reading leads to a forecast.
+- Converting temperatures to and from Python's numbers, which is tried on every hundredth of a degree.
+- In a check: reading its options, finding the logs and the tables, and pairing each core with its table, latest reading and forecast. So are the report's text, just which alarms a core gets apart from the cases above, and that a new daemon makes the same forecasts.
 - That the model comes back with the same weights if its process dies while it's idle, reading weights or making a forecast. The last is tried on a copy of the model that aborts on one reading.
 - Noticing logs and weights, even when the system loses file events or sends none, and the exit codes.
 - That a check still reports an alarm if a reading lands, or a log is renamed or rotated, while it runs. It looks at the logs twice, so it could miss a log that's renamed during both looks.
