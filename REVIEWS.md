@@ -52,3 +52,53 @@ Others:
 - A log that's written every millisecond, 100,000 logs, 5,000 discarded forecasts, and a ladder of 3,201 steps.
 
 Not tried: a failing disk, a power cut, or setting the daemon's own clock.
+
+## 2027-01-07, second review, of 951ee87
+This one looked where the first didn't. The code is the same, so the bugs above are still open, and the numbers go on from theirs. Everything was seen on the built program, with the same ladder, limits and weights unless it says otherwise.
+
+### Bugs, worst first
+**4. After a sensor's clock is put right, its wrong times can hide a hot core for far longer than 5 minutes, while a check exits with 0.**
+- Input: core `a` has a floor of 1800, and reads 60 every 10 seconds. For the last 10 minutes its sensor's clock has been 15 minutes fast. Put that clock right and start the daemon, and from then on `a` reads 110 at the right times. Run a check after each reading. The log is kept in one of two ways:
+  - It's a rolling log. Each reading lands as a new copy of the file, without its oldest line.
+  - Readings are appended to it.
+- Right answer: within 5 minutes `a` is at 1800, and a check reports it as `maxed`. README.md and NOTES.md both say that after a clock is put right, a core may follow the wrong times "for up to 5 minutes". NOTES.md does let a skipped line count when its log is read again, but gives no exception to that limit.
+- What it did: with the rolling log, `a` stayed at **3000 MHz for 14 min 50 s** while it read 110, which is until the last wrong time had passed. With the appended log, the daemon throttled it after 5 minutes. With both, **all 89 checks** in those 14 min 50 s printed `alarms: 0 of 1 cores` and exited with 0.
+
+**5. A reading that's written through a memory map can go unnoticed for as long as the log stays open.**
+- Input: a logger sets the size of `x.csv` to 1 MB, maps it, and writes a reading of 60 for core `a`. Start the daemon. A second later, the logger writes a reading of 97, flushes the map, and keeps the file open.
+- Right answer: `a` gets 1200. NOTES.md says that a change that the system doesn't report "is noticed within about 30 seconds", and the tests cover a log whose size is set before it's written.
+- What it did: `a` was **still at 3000 after 5 minutes**, and nothing was logged. A check did see the 97, and reported `hot`. In another run, the reading was taken once the logger had closed the file.
+- With a reading of 97 every second and no flushes, the first throttle took 3 minutes. That figure may depend on how soon the system writes pages back, which was set to 10 minutes. With a flush after each, it took 30 seconds.
+
+**6. It exits with 2, and not 1, if Python can't be started.** This is minor, since the message is clear.
+- Input: run a copy of the program without main.foreign beside it, or start it with `ulimit -n 12`.
+- Right answer: 1, which README.md gives for "can't start". It keeps 2 for a bad option or policy, or a table that's below the ladder.
+- What it did: it exited with **2**.
+
+### Known gaps, for the owner to decide
+README.md or NOTES.md allows each of these, or says nothing, but each could leave a core too hot.
+
+A check exits with 0:
+- **On a fine ladder, `maxed` can be out of reach.** With steps of 100 MHz from 1200 to 3000 and a floor of 1800, a core that read 125 got 2100 and had no alarm. No forecast in the sensor's range reaches that floor, and the policy is accepted without a word.
+- **Weights with a date in the future shut out all retraining.** With the old file dated a year ahead, new weights that forecast 95 weren't used, and nothing was logged. The core stayed at 3000.
+- **A window can span days.** With the coefficients -1 and 2, a core read 97 and was held at 1200. Its next reading, three days later, was 84. That gave a forecast of 71, and released it to 3000.
+- **Emptying a log under its writer loses the next reading,** as with logrotate's `copytruncate` if the writer doesn't append. A reading of 110 came after the run of zeros, and was skipped as too long. The core stayed at 3000.
+
+A check would show these:
+- **Rounding can discard a forecast of just 125 °C.** With seven coefficients of 1/7, a new core that read 125 seven times got no table, since its forecast was a hair over the range. A check discarded the forecast from 30 of 1/30 too. That matters if a sensor sticks at the top of its range.
+- **A line that's cut off can take the next reading with it.** A logger stopped after `node1-c`, and then appended a reading of 110 for `node1-cpu0`. That core stayed at 3000, and a new core `node1-cnode1-cpu0` got a table at 1200.
+- **One disk error in listing the watched folder ends the daemon with 1,** if it comes as new weights land. README.md doesn't give that among the reasons.
+- **The daemon stops throttling if its standard error is a pipe that nobody reads.** It stalled after 1,419 of 3,000 tables, and a core that then read 97 got none.
+
+The watched folder also can't be under /dev/shm. The daemon and a check refuse it with 2, and README.md doesn't say so.
+
+### Also tried, with no bug found
+- A disk error at each of about 280 file operations in turn, in the daemon and in a check. No check passed the hot core, and each daemon that kept running brought its tables up to date without raising the held one.
+- 726 kills of Python at random moments while readings arrived, and 99 kills of the daemon as it started or saved. No held core was raised, and no lock was left behind.
+- 240,000 discarded forecasts, with no growth in memory, and 1,000 changes of weights, half of them followed by a kill of Python. Each change keeps its coefficients in memory, which was 16 KB for 2,001 of them.
+- Replacing main.foreign under a running daemon and then killing Python, `nohup`, closed standard streams, and a full standard error.
+- Every prefix of seven forms of time, the first and last times for `--at`, misspelled keys in the policy, and a policy from a pipe.
+- Odd names of folders and weights, and a `json.py` in the current folder. Weights are refused, with a message, if their path isn't UTF-8 or their folder's name has a newline.
+- 5,000 cores, whose tables took 3 to 4 s for each round of readings.
+
+Not tried: a power cut, a disk error inside Python, a network file system, or setting the daemon's own clock.
