@@ -93,7 +93,7 @@ A check would show these:
 The watched folder also can't be under /dev/shm. The daemon and a check refuse it with 2, and README.md doesn't say so.
 
 ### Also tried, with no bug found
-- A disk error at each of about 280 file operations in turn, in the daemon and in a check. No check passed the hot core, and each daemon that kept running brought its tables up to date without raising the held one.
+- A disk error at each of about 310 file operations in turn, in the daemon and in a check. No check passed the hot core, and each daemon that kept running brought its tables up to date without raising the held one.
 - 726 kills of Python at random moments while readings arrived, and 99 kills of the daemon as it started or saved. No held core was raised, and no lock was left behind.
 - 240,000 discarded forecasts, with no growth in memory, and 1,000 changes of weights, half of them followed by a kill of Python. Each change keeps its coefficients in memory, which was 16 KB for 2,001 of them.
 - Replacing main.foreign under a running daemon and then killing Python, `nohup`, closed standard streams, and a full standard error.
