@@ -11,6 +11,7 @@ import server/scenarios {
   set_disk_fault, start_command, wait, write_file,
 }
 import ./policy { Limits, Mhz }
+import ./readings
 import ./ridge { Ridge }
 import ./sensor { Celsius }
 import ./tables
@@ -1420,6 +1421,62 @@ test "a check passes a core at its floor if only its forecast is hotter than tha
     write_trends([("rising", 78, 84, 89)])
     write_tables([("rising", 95.1, 1800, "11:59:00")], floor: 1800)
     expect_report(0, ["alarms: 0 of 1 cores"])
+  })
+}
+
+test "a check reports a core that's 10 degrees over its limit, whatever the weights forecast"
+    with scenarios {
+  in_lab(() => {
+    set_own_limits(`"own": {"release": 60, "throttle": 70.5}`)
+    land("weights-flat.json", "-")
+    write_log("row1.csv", [
+      ("burning", 124, "11:59:00"),
+      ("edge", 95, "11:59:00"),
+      ("under", 94.99, "11:59:00"),
+      ("fan", 124, "11:59:00"),
+      ("own", 80.5, "11:59:00"),
+      ("cooled", 124, "11:58:00"),
+      ("cooled", 90, "11:59:00"),
+    ])
+    for core in ["burning", "edge", "under", "cooled"] {
+      write_tables([(core, 80, 2400, "11:59:00")])
+    }
+
+    write_tables([("fan", 80, 1200, "11:59:00")])
+    write_file("out/own.json", with_own_limits(table_json(80, 1800, at_time("11:59:00"))))
+    expect_report(3, [
+      "burning hot reading=124.00 forecast=80.00 mhz=2400",
+      "edge hot reading=95.00 forecast=80.00 mhz=2400",
+      "own hot reading=80.50 forecast=80.00 mhz=1800",
+      "fan maxed reading=124.00 forecast=80.00 mhz=1200",
+      "alarms: 4 of 6 cores",
+    ])
+  })
+}
+
+test "a check reports a core that's far too hot on a ladder that's too fine to max it"
+    with scenarios {
+  in_lab(() => {
+    set_own_limits()
+    policy = read_file("policy.json") else panic("it was just written")
+    steps = List.filled_by(19, rung => 1200 + 100 * rung)
+    write_file("policy.json", policy.replace("[1200, 1800, 2400, 3000]", json.encode(steps)))
+    set_floors(`"a": 1800, "b": 2800`)
+    write_log("row1.csv", [
+      ("a", 125, "11:59:00"),
+      ("b", 100, "11:59:00"),
+      ("c", 94.99, "11:59:00"),
+    ])
+
+    // The daemon saves the tables.
+    move_clock((readings.parse_time(at_time("12:00:00")) else panic("it's a time")) - daemon_time())
+    stop(start_daemon())
+    expect mhz_of("c") == 2800
+    expect_report(3, [
+      "a hot reading=125.00 forecast=125.00 mhz=2100",
+      "b maxed reading=100.00 forecast=100.00 mhz=2800",
+      "alarms: 2 of 3 cores",
+    ])
   })
 }
 

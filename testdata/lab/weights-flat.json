@@ -1,0 +1,1 @@
+{"intercept": 80, "coefficients": [0]}
