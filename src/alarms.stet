@@ -79,6 +79,11 @@ pub fn Status.alarms(self, policy: Policy, period: Period) -> List<Alarm> {
       }
   }
 
+  // No step, ladder or forecast lets a core pass at 10 degrees over its throttle limit.
+  claim if @latest is some(reading) and reading.celsius.units >= limits.throttle.units + 1000 {
+    result.has(:hot) or result.has(:maxed)
+  }
+
   // The daemon wouldn't slow it for its forecast.
   claim if result.is_empty() and @table is :saved(saved) and @forecast is some(forecast) {
     throttle.next_table(policy, @core, saved.table.mhz, forecast) is some(next)

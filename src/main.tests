@@ -1589,15 +1589,12 @@ fn plain_line(chip: Chip, samples: [Sample], file: TableFile, floor: Floor) -> (
   is_reading_recent = own.any(((minute, _)) => minute >= -10)
   lowest = floor.mhz else 1200
   caps = [(0.0, 2400), (5.0, 1800), (10.0, 1200)].filter(((_, cap)) => cap >= lowest)
+  over = reading.map(degrees => F64(degrees) - chip.throttle) else -1.0
+  is_maxed = over >= caps[caps.size - 1].0 and speed <= lowest
 
   rules: [(Str, Bool)] = [
-    ("hot", reading is some(degrees) and F64(degrees) >= chip.throttle and speed == 3000),
-    (
-      "maxed",
-      reading is some(degrees)
-        and F64(degrees) >= chip.throttle + caps[caps.size - 1].0
-        and speed <= lowest,
-    ),
+    ("hot", (over >= 0.0 and speed == 3000) or (over >= 10.0 and not is_maxed)),
+    ("maxed", is_maxed),
     (
       "behind",
       forecast is some(degrees)
