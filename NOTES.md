@@ -20,6 +20,7 @@
 13. No forecast takes a core from its floor, or above it, to below it, and neither does moving its table to a new ladder.
 14. A floor changes no other core's tables or alarms.
 15. A floor is a step of the ladder, and never the top one.
+16. A check never exits with 0 if a core that it covers has a latest reading 10 °C or more above its throttle limit.
 
 ## Other rules
 - The sensor's range is -40 to 125 °C. A forecast above it is discarded and logged, so the core keeps its table even at full speed.

@@ -33,7 +33,7 @@ A core gets each alarm that applies, however old its readings are:
 
 | Alarm | When |
 |-|-|
-| `hot` | Its latest reading is at or above its throttle limit, and it's at the top step or above |
+| `hot` | Its latest reading is at or above its throttle limit, and it's at the top step or above. Or, at any step, that reading is 10 °C or more above the limit, and the core isn't `maxed` |
 | `maxed` | It's at the slowest step or below, and its latest reading, as a forecast, would send a full-speed core to that step. If it has a floor, that stands for the slowest step |
 | `behind` | Its forecast is at or above its throttle limit, and it's faster than that forecast allows. Every forecast allows a core its floor |
 | `no-forecast` | It has a reading, but its forecast is discarded or no weights are usable |
@@ -137,6 +137,7 @@ These proofs are about the tables that get saved. None says that a hot core gets
 **A check**
 - It only exits with 0 if every log that it tried was read without an error, and it found no alarm for any core that it covers. It covers just the cores with the prefix for which it found a reading, a table, a floor or limits.
 - A core with no alarm has a table that's recent and on the ladder. If it has a reading, then it also has a forecast for which the daemon wouldn't slow it, and it's at full speed only if both are below its throttle limit.
+- A core whose latest reading is 10 °C or more above its throttle limit is `hot` or `maxed`, whatever its step and its forecast. That's the latest reading that was parsed, unless its table comes from later ones.
 - A core has no alarm if its table is recent and on the ladder, and its reading and its forecast are both below its throttle limit.
 - A core that has a floor, and is saved at or below it, is `maxed` just when its latest reading would send a full-speed core to that floor.
 - For each forecast, the model is given one core's latest window of the readings that were parsed.

@@ -1,7 +1,7 @@
 // The ways in which a check can find a core unprotected.
 import ./policy { Mhz, Policy }
 import ./readings { Reading }
-import ./sensor { Celsius, Core }
+import ./sensor { Celsius, Core, Degrees }
 import ./tables { Previous }
 import ./throttle
 
@@ -15,6 +15,9 @@ pub table Alarm | word: Str {
   silent        | "silent"
   bad_table     | "bad-table"
 }
+
+// A core that's this far above its throttle limit has an alarm at any step.
+const far_too_hot: Degrees = 10
 
 // The times that count as recent.
 pub data Period { now: Moment, within: Duration }
@@ -42,13 +45,15 @@ fn Status.raises(self, alarm: Alarm, policy: Policy, period: Period) -> Bool {
   mhz = @saved_mhz() else policy.fastest()
   has_recent_reading = @latest is some(reading) and period.has(reading.time)
   has_recent_table = @table is :saved(saved) and period.has(saved.latest_reading)
+  is_maxed = @latest is some(reading)
+    and mhz <= floor
+    and throttle.allowed_step(policy, @core, reading.celsius) == floor
 
   match alarm {
-    :hot =>
-      @latest is some(reading) and reading.celsius >= limits.throttle and mhz >= policy.fastest()
-    :maxed => @latest is some(reading)
-      and mhz <= floor
-      and throttle.allowed_step(policy, @core, reading.celsius) == floor
+    :hot => @latest is some(reading)
+      and ((reading.celsius >= limits.throttle and mhz >= policy.fastest())
+        or (reading.celsius >= limits.throttle + far_too_hot and not is_maxed))
+    :maxed => is_maxed
     :behind => @forecast is some(forecast)
       and forecast >= limits.throttle
       and mhz > throttle.allowed_step(policy, @core, forecast)

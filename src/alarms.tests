@@ -31,14 +31,20 @@ test "a core is hot from its throttle limit up, at the top step or above" {
   expect alarms_of(held_at(2999), 85, 60) == [:bad_table]
 }
 
+test "a core is hot at any step from 10 degrees over its limit, unless it's maxed" {
+  expect alarms_of(held_at(each(1800, 2400)), 94.99, 60) == []
+  expect alarms_of(held_at(each(1800, 2400)), 95, 60) == [:hot]
+  expect alarms_of(held_at(1200), 95, 60) == [:maxed]
+}
+
 test "a core is maxed if it needs the slowest step, and is at it or below" {
   expect alarms_of(held_at(1200), 94.99, 99) == []
   expect alarms_of(held_at(1200), 95, 60) == [:maxed]
   expect alarms_of(held_at(1199), 95, 60) == [:maxed, :bad_table]
-  expect alarms_of(held_at(1800), 125, 60) == []
+  expect alarms_of(held_at(1800), 125, 60) == [:hot]
 
   // Here the slowest step's band would begin above the sensor's range.
-  expect alarms_of(held_at(1200), 125, 125, policy: Policy { ..lab, band_width: 21 }) == []
+  expect alarms_of(held_at(1200), 125, 125, policy: Policy { ..lab, band_width: 21 }) == [:hot]
 }
 
 test "a core is behind if it's faster than a hot forecast allows" {
@@ -52,7 +58,7 @@ test "a floor stands for the slowest step, and every forecast allows it" {
   at_or_below = held_at(each(1800, 1200))
   expect alarms_of(at_or_below, 89.99, 125, policy: floored) == []
   expect alarms_of(at_or_below, each(90, 125), 125, policy: floored) == [:maxed]
-  expect alarms_of(held_at(2400), 125, 125, policy: floored) == [:behind]
+  expect alarms_of(held_at(2400), 125, 125, policy: floored) == [:hot, :behind]
 }
 
 test "a core is judged by the policy's limits for it, and not by its table's" {

@@ -1380,11 +1380,11 @@ test "a check reports a core that's maxed at its floor, and not as behind" with 
       floor: 1800,
     )
     expect_report(3, [
+      "above hot,behind reading=97.00 forecast=97.00 mhz=2400",
       "full hot,behind reading=97.00 forecast=97.00 mhz=3000",
+      "plain hot,behind reading=97.00 forecast=97.00 mhz=1800",
       "edge maxed reading=90.00 forecast=90.00 mhz=1800",
       "held maxed reading=97.00 forecast=97.00 mhz=1800",
-      "above behind reading=97.00 forecast=97.00 mhz=2400",
-      "plain behind reading=97.00 forecast=97.00 mhz=1800",
       "alarms: 5 of 6 cores",
     ])
   })
