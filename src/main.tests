@@ -1480,6 +1480,46 @@ test "a check reports a core that's far too hot on a ladder that's too fine to m
   })
 }
 
+test "a check reports a core whose wrong times hide its heat" with scenarios {
+  in_lab(() => {
+    set_own_limits()
+    noon = readings.parse_time(at_time("12:00:00")) else panic("it's a time")
+    wrong = List.filled_by(10, minute => "a,60,{noon - 30s + 1m * minute}\n")
+    right = List.filled_by(7, minute => "a,110,{noon - 6m + 1m * minute}\n")
+    land("row1.csv", (wrong + right).join(""))
+    write_tables([("a", 60, 3000, "12:04:30")])
+    expect_report(3, ["a bad-clock reading=60.00 forecast=60.00 mhz=3000", "alarms: 1 of 1 cores"])
+  })
+}
+
+test "a check reports a reading or a table that's over 1 minute ahead, and at most 5"
+    with scenarios {
+  in_lab(() => {
+    set_own_limits()
+    write_log("row1.csv", [
+      ("edge", 60, "12:01:00"),
+      ("past", 61, "12:01:01"),
+      ("gone", 110, "11:59:00"),
+      ("skipped", 62, "11:59:00"),
+      ("skipped", 99, "12:05:01"),
+      ("far", 63, "11:59:00"),
+    ])
+    write_tables([
+      ("edge", 60, 3000, "12:01:00"),
+      ("past", 60, 3000, "11:59:00"),
+      ("gone", 60, 3000, "12:04:00"),
+      ("skipped", 62, 3000, "11:59:00"),
+      ("far", 63, 3000, "12:05:01"),
+    ])
+    expect_report(3, [
+      "far stale,bad-table reading=63.00 forecast=63.00 mhz=3000",
+      "gone bad-clock reading=- forecast=- mhz=3000",
+      "past bad-clock reading=61.00 forecast=61.00 mhz=3000",
+      "alarms: 3 of 5 cores",
+    ])
+  })
+}
+
 type Upheaval = new_reading | log_renamed | log_rotated
 
 test "a maxed core is reported, whenever its files change during the check" with scenarios {
