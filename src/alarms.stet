@@ -89,6 +89,13 @@ pub fn Status.alarms(self, policy: Policy, period: Period) -> List<Alarm> {
     result.has(:hot) or result.has(:maxed)
   }
 
+  // A reading or a table that's dated ahead hides any heat until then, so one that passes can hide
+  // a minute at most. A reading that's over 5 minutes ahead is skipped, and hides nothing.
+  claim if result.is_empty() {
+    (if @table is :saved(saved) { saved.latest_reading <= period.now + 1m })
+      and if @latest is some(reading) { not (period.now + 1m < reading.time <= period.now + 5m) }
+  }
+
   // The daemon wouldn't slow it for its forecast.
   claim if result.is_empty() and @table is :saved(saved) and @forecast is some(forecast) {
     throttle.next_table(policy, @core, saved.table.mhz, forecast) is some(next)

@@ -1644,6 +1644,7 @@ fn plain_line(chip: Chip, samples: [Sample], file: TableFile, floor: Floor) -> (
     ("stale", is_reading_recent and not is_table_recent),
     ("silent", not is_reading_recent and not is_table_recent),
     ("bad-table", file is :damaged | :saved(:below | :between, _) | :saved(_, 6..=12)),
+    ("bad-clock", dated is some(2..=5) or own.first() is some((2..=5, _))),
   ]
   first = try rules.find_where(((_, applies)) => applies)
   words = rules.filter(((_, applies)) => applies).map(((word, _)) => word).join(",")
