@@ -37,7 +37,6 @@
 - A window is a core's latest readings by their times, from any logs, however far apart they are. Only the latest window of a backlog gets a forecast.
 - A table is never replaced by one that comes from older readings, unless it's dated more than 5 minutes ahead of the daemon's clock. A core whose readings stop keeps its table.
 - A table that's dated more than 5 minutes ahead gives way to any readings. So old cool logs that are read again, as at a restart, can release its core.
-- After a clock is put right, a core may follow the wrong times for up to 5 minutes.
 - Putting the daemon's clock right doesn't have the logs read again, since old cool readings could release a hot core. Each core's next reading brings its table up to date, from a window that leaves out the wrong times and any readings that they had crowded out.
 - A line that was skipped for being too far ahead counts if its log is read again once it no longer is.
 - Readings and forecasts are rounded to a hundredth of a degree.
@@ -56,7 +55,7 @@
 - The daemon is run by something that restarts it, since rule 7 has two exceptions, in which it exits with 101. One is if Python dies in the instant when it's first handed a new set of weights, which have been read and checked by then. The other is if the helper process that starts Python is killed.
 - A table that can't be read or saved is tried again about every 10 seconds, and at the core's next reading.
 - Only one daemon can use a tables folder, which can't be the watched folder. Any `NAME.json` there is taken for the table of a core with that name and may be replaced, so keep the policy elsewhere.
-- If files change during a check, a passing false alarm is better than a missed one. So a core can be reported as `hot`, `behind` or `stale` for a reading that the daemon is just about to act on.
+- If files change during a check, a passing false alarm is better than a missed one. So a core can be reported as `hot`, `behind` or `stale` for a reading that the daemon is just about to act on. A check takes the time once, as it starts, so a reading that lands over a minute into it, or 1 to 5 minutes after `--at`, gives `bad-clock`.
 - For a check, a `NAME.json` in the tables folder that's a folder or a named pipe is an unreadable table, and a link to nothing is a missing one.
 - A `*.csv` that's a folder, a named pipe or a link to nothing isn't a log, so it doesn't affect a check's exit code. A link that loops or leaves the watched folder is a log that can't be read.
 - A log that can't be read makes a check exit with 1 whatever `--only` says, since it could hold any core's readings.

@@ -40,6 +40,7 @@ A core gets each alarm that applies, however old its readings are:
 | `stale` | It has a recent reading, but no table with a recent time |
 | `silent` | It has neither a recent reading nor such a table |
 | `bad-table` | Its table is damaged, unreadable, dated more than 5 minutes ahead, or has any frequency off the ladder |
+| `bad-clock` | Its latest reading or its table is dated more than 1 minute ahead, and at most 5 |
 
 Alarms are listed in that order, and lines go by their first alarm and then by the name's bytes. `reading` is the latest one, `forecast` is the check's own, `mhz` is the saved frequency, and `-` means there's none.
 
@@ -99,7 +100,14 @@ The forecast is the intercept plus each coefficient times one of the core's late
       }
     }
 
-**If a clock was wrong,** a time more than 5 minutes ahead of the daemon's clock never holds back newer readings, whether it's in a saved table or in a reading that was taken earlier. Such a table's frequency still counts as the previous one. A time that's less far ahead is believed, so after a clock is put right, a core may follow the wrong times for up to 5 minutes.
+**If a clock was wrong,** a time more than 5 minutes ahead of the daemon's clock never holds back newer readings, whether it's in a saved table or in a reading that was taken earlier. Such a table's frequency still counts as the previous one. But a time that's less far ahead is believed, and hides any heat until it has passed.
+
+A line that was skipped for being too far ahead is believed too, if it's read again within 5 minutes of its time. A check reads every line again, and so does the daemon when it restarts, when new weights need a longer window, and when a log is replaced or rewritten. **So after a clock is put right, a core may follow the wrong times until the last of them has passed,** which is 15 minutes for a clock that was 15 minutes fast. Even then, their readings count for as long as they're in its window. A check reports `bad-clock` while a wrong time is 1 to 5 minutes ahead, so it can still pass a hot core in the last minute before one.
+
+**If a check reports `bad-clock`,** don't trust that core's reading, forecast or table, and look at its temperature yourself. Then:
+1. Put the clock right. It may be the sensor's, or the one where the check runs.
+2. Remove the lines with wrong times from the logs, including those that are over 5 minutes ahead.
+3. Within 5 minutes the daemon follows the core's new readings again. If that's too long, stop the daemon, remove the core's table and start it again. The core then counts as new, so it gets full speed unless its forecast is at or above its throttle limit.
 
 **After a change of ladder,** the daemon won't start if a core is saved below the slowest step. It names the core and changes no table, so put that step back or remove that table. Otherwise it moves each table that has any frequency off the ladder, even if its core has no readings. The core gets the fastest step that's above neither its saved frequency nor what the new policy allows for its saved forecast, which is at least its floor. The table gets the policy's limits, and keeps its forecast and its reading time. A cool core that this leaves below the top step has no faster band either, until a new forecast releases it. Other tables and damaged files are left alone, and a table that can't be read or saved is tried again later.
 
@@ -138,7 +146,8 @@ These proofs are about the tables that get saved. None says that a hot core gets
 - It only exits with 0 if every log that it tried was read without an error, and it found no alarm for any core that it covers. It covers just the cores with the prefix for which it found a reading, a table, a floor or limits.
 - A core with no alarm has a table that's recent and on the ladder. If it has a reading, then it also has a forecast for which the daemon wouldn't slow it, and it's at full speed only if both are below its throttle limit.
 - A core whose latest reading is 10 °C or more above its throttle limit is `hot` or `maxed`, whatever its step and its forecast. That's the latest reading that was parsed, unless its table comes from later ones.
-- A core has no alarm if its table is recent and on the ladder, and its reading and its forecast are both below its throttle limit.
+- A core with no alarm has neither a table nor a latest reading that's dated more than 1 minute ahead. Readings that were skipped don't count.
+- A core has no alarm if its table is recent and on the ladder, its reading and its forecast are both below its throttle limit, and neither its reading nor its table is dated more than 1 minute ahead.
 - A core that has a floor, and is saved at or below it, is `maxed` just when its latest reading would send a full-speed core to that floor.
 - For each forecast, the model is given one core's latest window of the readings that were parsed.
 - The check's own code only reads files, and it never takes the daemon's lock.

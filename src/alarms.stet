@@ -14,6 +14,7 @@ pub table Alarm | word: Str {
   stale         | "stale"
   silent        | "silent"
   bad_table     | "bad-table"
+  bad_clock     | "bad-clock"
 }
 
 // A core that's this far above its throttle limit has an alarm at any step.
@@ -26,6 +27,11 @@ fn Period.has(self, moment: Moment) -> Bool {
   claim result == (@now - @within <= moment <= @now + 5m)
 
   moment >= @now - @within and not readings.is_far_ahead(moment, @now)
+}
+
+// Whether the time is too far ahead to be right, and yet near enough for the daemon to believe it.
+fn Period.is_misled_by(self, moment: Moment) -> Bool {
+  moment > @now + 1m and not readings.is_far_ahead(moment, @now)
 }
 
 // What a check has found out about a core. A table that can't be read counts as damaged.
@@ -66,6 +72,8 @@ fn Status.raises(self, alarm: Alarm, policy: Policy, period: Period) -> Bool {
       :saved(found) => readings.is_far_ahead(found.latest_reading, period.now)
         or not found.table.is_on_ladder(policy)
     }
+    :bad_clock => (@latest is some(reading) and period.is_misled_by(reading.time))
+      or (@table is :saved(saved) and period.is_misled_by(saved.latest_reading))
   }
 }
 
@@ -117,6 +125,7 @@ pub fn Status.alarms(self, policy: Policy, period: Period) -> List<Alarm> {
       or reading.celsius >= limits.throttle
       or forecast >= limits.throttle
       or not period.has(saved.latest_reading)
+      or max(saved.latest_reading, reading.time) > period.now + 1m
       or not saved.table.is_on_ladder(policy)
   }
 

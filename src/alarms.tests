@@ -73,10 +73,18 @@ test "only a core that has a reading needs a forecast" {
 
 test "a time is recent from the period's start to 5 minutes ahead, both included" {
   too_old = now - 10m - 1us
-  expect alarms_of(held_at(3000, each(now - 10m, now + 5m)), 60, 60, too_old) == []
-  expect alarms_of(held_at(3000, too_old), 60, 60, each(now - 10m, now + 5m)) == [:stale]
+  expect alarms_of(held_at(3000, now - 10m), 60, 60, too_old) == []
+  expect alarms_of(held_at(3000, now + 5m), 60, 60, too_old) == [:bad_clock]
+  expect alarms_of(held_at(3000, too_old), 60, 60, now - 10m) == [:stale]
+  expect alarms_of(held_at(3000, too_old), 60, 60, now + 5m) == [:stale, :bad_clock]
   expect alarms_of(held_at(3000, too_old), 60, 60, too_old) == [:silent]
   expect alarms_of(held_at(3000, now + 5m + 1us), 60, 60) == [:stale, :bad_table]
+}
+
+test "a clock is bad from just over 1 minute ahead" {
+  expect alarms_of(held_at(3000, now + 1m), 60, 60, now + 1m) == []
+  expect alarms_of(held_at(3000), 60, 60, now + 1m + 1us) == [:bad_clock]
+  expect alarms_of(held_at(3000, now + 1m + 1us), none, none) == [:bad_clock]
 }
 
 test "a core with no usable table counts as at full speed" {

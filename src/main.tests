@@ -1250,7 +1250,8 @@ test "a check reports stale and silent cores, and ignores readings that a table 
       "b silent reading=60.00 forecast=60.00 mhz=3000",
       "f silent reading=- forecast=- mhz=-",
       "g silent reading=- forecast=- mhz=1800",
-      "alarms: 4 of 7 cores",
+      "e bad-clock reading=60.00 forecast=60.00 mhz=3000",
+      "alarms: 5 of 7 cores",
     ])
   })
 }
@@ -1517,6 +1518,51 @@ test "a check reports a reading or a table that's over 1 minute ahead, and at mo
       "past bad-clock reading=61.00 forecast=61.00 mhz=3000",
       "alarms: 3 of 5 cores",
     ])
+  })
+}
+
+type WrongLines = in_growing_log | in_rolling_log | removed
+
+test "wrong times hide a hot core for as long as README.md says, and a check tells of them"
+    with scenarios {
+  in_lab(() => {
+    set_own_limits()
+    kept = each(WrongLines.all)
+    start = daemon_time()
+
+    // The clock was 12 minutes fast, and has just been put right.
+    var lines = List.filled_by(13, minute => "cpu0,60,{start + 1m * minute}\n")
+    write_file("testdata/lab/a.csv", lines.join(""))
+    _ = start_daemon()
+    lines.remove_range(0, if kept is :removed { lines.size } else { 1 })
+    for minute in 0..=12 {
+      taken = start + 1m * minute + 30s
+      wait(taken - daemon_time())
+      reading = "cpu0,110,{taken}\n"
+      lines.push(reading)
+      if kept is :in_growing_log {
+        main_host().run_function(() => io.append_lines("testdata/lab/a.csv", reading))
+      } else {
+        main_host().run_function(() => io.save("testdata/lab/a.csv", lines.join("")))
+        lines.remove_range(0, 1)
+      }
+
+      wait(5s)
+      expect mhz_of("cpu0")
+        == if minute < (if kept is :in_rolling_log { 12 } else { 5 }) { 3000 } else { 1200 }
+
+      // Only the minute before the last wrong time goes unreported.
+      last = if kept is :removed { 5 } else { 12 }
+      alarm = if minute < last - 1 {
+        "cpu0 bad-clock "
+      } else if minute < last {
+        "alarms: 0 "
+      } else {
+        "cpu0 maxed "
+      }
+
+      expect check_with().stdout.starts_with(alarm)
+    }
   })
 }
 
