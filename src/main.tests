@@ -623,14 +623,21 @@ test "a move to a new ladder stops at a core's floor, and doesn't raise one that
   })
 }
 
-fn expect_refusal(ladder: [Int], core: Str, mhz: Int) {
+fn expect_refusal(ladder: [Int], core: Str, mhz: Int, floors: Str = "") {
   cores: [Str] = ["node1-cpu0", "node2-cpu0", "node3-cpu0", "node4-cpu0", "node5-cpu0"]
   before = files_of(cores)
   set_ladder(ladder)
+  set_floors(floors)
   daemon = start_daemon()
   expect daemon.wait_for_exit(1s) == 2 and files_of(cores) == before
+  place = if mhz < ladder[0] {
+    "below the ladder's slowest step"
+  } else {
+    "below its floor and off the ladder"
+  }
+
   expect daemon.stderr()
-    == "throttle-forecaster: \"{core}\" is saved at {mhz} MHz, below the ladder's slowest step: "
+    == "throttle-forecaster: \"{core}\" is saved at {mhz} MHz, {place}: "
       + "put that step back, or remove its table\n"
 }
 
@@ -664,6 +671,66 @@ test "it doesn't start if a core is below the ladder, whatever its table's date"
   in_lab(() => {
     write_table("node5-cpu0", 95, 1200, year: 2099)
     expect_refusal([1800, 2400, 3000], "node5-cpu0", 1200)
+  })
+}
+
+test "it doesn't start if a core's step and its floor have both been raised" with scenarios {
+  in_lab(() => {
+    write_tables([("node1-cpu0", 80, 1800, "11:59:00")])
+    write_tables([("node4-cpu0", 80, 1800, "11:59:00")], floor: 1800)
+    expect_refusal([1200, 1900, 2400, 3000], "node4-cpu0", 1800, `"node4-cpu0": 1900`)
+  })
+}
+
+test "it names the core that's both below its floor and off the ladder, even if a log would release it"
+    with scenarios {
+  in_lab(() => {
+    write_log("cool.csv", [("node5-cpu0", 50, "12:00:00")])
+    write_tables([("node2-cpu0", 80, 2400, "11:59:00")], floor: 1800)
+    write_tables([("node3-cpu0", 80, 1800, "11:59:00")])
+    write_tables([("node5-cpu0", 76, 2400, "11:59:00")], floor: 2400)
+    floors = `"node2-cpu0": 1800, "node3-cpu0": 2500, "node5-cpu0": 2500`
+    expect_refusal([1200, 1800, 2500, 3000], "node5-cpu0", 2400, floors)
+  })
+}
+
+test "with its step put back, a core stays below its floor and is reported until it's released"
+    with scenarios {
+  in_lab(() => {
+    set_floors(`"cpu0": 1800`)
+    first = start_daemon()
+    expect mhz_after(97, 1) == 1800 and mhz_after(80, 2) == 1800
+    stop(first)
+
+    set_ladder([1200, 1900, 2400, 3000])
+    set_floors(`"cpu0": 1900`)
+    expect start_daemon().wait_for_exit(1s) == 2
+
+    set_ladder([1200, 1800, 1900, 2400, 3000])
+    set_floors(`"cpu0": 1900`)
+    expect start_daemon().wait_for_exit(1s) is none and mhz_of("cpu0") == 1800
+    options = "--only cpu0 --at 1970-01-01T00:03:00Z"
+    expect check_with(options).stdout.starts_with("cpu0 below-floor ")
+    expect mhz_after(70, 3) == 3000 and check_with(options) == all_calm
+  })
+}
+
+test "a core that turns out to be below its floor and off the ladder keeps its frequency"
+    with scenarios {
+  in_lab(() => {
+    write_table("cpu0", 80, 1800)
+    set_ladder([1200, 1900, 2400, 3000])
+    set_floors(`"cpu0": 1900`)
+    main_host().edit_disk(disk => disk.denied = ["out/cpu0.json"])
+    daemon = start_daemon()
+    main_host().edit_disk(disk => disk.denied = [])
+    wait(10s)
+    expect mhz_of("cpu0") == 1800
+    expect daemon.stderr().ends_with(
+      "\"cpu0\": keeping its table, since its 1800 MHz is below its floor and off the ladder\n"
+    )
+    expect mhz_after(80, 1) == 1800 and mhz_after(97, 2) == 1800
+    expect mhz_after(70, 3) == 3000 and mhz_after(97, 4) == 1900
   })
 }
 
@@ -1517,6 +1584,36 @@ test "a check reports a reading or a table that's over 1 minute ahead, and at mo
       "gone bad-clock reading=- forecast=- mhz=3000",
       "past bad-clock reading=61.00 forecast=61.00 mhz=3000",
       "alarms: 3 of 5 cores",
+    ])
+  })
+}
+
+test "a check reports each core that's saved below its floor" with scenarios {
+  in_lab(() => {
+    set_own_limits()
+    set_floors(`"all": 1800, "at": 1800, "cut": 1800, "held": 1800, "warm": 1800`)
+    write_log("row1.csv", [
+      ("all", 80, "12:02:00"),
+      ("at", 80, "11:59:00"),
+      ("cut", 80, "11:59:00"),
+      ("held", 80, "11:59:00"),
+      ("warm", 97, "11:59:00"),
+      ("plain", 80, "11:59:00"),
+    ])
+    write_tables([
+      ("all", 80, 1700, "12:02:00"),
+      ("held", 80, 1200, "11:59:00"),
+      ("warm", 97, 1200, "11:59:00"),
+      ("plain", 80, 1200, "11:59:00"),
+    ])
+    write_tables([("at", 80, 1800, "11:59:00")], floor: 1800)
+    write_file("out/cut.json", "\{\n")
+    expect_report(3, [
+      "warm maxed,below-floor reading=97.00 forecast=97.00 mhz=1200",
+      "cut stale,bad-table reading=80.00 forecast=80.00 mhz=-",
+      "all bad-table,bad-clock,below-floor reading=80.00 forecast=80.00 mhz=1700",
+      "held below-floor reading=80.00 forecast=80.00 mhz=1200",
+      "alarms: 4 of 6 cores",
     ])
   })
 }
