@@ -104,6 +104,11 @@ pub fn Status.alarms(self, policy: Policy, period: Period) -> List<Alarm> {
       and if @latest is some(reading) { not (period.now + 1m < reading.time <= period.now + 5m) }
   }
 
+  // No core passes below its floor.
+  claim if result.is_empty() and policy.floors.get(@core) is some(floor) {
+    @table is :saved(saved) and saved.table.mhz >= floor
+  }
+
   // The daemon wouldn't slow it for its forecast.
   claim if result.is_empty() and @table is :saved(saved) and @forecast is some(forecast) {
     throttle.next_table(policy, @core, saved.table.mhz, forecast) is some(next)

@@ -989,7 +989,7 @@ test "after any change of ladder, a table is on it and no faster, or the daemon 
     set_disk_fault(:ok)
     if trouble is not :no_trouble { wait(10s) }
 
-    is_below = was.mhz < ladder[0]
+    is_below = was.mhz < ladder[0] or (was.mhz < (floor else 0) and not ladder.has(was.mhz))
     expect daemon.wait_for_exit(1s)
       == if is_below and trouble is not :unreadable { 2 } else { none }
     if is_below or was.bands.all(band => ladder.has(band.mhz)) {
@@ -1788,6 +1788,7 @@ fn plain_line(chip: Chip, samples: [Sample], file: TableFile, floor: Floor) -> (
     ("silent", not is_reading_recent and not is_table_recent),
     ("bad-table", file is :damaged | :saved(:below | :between, _) | :saved(_, 6..=12)),
     ("bad-clock", dated is some(2..=5) or own.first() is some((2..=5, _))),
+    ("below-floor", floor.mhz is not none and speed < lowest),
   ]
   first = try rules.find_where(((_, applies)) => applies)
   words = rules.filter(((_, applies)) => applies).map(((word, _)) => word).join(",")

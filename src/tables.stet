@@ -144,13 +144,11 @@ pub fn update(
   }
 
   // A core is only saved below its floor if its file shows that it was there already, and then it's
-  // slowed no further than the ladder requires.
+  // slowed no further.
   claim before save(_, _, next) {
     last load(folder, core) returned previous
       and if policy.floors.get(core) is some(floor) and not next.table.is_at_least(floor) {
-        previous is :saved(was)
-          and was.table.mhz < floor
-          and every step in policy.ladder_mhz { step <= next.table.mhz or step > was.table.mhz }
+        previous is :saved(was) and was.table.mhz < floor and next.table.is_at_least(was.table.mhz)
       }
   }
 

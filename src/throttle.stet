@@ -134,10 +134,8 @@ pub fn next_table(policy: Policy, core: Core, previous: Mhz, forecast: Celsius) 
   // A hot core never gets full speed.
   claim if result is some(table) and forecast >= limits.throttle { table.mhz < policy.fastest() }
 
-  // No forecast takes a core from its floor, or above it, to below it, and nor can the bands.
-  claim if result is some(table) and previous >= policy.floor_for(core) {
-    table.is_at_least(policy.floor_for(core))
-  }
+  // No forecast takes a core below its floor, or slows one that's there already. Nor can the bands.
+  claim if result is some(table) { table.is_at_least(min(previous, policy.floor_for(core))) }
 
   // No soak test is slowed for nothing.
   claim if result is some(table) and forecast < limits.release { table.mhz == policy.fastest() }
@@ -204,10 +202,8 @@ pub fn Table.moved_to(self, policy: Policy, core: Core) -> Table? {
       }
   }
 
-  // A move doesn't take a core below its floor either.
-  claim if result is some(moved) and @mhz >= policy.floor_for(core) {
-    moved.is_at_least(policy.floor_for(core))
-  }
+  // No move takes a core below its floor, or slows one that's there already.
+  claim if result is some(moved) { moved.is_at_least(min(@mhz, policy.floor_for(core))) }
 
   held = try policy.ladder_mhz.last_where(step => step <= @mhz)
   next = try next_table(policy, core, held, @forecast)
