@@ -1,8 +1,7 @@
 # Notes
 
 ## Open questions
-1. **Should a new floor lift a core that's already below it?** The ticket on floors says that such a core gets its floor at its next forecast. But between its limits that would break rule 3, and lifting it only from its throttle limit up would break rule 2. So for now it stays where it is until it's released, and a check has no alarm for being below a floor.
-2. **Should a core whose table is damaged count as being at its floor?** For now it does, since the slowest step would break rule 13 for a core that was at its floor or above. The cost is that a core that was still below a new floor when its file was damaged is lifted to it.
+None.
 
 ## Rules that must always hold
 1. Every frequency in a table is a step of the ladder. Once the daemon has started, that's so of every table that it could read and save.
@@ -20,19 +19,22 @@
 13. No forecast takes a core from its floor, or above it, to below it, and neither does moving its table to a new ladder.
 14. A floor changes no other core's tables or alarms.
 15. A floor is a step of the ladder, and never the top one.
-16. A check never exits with 0 if a core that it covers has a latest reading 10 °C or more above its throttle limit.
+16. A check never exits with 0 if a core that it covers is saved below its floor, or has a latest reading 10 °C or more above its throttle limit.
+17. A core that's already below its floor is never slowed any further, even by a change of ladder.
+18. A new floor doesn't lift a core. It stays where it is until its forecast is below its release limit.
+19. A core whose table is damaged counts as being at its floor, or on the slowest step if it has none. That comes before rules 3 and 18, so a core that was below its floor when its file was damaged is lifted to it.
 
 ## Other rules
 - The sensor's range is -40 to 125 °C. A forecast above it is discarded and logged, so the core keeps its table even at full speed.
 - A core that's cooling isn't raised until its forecast is below its release limit.
 - While the model doesn't answer, cores keep their tables.
 - A core with no previous table counts as running at full speed.
-- A core's previous table is whatever its file holds. A core whose table is removed counts as new. If the file is damaged, the core counts as being at its floor, or on the slowest step if it has none, so a cool forecast from too few readings leaves the file as it is.
-- A core that's below its floor is neither raised nor slowed any further until its forecast is below its release limit. Its bands from that limit up have its own step. There, rules 2, 3 and 8 come before the floor.
+- A core's previous table is whatever its file holds. A core whose table is removed counts as new. If the file is damaged, a cool forecast from too few readings leaves it as it is.
+- At its next forecast, a core that's held below its floor gets its own step in each band from its release limit up.
 - A floor is compared with the steps by its exact value, so 1800.0 is 1800. If several are bad, only the first is named.
 - A change of floors alone moves no table. But a table that's moved to a new ladder goes by the floors that were just read, even if its core has had no forecast since.
 - Tables are checked against the ladder before the weights are read, and moved after. So a start that fails for lack of weights changes no table.
-- A table that couldn't be read at the start, and turns out to be below the ladder, is logged. It keeps its old frequency until the core is released, or the next start refuses it. There, rules 3 and 8 come before rule 1.
+- A table that couldn't be read at the start, and turns out to be below the ladder, or below its floor and off the ladder, is logged. It keeps its old frequency until the core is released, or the next start refuses it. There, rules 3, 8 and 17 come before rule 1.
 - After a restart, a reading only counts if a log still has it. So if the hotter of two with the same time is removed from its log, a restart goes by the cooler, and can release the core.
 - A window is a core's latest readings by their times, from any logs, however far apart they are. Only the latest window of a backlog gets a forecast.
 - A table is never replaced by one that comes from older readings, unless it's dated more than 5 minutes ahead of the daemon's clock. A core whose readings stop keeps its table.

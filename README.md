@@ -11,7 +11,7 @@ It logs each change of frequency to standard error:
     "node1-cpu0": 2400 MHz for a forecast of 87.90 C
     "node1-cpu1": 3000 MHz for a forecast of 61.60 C
 
-It exits with 0 at SIGINT, SIGTERM or SIGHUP, with 2 for a bad option or policy or a table that's below the ladder, and with 1 if it can't start or if the watched folder or the tables folder is moved, removed or replaced.
+It exits with 0 at SIGINT, SIGTERM or SIGHUP, with 2 for a bad option or policy or a core that a change of ladder has stranded, and with 1 if it can't start or if the watched folder or the tables folder is moved, removed or replaced.
 
 **Run it under something that restarts it.** It exits with 101 if Python dies just as it's handed new weights, or if the helper process that starts Python is killed. No table changes until it's started again.
 
@@ -41,6 +41,7 @@ A core gets each alarm that applies, however old its readings are:
 | `silent` | It has neither a recent reading nor such a table |
 | `bad-table` | Its table is damaged, unreadable, dated more than 5 minutes ahead, or has any frequency off the ladder |
 | `bad-clock` | Its latest reading or its table is dated more than 1 minute ahead, and at most 5 |
+| `below-floor` | It has a floor, and is saved below it |
 
 Alarms are listed in that order, and lines go by their first alarm and then by the name's bytes. `reading` is the latest one, `forecast` is the check's own, `mhz` is the saved frequency, and `-` means there's none.
 
@@ -82,7 +83,7 @@ The forecast is the intercept plus each coefficient times one of the core's late
 **A floor** is the lowest frequency that a core is throttled to, in MHz, for a soak test that's void below a set speed. `floors` is optional, and a core can have one with or without limits of its own. A floor is any step of the ladder but the top one. For any other number the policy is refused with exit code 2, and standard error names the core.
 - Where a core would get a step below its floor, it gets its floor. That goes for its frequency and for each band, and the bands begin where they would without one. If that isn't enough to cool it, a check reports it as `maxed`.
 - A floor that's added, changed or removed counts from the core's next forecast after a restart.
-- **A floor doesn't lift a core that's already below it.** That core stays where it is until its forecast is below its release limit, and a check has no alarm for that. So look at its table before you start a soak test.
+- **A floor doesn't lift a core that's already below it.** That core stays where it is until its forecast is below its release limit, and a check reports it as `below-floor`. So run one before you start a soak test.
 - A core whose table is damaged counts as being at its floor.
 
 **A table** is saved as `CORE.json` in the tables folder, and is replaced atomically. `table.mhz` is the cap to apply now. Each band runs up to the next, and gives the step that a forecast in it would get. This is the example's node1-cpu0.json, on fewer lines:
@@ -109,7 +110,7 @@ A line that was skipped for being too far ahead is believed too, if it's read ag
 2. Remove the lines with wrong times from the logs, including those that are over 5 minutes ahead.
 3. Within 5 minutes the daemon follows the core's new readings again. If that's too long, stop the daemon, remove the core's table and start it again. The core then counts as new, so it gets full speed unless its forecast is at or above its throttle limit.
 
-**After a change of ladder,** the daemon won't start if a core is saved below the slowest step. It names the core and changes no table, so put that step back or remove that table. Otherwise it moves each table that has any frequency off the ladder, even if its core has no readings. The core gets the fastest step that's above neither its saved frequency nor what the new policy allows for its saved forecast, which is at least its floor. The table gets the policy's limits, and keeps its forecast and its reading time. A cool core that this leaves below the top step has no faster band either, until a new forecast releases it. Other tables and damaged files are left alone, and a table that can't be read or saved is tried again later.
+**After a change of ladder,** the daemon won't start if a core is **stranded**: it's saved below the slowest step, or below its floor at a frequency that isn't on the ladder. It names the core and changes no table, so put that step back or remove that table. Otherwise it moves each table that has any frequency off the ladder, even if its core has no readings. The core gets the fastest step that's above neither its saved frequency nor what the new policy allows for its saved forecast, which is at least its floor. The table gets the policy's limits, and keeps its forecast and its reading time. A cool core that this leaves below the top step has no faster band either, until a new forecast releases it. Other tables and damaged files are left alone, and a table that can't be read or saved is tried again later.
 
 ## What's proved
 These proofs are about the tables that get saved. None says that a hot core gets a new one. Without one it keeps its frequency, and NOTES.md lists the ways that can happen.
@@ -121,12 +122,12 @@ These proofs are about the tables that get saved. None says that a hot core gets
 - A forecast saves a core at just the step that the policy's rows above give. So a core is never saved at full speed at or above its throttle limit, and is always saved at full speed below its release limit.
 - No band from the release limit up is faster than the core's own step. That each band has just the step that the next forecast would get is only tested.
 - A move to a new ladder never raises a core. It gets the fastest step that's above neither its saved frequency nor what its saved forecast allows, and keeps that forecast and its reading time.
-- Only a table that's off the ladder is moved, and nothing is saved if a table that was read at the start is below the ladder. That every table is found, and moved even if it takes another try, is only tested.
+- Only a table that's off the ladder is moved, and nothing is saved if a table that was read at the start is a stranded core's. That every table is found, and moved even if it takes another try, is only tested.
 - A saved table reads back the same, as long as its file has the bytes that were written. It's never replaced by one whose latest reading is older, unless the file has been damaged or removed, or is dated more than 5 minutes ahead.
 
 **Floors**
 - A core that's at or above its floor is never saved below it, and nor is any of its bands, whether by a forecast or by a move to a new ladder.
-- **That only covers the floor in the policy now, and not an earlier one.** If you raise a floor above a core's frequency and take that frequency off the ladder, the move slows the core to below both floors. A core at a floor of 1800 goes to 1200 if that step and its floor become 1900. See bug 1 in REVIEWS.md.
+- A core that's saved below its floor is never saved at a lower frequency than its file had, or with a slower band, by a forecast or by a move. A table from before its floor keeps its bands until then.
 - The floors that are used are just the ones that were read from the policy's JSON.
 - A core with no floor gets the step that it would if no core had one. That its whole table and its alarms are the same too, and that a floor moves no band's beginning, is only tested.
 
@@ -139,20 +140,20 @@ These proofs are about the tables that get saved. None says that a hot core gets
   - it would raise the core from too few readings
   - the file already has that very table
   - the file comes from later readings that are at most 5 minutes ahead
-  - the file holds the core below the whole ladder
+  - the core is stranded, and the forecast doesn't release it
   - the file can't be read or saved
 
 **A check**
 - It only exits with 0 if every log that it tried was read without an error, and it found no alarm for any core that it covers. It covers just the cores with the prefix for which it found a reading, a table, a floor or limits.
-- A core with no alarm has a table that's recent and on the ladder. If it has a reading, then it also has a forecast for which the daemon wouldn't slow it, and it's at full speed only if both are below its throttle limit.
+- A core with no alarm has a table that's recent and on the ladder, and is saved at or above its floor. If it has a reading, then it also has a forecast for which the daemon wouldn't slow it, and it's at full speed only if both are below its throttle limit.
 - A core whose latest reading is 10 °C or more above its throttle limit is `hot` or `maxed`, whatever its step and its forecast. That's the latest reading that was parsed, unless its table comes from later ones.
 - A core with no alarm has neither a table nor a latest reading that's dated more than 1 minute ahead. Readings that were skipped don't count.
-- A core has no alarm if its table is recent and on the ladder, its reading and its forecast are both below its throttle limit, and neither its reading nor its table is dated more than 1 minute ahead.
+- A core has no alarm if its table is recent and on the ladder, it isn't below its floor, its reading and its forecast are both below its throttle limit, and neither its reading nor its table is dated more than 1 minute ahead.
 - A core that has a floor, and is saved at or below it, is `maxed` just when its latest reading would send a full-speed core to that floor.
 - For each forecast, the model is given one core's latest window of the readings that were parsed.
 - The check's own code only reads files, and it never takes the daemon's lock.
 
-**Exit code 0 doesn't prove that each core is cool, or at or above its floor.** There's no alarm for being below a floor. And a check can't go by a reading that was skipped, such as one above 125 °C, or whose log is gone. So a core can be hot and pass, for as long as its table is recent.
+**Exit code 0 doesn't prove that each core is cool.** A check can't go by a reading that was skipped, such as one above 125 °C, or whose log is gone. So a core can be hot and pass, for as long as its table is recent.
 
 **Checked as it runs:** a forecast from Python is discarded unless it's a number in the sensor's range. The policy is refused unless each release limit is below its throttle limit, and each floor is a step of the ladder other than the top one.
 

@@ -15,6 +15,7 @@ pub table Alarm | word: Str {
   silent        | "silent"
   bad_table     | "bad-table"
   bad_clock     | "bad-clock"
+  below_floor   | "below-floor"
 }
 
 // A core that's this far above its throttle limit has an alarm at any step.
@@ -74,6 +75,7 @@ fn Status.raises(self, alarm: Alarm, policy: Policy, period: Period) -> Bool {
     }
     :bad_clock => (@latest is some(reading) and period.is_misled_by(reading.time))
       or (@table is :saved(saved) and period.is_misled_by(saved.latest_reading))
+    :below_floor => policy.floors.has(@core) and mhz < floor
   }
 }
 
@@ -124,7 +126,7 @@ pub fn Status.alarms(self, policy: Policy, period: Period) -> List<Alarm> {
     }
   }
 
-  // A core that's cool, up to date and on the ladder raises no false alarm.
+  // A core that's cool, up to date, on the ladder and not below its floor raises no false alarm.
   claim if @table is :saved(saved) and @latest is some(reading) and @forecast is some(forecast) {
     result.is_empty()
       or reading.celsius >= limits.throttle
@@ -132,6 +134,7 @@ pub fn Status.alarms(self, policy: Policy, period: Period) -> List<Alarm> {
       or not period.has(saved.latest_reading)
       or max(saved.latest_reading, reading.time) > period.now + 1m
       or not saved.table.is_on_ladder(policy)
+      or saved.table.mhz < policy.floor_for(@core)
   }
 
   Alarm.all.filter(alarm => @raises(alarm, policy, period))

@@ -55,9 +55,10 @@ test "a core is behind if it's faster than a hot forecast allows" {
 
 test "a floor stands for the slowest step, and every forecast allows it" {
   floored = Policy { ..lab, floors: Map.of_pairs([("cpu0", 1800)]) }
-  at_or_below = held_at(each(1800, 1200))
-  expect alarms_of(at_or_below, 89.99, 125, policy: floored) == []
-  expect alarms_of(at_or_below, each(90, 125), 125, policy: floored) == [:maxed]
+  expect alarms_of(held_at(1800), 89.99, 125, policy: floored) == []
+  expect alarms_of(held_at(1200), 89.99, 125, policy: floored) == [:below_floor]
+  expect alarms_of(held_at(1800), each(90, 125), 125, policy: floored) == [:maxed]
+  expect alarms_of(held_at(1200), each(90, 125), 125, policy: floored) == [:maxed, :below_floor]
   expect alarms_of(held_at(2400), 125, 125, policy: floored) == [:hot, :behind]
 }
 

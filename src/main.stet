@@ -138,7 +138,7 @@ fn main() -> u8 {
     serve(setup, readable) catch e {
       // A signal makes the call that's in progress fail, which isn't worth reporting.
       if not tasks.is_canceled() {
-        return report(if e is tables.BelowLadder(_) { 2 } else { 1 }, "{e}")
+        return report(if e is tables.Stranded(_) { 2 } else { 1 }, "{e}")
       }
     }
 

@@ -112,6 +112,22 @@ pub fn Policy.floor_for(self, core: Core) -> Mhz {
   @floors.get(core) else @slowest()
 }
 
+// Whether there's no step to hold a core on from this frequency, since each would either raise it
+// or take it further below its floor. That takes a change of ladder.
+pub fn Policy.strands(self, core: Core, mhz: Mhz) -> Bool {
+  claim result
+    == (mhz < @slowest()
+      or (@floors.get(core) is some(floor) and mhz < floor and not @ladder_mhz.has(mhz)))
+
+  mhz < @floor_for(core) and not @ladder_mhz.has(mhz)
+}
+
+// The step to hold a core on, if it's running at `mhz` and may not speed up.
+pub fn Policy.held_step(self, core: Core, mhz: Mhz) -> Mhz? {
+  if @strands(core, mhz) { return none }
+  @ladder_mhz.last_where(step => step <= mhz)
+}
+
 pub fn Policy.slowest(self) -> Mhz {
   claim @ladder_mhz.has(result) and every step in @ladder_mhz { result <= step }
 

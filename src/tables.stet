@@ -170,7 +170,7 @@ pub fn update(
 
   // No forecast is dropped. The file is only left alone if a padded window would raise the core, or
   // the file already has this very table from these readings, comes from later readings that
-  // aren't far ahead, or holds the core below the whole ladder.
+  // aren't far ahead, or holds the core where it's stranded.
   claim if succeeds {
     save returned _
       or (last load(folder, core) returned previous
@@ -182,7 +182,7 @@ pub fn update(
         and ((was.latest_reading == window.ends
             and throttle.next_table(policy, core, was.table.mhz, forecast) == was.table)
           or window.ends < was.latest_reading <= now + 5m
-          or (was.table.mhz < policy.slowest() and forecast >= policy.limits_for(core).release)))
+          or (policy.strands(core, was.table.mhz) and forecast >= policy.limits_for(core).release)))
   }
 
   claim if fails { load failed _ or save failed _ }
@@ -196,7 +196,7 @@ pub fn update(
 
   previous_mhz = previous.mhz(policy, core)
   table = throttle.next_table(policy, core, previous_mhz, forecast)
-    else return report_below_ladder(core, previous_mhz)
+    else return report_stranded(policy, core, previous_mhz)
 
   if window.is_padded and table.mhz > previous_mhz {
     return Log.line("{core}: keeping its table, since it has too few readings to be raised")
@@ -214,24 +214,33 @@ pub fn update(
   }
 }
 
-pub data BelowLadder { core: Core, mhz: Mhz }
+pub data Stranded { core: Core, mhz: Mhz, is_below_ladder: Bool }
 
-pub BelowLadder is Shown {
+pub Stranded is Shown {
   fn text(self) -> LogLine {
-    "{@core} is saved at {@mhz} MHz, below the ladder's slowest step: put that step back, or remove its table"
+    place: LogLine = if @is_below_ladder {
+      "below the ladder's slowest step"
+    } else {
+      "below its floor and off the ladder"
+    }
+
+    "{@core} is saved at {@mhz} MHz, {place}: put that step back, or remove its table"
   }
 }
 
 // Returns the cores whose tables are off the ladder, or may be since they can't be read.
 pub fn check_ladder(folder: Path, policy: Policy) -> Set<Core> {
-  // It fails for a core that's below the ladder, and passes over no other table that's off it.
-  claim if fails BelowLadder(_) {
-    last load returned previous and previous is :saved(was) and was.table.mhz < policy.slowest()
+  // It fails for a core that's stranded, and passes over no other table that's off the ladder.
+  claim if fails Stranded(found) {
+    last load(folder, found.core) returned previous
+      and previous is :saved(was)
+      and policy.strands(found.core, was.table.mhz)
   }
 
   claim every load(_, core) returned previous {
     if succeeds and previous is :saved(was) {
-      was.table.mhz >= policy.slowest() and (was.table.is_on_ladder(policy) or result.has(core))
+      not policy.strands(core, was.table.mhz)
+        and (was.table.is_on_ladder(policy) or result.has(core))
     }
   }
 
@@ -246,7 +255,11 @@ pub fn check_ladder(folder: Path, policy: Policy) -> Set<Core> {
     }
 
     :saved(was) = previous else continue
-    if was.table.mhz < policy.slowest() { fail BelowLadder { core, mhz: was.table.mhz } }
+    mhz = was.table.mhz
+    if policy.strands(core, mhz) {
+      fail Stranded { core, mhz, is_below_ladder: mhz < policy.slowest() }
+    }
+
     if not was.table.is_on_ladder(policy) { cores.add(core) }
   }
 
@@ -267,12 +280,12 @@ pub fn move_to_ladder(folder: Path, policy: Policy, core: Core) {
       and next.latest_reading == was.latest_reading
   }
 
-  // No table is left off the ladder, unless every step would raise its core.
+  // No table is left off the ladder, unless its core is stranded.
   claim if succeeds {
     save returned _
       or (last load(folder, core) returned previous
         and if previous is :saved(was) {
-          was.table.is_on_ladder(policy) or was.table.mhz < policy.slowest()
+          was.table.is_on_ladder(policy) or policy.strands(core, was.table.mhz)
         })
   }
 
@@ -280,11 +293,15 @@ pub fn move_to_ladder(folder: Path, policy: Policy, core: Core) {
 
   :saved(was) = load(folder, core) else return
   if was.table.is_on_ladder(policy) { return }
-  table = was.table.moved_to(policy, core) else return report_below_ladder(core, was.table.mhz)
+  table = was.table.moved_to(policy, core) else return report_stranded(policy, core, was.table.mhz)
   save(folder, core, Saved { ..was, table })
   Log.line("{core}: {table.mhz} MHz on the new ladder")
 }
 
-fn report_below_ladder(core: Core, mhz: Mhz) {
-  Log.line("{core}: keeping its table, since every step is above its {mhz} MHz")
+fn report_stranded(policy: Policy, core: Core, mhz: Mhz) {
+  if mhz < policy.slowest() {
+    Log.line("{core}: keeping its table, since every step is above its {mhz} MHz")
+  } else {
+    Log.line("{core}: keeping its table, since its {mhz} MHz is below its floor and off the ladder")
+  }
 }

@@ -109,10 +109,10 @@ pub fn allowed_step(policy: Policy, core: Core, forecast: Celsius) -> Mhz {
 }
 
 // Returns the table for a core that's running at `previous`. Returns none if the core may not speed
-// up and every step is faster than that, which takes a change of ladder.
+// up and is stranded there.
 pub fn next_table(policy: Policy, core: Core, previous: Mhz, forecast: Celsius) -> Table? {
   spec limits = policy.limits_for(core)
-  claim (result is none) == (forecast >= limits.release and previous < policy.slowest())
+  claim (result is none) == (forecast >= limits.release and policy.strands(core, previous))
   claim if result is some(table) { table.forecast == forecast and table.limits == limits }
 
   // Every frequency is a step of the ladder.
@@ -161,7 +161,7 @@ pub fn next_table(policy: Policy, core: Core, previous: Mhz, forecast: Celsius) 
   held: Mhz = if forecast < own.release {
     policy.fastest()
   } else {
-    try policy.ladder_mhz.last_where(step => step <= previous)
+    try policy.held_step(core, previous)
   }
 
   // The step that this forecast gets is the new ceiling, so the table shows what the next forecast
@@ -182,11 +182,10 @@ pub fn Table.is_on_ladder(self, policy: Policy) -> Bool {
   @bands.all(band => policy.ladder_mhz.has(band.mhz))
 }
 
-// Returns the table for the same forecast under another policy, or none if that would raise the
-// core.
+// Returns the table for the same forecast under another policy, or none if that strands the core.
 pub fn Table.moved_to(self, policy: Policy, core: Core) -> Table? {
   spec limits = policy.limits_for(core)
-  claim (result is none) == (@mhz < policy.slowest())
+  claim (result is none) == policy.strands(core, @mhz)
   claim if result is some(moved) {
     moved.is_on_ladder(policy) and moved.forecast == @forecast and moved.limits == limits
   }
@@ -205,7 +204,7 @@ pub fn Table.moved_to(self, policy: Policy, core: Core) -> Table? {
   // No move takes a core below its floor, or slows one that's there already.
   claim if result is some(moved) { moved.is_at_least(min(@mhz, policy.floor_for(core))) }
 
-  held = try policy.ladder_mhz.last_where(step => step <= @mhz)
+  held = try policy.held_step(core, @mhz)
   next = try next_table(policy, core, held, @forecast)
   if next.mhz <= held { return next }
 

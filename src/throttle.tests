@@ -42,11 +42,16 @@ test "a frequency from another ladder is never raised between the limits" {
 
 test "a core below its floor stays where it is until it's released" {
   floored = with_floor(2400)
-  held = after(each(1800, 2000), each(75, 84.99, 85, 97, 125), floored)
+  held = after(1800, each(75, 84.99, 85, 97, 125), floored)
   expect held.mhz == 1800
   expect bands_of(held) == "-40.00:3000 75.00:1800 85.00:1800 90.00:1800 95.00:1800"
   expect bands_of(after(held.mhz, 74.99, floored))
     == "-40.00:3000 75.00:3000 85.00:2400 90.00:2400 95.00:2400"
+}
+
+test "a core that's below its floor and off the ladder gets no table until it's released" {
+  expect next_table(with_floor(2400), "cpu0", 2000, each(75, 84.99, 85, 97, 125)) is none
+  expect after(2000, 74.99, with_floor(2400)).mhz == 3000
 }
 
 test "a floor at the slowest step changes nothing" (previous: Mhz, forecast: Celsius) {
