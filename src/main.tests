@@ -359,6 +359,21 @@ fn land_unseen(name: Str, contents: Str) {
   wait(5s)
 }
 
+test "a reading that's written through a memory map counts within about 30 seconds" with scenarios {
+  in_lab(() => {
+    first = line("cpu0", 60, 1)
+    land("a.csv", first.pad_end(1 << 20, '\u{0}'))
+    _ = start_daemon()
+    expect mhz_of("cpu0") == 3000
+
+    // This changes neither its size nor its date.
+    both = (first + line("cpu0", 97, 2)).pad_end(1 << 20, '\u{0}')
+    main_host().edit_disk(disk => disk.files["testdata/lab/a.csv"] = copy both.bytes)
+    wait(31s)
+    expect mhz_of("cpu0") == 1200
+  })
+}
+
 // The watch is already waiting in a read, so it takes some other change to bring on the next one.
 fn report_lost_events() {
   Watch.read.answer_next(:ok([unix.Change { id: -1, kind: :events_lost }]))

@@ -23,17 +23,17 @@ def line(core, celsius, minute):
 
 
 class Daemon(subprocess.Popen):
-    def wait_for(self, what, check):
-        deadline = time.monotonic() + 30
+    def wait_for(self, what, check, seconds=30):
+        deadline = time.monotonic() + seconds
         while not check():
             assert self.poll() is None, f"the daemon ended: {log()}"
             assert time.monotonic() < deadline, f"gave up waiting for {what}: {log()}"
             time.sleep(0.002)
 
-    def table_at(self, core, minute):
+    def table_at(self, core, minute, seconds=30):
         """Waits for the core's table from that minute's reading, and returns its forecast and frequency."""
         path = Path(f"out/{core}.json")
-        self.wait_for(f"{core}'s table {minute}", lambda: path.exists() and f"T00:{minute:02}:" in path.read_text())
+        self.wait_for(f"{core}'s table {minute}", lambda: path.exists() and f"T00:{minute:02}:" in path.read_text(), seconds)
         table = json.loads(path.read_text())["table"]
         return table["forecast"], table["mhz"]
 
