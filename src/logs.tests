@@ -177,3 +177,75 @@ test "a log whose size is set before it's written is read as it's filled in" {
 
   expect seen.has(50) and seen.last() == 51 and Log.lines.is_empty()
 }
+
+type ByteCount = Int where 1 <= it <= 6000
+
+// What a logger can do to a log that it has mapped. It writes any number of bytes at once.
+type MappedStep =
+  | write(ByteCount)
+  | write_after_gap(gap: ByteCount, ByteCount)  // The next step fills the gap.
+  | grow(ByteCount)
+  | start_over
+
+type MappedSteps = List<MappedStep> where it.size <= 8
+
+// The lines that a logger has to write, of which one is too long. No two runs have the same cores.
+fn lines_of_run(run: Int) -> List<Text> {
+  List.filled_by(400, position => {
+    if position == 50 { "x".repeat(5000) } else { "{run}-{position},50,1970-01-01T00:00:00Z" }
+  })
+}
+
+// Returns the cores of the readings that are found in the logs that are out of date.
+fn Logs.survey(edit self) -> Set<Text> {
+  var cores = Set<Text>()
+  for name in @out_of_date("lab") {
+    @read_new("lab", name, Clock.now(), (core, _) => { _ = cores.add(core) })
+  }
+
+  cores
+}
+
+test "however a mapped log is filled in, a survey finds each line that's whole" (
+  steps: MappedSteps,
+) {
+  var logs = Logs.new(), seen = Set<Text>(), run = 0, written = 0, size = 9000
+  io.make_folders("lab")
+  io.save("lab/a.csv", "")
+  for step in [MappedStep.start_over] + steps {
+    var gap = (0, 0)
+    match step {
+      :write(count) => written += count
+      :write_after_gap(skipped, count) => {
+        if written + skipped + count < size { gap = (written, written + skipped) }
+        written += skipped + count
+      }
+      :grow(count) => size += count
+      :start_over => {
+        run += 1
+        written = 0
+      }
+    }
+
+    lines = lines_of_run(run)
+    var contents = lines.join("\n").into_bytes()
+    written = min(written, min(size, contents.size))
+    contents.truncate(written)
+    contents.grow_to(size, 0)
+    for at in gap.0..gap.1 { contents[at] = 0 }
+
+    // This doesn't change its date.
+    Fs.files["lab/a.csv"] = contents
+    seen.add_all(logs.survey())
+
+    var begins = 0
+    for text in lines {
+      ends = begins + text.size
+      if text.cut(',') is (core, some(_)) and (ends < gap.0 or begins > gap.1 or gap == (0, 0)) {
+        expect (core, seen.has(core)) == (core, ends <= written)
+      }
+
+      begins = ends + 1
+    }
+  }
+}
