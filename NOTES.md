@@ -45,6 +45,7 @@ None.
 - A log's line is skipped and reported if it's malformed, over 4 KB long, outside the sensor's range, or more than 5 minutes ahead of the daemon's clock. A last line that could still grow into a reading isn't reported until it has its newline.
 - A log that can't be read is tried again when it next changes, and every 30 seconds.
 - A change that the system doesn't report, such as one to a link's target, is noticed within about 30 seconds.
+- Zeros at a log's end are unused space. A line that's written there counts within about 30 seconds, even if the log's size and date don't change, as when it's written through a memory map. An edit that's made in that way can be missed if it's further back, or if the log has had no unused space since the daemon first read it.
 - A log that's replaced or rewritten is read again. But if the same file has grown, only the last 4 KB that were read are checked, so an edit further back that comes with new lines can be missed.
 - A core's name has at most 200 letters, digits, `-`, `_` and `.`, and doesn't begin with a dot.
 - Lines that are still unread when a log is removed, or renamed to something other than `*.csv`, are never read.

@@ -56,7 +56,7 @@ Alarms are listed in that order, and lines go by their first alarm and then by t
 Treat any other ending as a failed check too, such as a signal, or 101 if Python dies just as it's handed the weights.
 
 ## The files
-**Sensor logs** are the files named `*.csv` in the watched folder. They can land whole or keep growing. Each line is `core,celsius,time`, with no quotes and an RFC 3339 time, as in `node1-cpu0,83,2027-01-06T12:02:00Z`. The sensor's range is -40 to 125 °C. Of two readings of a core with the same time, the hotter counts, so a log can't correct a reading downward.
+**Sensor logs** are the files named `*.csv` in the watched folder. They can land whole, keep growing, or be filled in after their size is set, as through a memory map, in which case a reading can take about 30 seconds to count. Each line is `core,celsius,time`, with no quotes and an RFC 3339 time, as in `node1-cpu0,83,2027-01-06T12:02:00Z`. The sensor's range is -40 to 125 °C. Of two readings of a core with the same time, the hotter counts, so a log can't correct a reading downward.
 
 **Weights** are the files named `weights*.json` in the same folder. The most recently modified one that loads is used, so drop a new one beside the old to retrain, and remove it to go back. The daemon needs one to start.
 

@@ -39,20 +39,47 @@ fn Place.pass(edit self, chunk: [u8], finish: fn(Size, [u8])) {
 }
 
 // A place, and what's needed to tell whether the log still has the bytes before it.
-type Bookmark { place: Place, stat: io.Stat, tail_digest: [u8; 32] }
+type Bookmark {
+  place: Place,
+  stat: io.Stat,
+  tail_digest: [u8; 32],
+  may_be_mapped: Bool,  // whether the log has ever had unused space
+}
 
 const tail_bytes = 4096
+
+fn tail_after(tail: [u8], chunk: [u8]) -> List<u8> {
+  concat([tail.last_items(max(tail_bytes - chunk.size, 0)), chunk.last_items(tail_bytes)])
+}
+
+// If a log ends in zeros, they're space that's still to be written, so its place is kept before
+// them.
+fn Bookmark.has_unused_space(self) -> Bool { @place.offset < @stat.size }
+
+fn Bookmark.tail_in(self, file: io.File) -> List<u8>? {
+  size = min(@place.offset, tail_bytes)
+  tail = try file.read_exact(@place.offset - size, size)
+  if sha256.sha256(tail) == @tail_digest { tail } else { none }
+}
+
+// A write through a memory map needn't change a log's size or date, so its unused space is read.
+// So is its tail, in case the logger has cleared it and started over.
+fn Bookmark.is_up_to_date(self, path: Path) -> Bool {
+  if io.stat(path) != @stat { return false }
+  if not @may_be_mapped { return true }
+
+  file = io.open(path)
+  var is_unused = true
+  file.read_with(at: @place.offset, chunk => is_unused = is_unused and chunk.all(byte => byte == 0))
+  is_unused and @tail_in(file) is not none
+}
 
 // Returns the place and its tail, or none if the file no longer has what was read from it. If it
 // has only grown, just the tail is compared, or each new line would cost as much as the whole log.
 fn Bookmark.find_in(self, file: io.File, stat: io.Stat) -> (Place, List<u8>)? {
-  size = min(@place.offset, tail_bytes)
-  tail = try file.read_exact(@place.offset - size, size)
-  if sha256.sha256(tail) != @tail_digest { return none }
-
+  tail = try @tail_in(file)
   has_grown = stat.is_same_file(@stat) and stat.size > @stat.size
-  ends_in_unwritten_space = @place.line.has(0)
-  if ends_in_unwritten_space or not (stat == @stat or has_grown) {
+  if @has_unused_space() or not (stat == @stat or has_grown) {
     var hash = Sha256.new()
     file.read_with(max_bytes: @place.offset, chunk => hash.add(chunk))
     if hash.digest() != @place.hash.digest() { return none }
@@ -65,7 +92,7 @@ fn Bookmark.find_in(self, file: io.File, stat: io.Stat) -> (Place, List<u8>)? {
 type Skipped { last: Size, first: (Size, BadLine)? = none, count: Size = 0 }
 
 fn Skipped.add(edit self, line_number: Size, problem: BadLine) {
-  if line_number == @last { return }
+  if line_number <= @last { return }
   @last = line_number
   @count += 1
   if @first is none { @first = (line_number, problem) }
@@ -82,7 +109,7 @@ pub fn Logs.out_of_date(self, folder: Path) -> List<Text> {
   names.extend(@bookmarks.keys())
   names.keys().filter(name => {
     bookmark = @bookmarks.get(name) else return true
-    (io.stat("{folder}/{name}") catch _ { none }) != bookmark.stat
+    not (bookmark.is_up_to_date("{folder}/{name}") catch _ { false })
   })
 }
 
@@ -97,9 +124,16 @@ pub fn Logs.read_new(edit self, folder: Path, name: Str, now: Moment, add: fn(Co
 
   var (place, tail) = @bookmarks.get(name)?.find_in(file, stat) else (Place {}, List<u8>())
   var at = place.offset, skipped = Skipped { last: place.last_skipped }
+  var at_first_zero: (Place, List<u8>)? = none
   began_at = at
   while tasks.yield_now() and file.next_at(edit at) is some(chunk) {
-    tail = concat([tail.last_items(max(tail_bytes - chunk.size, 0)), chunk.last_items(tail_bytes)])
+    if at_first_zero is none and chunk.cut(0) is (written, some(_)) {
+      var stopped = copy place
+      stopped.pass(written, (_, _) => {})
+      at_first_zero = (stopped, tail_after(tail, written))
+    }
+
+    tail = tail_after(tail, chunk)
     place.pass(chunk, (line_number, line) => {
       read_line(line, now, add) catch problem { skipped.add(line_number, problem) }
     })
@@ -107,15 +141,20 @@ pub fn Logs.read_new(edit self, folder: Path, name: Str, now: Moment, add: fn(Co
 
   // A last line that has no newline may still be growing, so it's parsed again when it does.
   if at > began_at {
-    read_line(place.line, now, add) catch problem {
+    read_line(place.line.cut(0).0, now, add) catch problem {
       if not readings.may_be_cut_short(place.line, problem) {
         skipped.add(place.line_number, problem)
       }
     }
   }
 
+  // The place goes back to the first zero, since the logger may still fill in a gap there.
+  ends_in_zero = tail.last() == 0
+  if ends_in_zero and at_first_zero is some(stop) { (place, tail) = stop }
+
   place.last_skipped = skipped.last
-  @bookmarks[name] = Bookmark { place, stat, tail_digest: sha256.sha256(tail) }
+  may_be_mapped = ends_in_zero or @bookmarks.get(name)?.may_be_mapped == true
+  @bookmarks[name] = Bookmark { place, stat, tail_digest: sha256.sha256(tail), may_be_mapped }
   if skipped.first is some((line_number, problem)) {
     Log.line("{name}: line {line_number}: {problem.message} (lines skipped: {skipped.count})")
   }

@@ -249,3 +249,34 @@ test "however a mapped log is filled in, a survey finds each line that's whole" 
     }
   }
 }
+
+// Gives the log these contents and then unused space, and leaves its date alone.
+fn fill_mapped_log(contents: Str, size: Size) {
+  Fs.files["lab/a.csv"] = contents.pad_end(size, '\u{0}').into_bytes()
+}
+
+test "a mapped log that has filled up is read again if its logger starts over" {
+  var logs = Logs.new()
+  _ = logs.see("")
+  for contents in [line(50), line(50) + line(51), line(52)] {
+    fill_mapped_log(contents, 2 * line(50).size)
+    expect logs.survey().has("cpu0")
+  }
+}
+
+test "a mapped log is only read from its unused space on, and only once that's written" {
+  var logs = Logs.new(), seen = List<Int>()
+  start = line(50) + "nonsense\n"
+  _ = logs.see(start.pad_end(200_000, '\u{0}'))
+  expect logs.out_of_date("lab").is_empty()
+
+  fill_mapped_log(start + line(51), 200_000)
+  expect logs.out_of_date("lab") == ["a.csv"]
+  logs.read_new(
+    "lab",
+    "a.csv",
+    Clock.now(),
+    (_, reading) => seen.push(reading.celsius.to_int(:down)),
+  )
+  expect seen == [51] and Log.lines.size == 1 and logs.out_of_date("lab").is_empty()
+}
