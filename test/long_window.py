@@ -3,10 +3,11 @@
 import json
 import os
 import resource
+import shutil
 import subprocess
 from pathlib import Path
 
-from lab import POLICY
+from lab import POLICY, Daemon, log
 
 CORES, HOURS = 200, 6
 COMMAND = [os.environ["PROGRAM"], *"--watch lab --tables out --policy policy.json".split()]
@@ -15,16 +16,26 @@ COMMAND = [os.environ["PROGRAM"], *"--watch lab --tables out --policy policy.jso
 def write_log(name, seconds):
     """Each core has a reading at each of these seconds, and is 1 degree warmer every hour."""
     rows = "".join(f"cpu{core},@\n" for core in range(CORES))
-    with open(f"lab/{name}", "w") as log:
+    with open(f"lab/{name}", "w") as file:
         for second in seconds:
             hour = second // 3600
-            log.write(rows.replace("@", f"{50 + hour},2020-01-01T{hour:02}:{second // 60 % 60:02}:{second % 60:02}Z"))
+            file.write(rows.replace("@", f"{50 + hour},2020-01-01T{hour:02}:{second // 60 % 60:02}:{second % 60:02}Z"))
 
 
 def run_check():
     at = f"2020-01-01T{HOURS - 1:02}:59:59Z"
     lines = subprocess.run([*COMMAND, "--check", "--at", at], capture_output=True, text=True).stdout.splitlines()
     assert sum(f"forecast={49 + HOURS}.00 " in line for line in lines) == CORES, lines[:3]
+
+
+def run_daemon():
+    daemon = Daemon(COMMAND, stderr=open("log", "w"))
+    try:
+        daemon.wait_for("the first tables", lambda: log().count(f"of {49 + HOURS}.00 C") == CORES, seconds=300)
+    finally:
+        daemon.kill()
+        daemon.wait()
+    shutil.rmtree("out")
 
 
 def time_of(run, window):
@@ -36,13 +47,28 @@ def time_of(run, window):
     return after.ru_utime + after.ru_stime - before.ru_utime - before.ru_stime
 
 
-def compare(run):
+def compare(layout, run):
     short, long = map(min, zip(*[(time_of(run, 60), time_of(run, 3600)) for _ in range(2)]))
-    print(f"{run.__name__}: {short:.2f} s with 60 coefficients, and {long:.2f} s with 3,600")
-    assert long <= 2 * short
+    print(f"{layout}, {run.__name__}: {short:.2f} s with 60 coefficients, and {long:.2f} s with 3,600")
+    return long <= 2 * short
 
 
-os.mkdir("lab")
+END = HOURS * 3600
+LAYOUTS = {
+    "one log": [range(END)],
+    "a log an hour": [range(start, start + 3600) for start in range(0, END, 3600)],
+    "the latest log first": [range(END // 2, END), range(END // 2)],
+    "logs that overlap": [range(END // 2), range(END // 3, END)],
+    "lines a little out of order": [[second ^ 3 for second in range(END)]],
+}
+
 Path("policy.json").write_text(json.dumps(POLICY))
-write_log("day.csv", range(HOURS * 3600))
-compare(run_check)
+results = []
+for layout, logs in LAYOUTS.items():
+    os.mkdir("lab")
+    for number, seconds in enumerate(logs):
+        write_log(f"{number}.csv", seconds)
+    results += [compare(layout, run_check), compare(layout, run_daemon)]
+    shutil.rmtree("lab")
+
+assert all(results)
