@@ -62,7 +62,7 @@ Treat any other ending as a failed check too, such as a signal, or 101 if Python
 
     {"intercept": 0.5, "coefficients": [-0.6, 0.2, 1.4]}
 
-The forecast is the intercept plus each coefficient times one of the core's latest readings, oldest first. So the weights decide how long the window is, and how far ahead it looks. While a core has too few readings, the missing older ones count as equal to its oldest. That forecast is used like any other, except that if it would raise the core's frequency, the core keeps its table.
+The forecast is the intercept plus each coefficient times one of the core's latest readings, oldest first. So the weights decide how long the window is, and how far ahead it looks. A long window costs little time, as long as each core's lines are roughly in order. While a core has too few readings, the missing older ones count as equal to its oldest. That forecast is used like any other, except that if it would raise the core's frequency, the core keeps its table.
 
 **The policy** has the ladder, the limits, and any cores that have floors or limits of their own. It's read at the start.
 

@@ -125,11 +125,11 @@ fn status_of(core: Core, table: Previous, history: History, loaded: Model?, now:
   claim result.core == core and result.table == table
 
   // The core is judged by its latest reading, unless its table comes from later ones.
-  spec newest = history.by_core.get(core)?.readings.last()
+  spec newest = history.by_core.get(core)?.readings().last()
   claim result.latest
     == if newest is some(own) and table.is_later_than(own.time, now) { none } else { newest }
 
-  latest = history.by_core.get(core)?.readings.last()
+  latest = history.by_core.get(core)?.readings().last()
   if latest is some(reading) and not table.is_later_than(reading.time, now) {
     return Status { core, table, latest, forecast: forecast_of(core, history, loaded, now) }
   }

@@ -63,64 +63,92 @@ pub fn may_be_cut_short(line: [u8], problem: BadLine) -> Bool {
 }
 
 // One core's latest readings, oldest first. Logs can land in any order, and more than once.
-pub type Recent { pub readonly readings: List<Reading> = [] }
-  claim every later in 0..@readings.size {
-    every earlier in 0..later { @readings[earlier].time < @readings[later].time }
+pub type Recent {
+  stored: List<Reading> = [],
+  // How many at the front no longer count. They're removed in batches, since removing one takes as
+  // long as the window is.
+  dropped: Size = 0,
+}
+  claim @dropped <= @stored.size
+  claim every later in @dropped..@stored.size {
+    every earlier in @dropped..later { @stored[earlier].time < @stored[later].time }
   }
+
+pub fn Recent.readings(self) -> [Reading] { @stored[@dropped..] }
 
 // Whether the reading or a hotter one with its time is kept, or else it's too old for a window of
 // this size.
 spec fn Recent.accounts_for(self, reading: Reading, size: Size) -> Bool {
-  (any kept in @readings {
+  (any kept in @readings() {
     kept.time == reading.time and kept.celsius >= reading.celsius
   })
-    or (@readings.size >= size
-      and every i in @readings.size - size..@readings.size { reading.time < @readings[i].time })
+    or (@readings().size >= size and every i in @readings().size - size..@readings().size {
+      reading.time < @readings()[i].time
+    })
 }
 
 fn Recent.new() -> Recent { Recent {} }
 
 // Leaves out the readings that are far ahead, as they can be once the clock has been put right.
 fn Recent.credible(self, now: Moment) -> [Reading] {
-  claim result.size <= @readings.size and result == @readings[..result.size]
-  claim every i in 0..@readings.size { (i >= result.size) == is_far_ahead(@readings[i].time, now) }
+  claim result.size <= @readings().size and result == @readings()[..result.size]
+  claim every i in 0..@readings().size {
+    (i >= result.size) == is_far_ahead(@readings()[i].time, now)
+  }
 
-  if not is_far_ahead(@readings.last()?.time else now, now) { return @readings }
-  @readings[..@readings.partition_point(kept => not is_far_ahead(kept.time, now))]
+  if not is_far_ahead(@readings().last()?.time else now, now) { return @readings() }
+  @readings()[..@readings().partition_point(kept => not is_far_ahead(kept.time, now))]
 }
 
 // Returns whether there were any.
 fn Recent.forget_far_ahead(edit self, now: Moment) -> Bool {
-  claim @readings == (old self).credible(now)
-  claim result == (@readings.size < old @readings.size)
+  claim @readings() == (old self).credible(now)
+  claim result == (@readings().size < (old self).readings().size)
 
-  size = @readings.size
-  @readings.truncate(@credible(now).size)
-  @readings.size < size
+  size = @readings().size
+  @stored.truncate(@dropped + @credible(now).size)
+  @readings().size < size
+}
+
+// Most readings belong at the end or near it, so a long window seldom has to be searched.
+fn Recent.count_before(self, moment: Moment) -> Size {
+  claim result <= @readings().size
+  claim every i in 0..@readings().size { (i < result) == (@readings()[i].time < moment) }
+
+  all = @readings()
+  near_end = max(all.size - 4, 0)
+  from = if near_end > 0 and all[near_end - 1].time < moment { near_end } else { 0 }
+  from + all[from..].partition_point(kept => kept.time < moment)
 }
 
 // Keeps at most `capacity` readings, and returns whether they changed. Of two with the same time,
 // the hotter is kept.
 fn Recent.add(edit self, reading: Reading, capacity: Size) -> Bool {
-  claim result == (@readings != old @readings)
-  claim @readings.size <= max(capacity, old @readings.size)
+  claim result == (@readings() != (old self).readings())
+  claim @readings().size <= max(capacity, (old self).readings().size)
+  claim @dropped <= max(capacity, old @dropped)
 
   // No reading is made up, and none is dropped except for a hotter one or a full window of later
   // ones.
-  claim every kept in @readings { kept == reading or (old @readings).has(kept) }
+  claim every kept in @readings() { kept == reading or (old self).readings().has(kept) }
   claim @accounts_for(reading, capacity)
-  claim every had in old @readings { @accounts_for(had, capacity) }
+  claim every had in (old self).readings() { @accounts_for(had, capacity) }
 
-  at = @readings.partition_point(kept => kept.time < reading.time)
-  if @readings.get(at)?.time == reading.time {
-    if reading.celsius <= @readings[at].celsius { return false }
-    @readings[at] = reading
+  at = @dropped + @count_before(reading.time)
+  if @stored.get(at)?.time == reading.time {
+    if reading.celsius <= @stored[at].celsius { return false }
+    @stored[at] = reading
     return true
   }
 
-  if @readings.size - at >= capacity { return false }
-  @readings.insert(at, reading)
-  if @readings.size > capacity { @readings.remove_range(0, @readings.size - capacity) }
+  if @stored.size - at >= capacity { return false }
+  @stored.insert(at, reading)
+  @dropped = max(@dropped, @stored.size - capacity)
+  if @dropped >= capacity {
+    @stored.remove_range(0, @dropped)
+    @dropped = 0
+  }
+
   true
 }
 
@@ -154,7 +182,7 @@ pub type History { pub readonly by_core: Map<Core, Recent> = Map() }
 pub fn History.new() -> History { History {} }
 
 spec fn History.readings_of(self, core: Core) -> [Reading] {
-  if @by_core.get(core) is some(recent) { recent.readings } else { [] }
+  if @by_core.get(core) is some(recent) { recent.readings() } else { [] }
 }
 
 // Forgets the core's readings that are far ahead, and then adds this one as `Recent.add` does.

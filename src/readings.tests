@@ -30,13 +30,13 @@ test "the window has the latest readings, in whatever order they came" (
   arrivals: List<(u8, Celsius)>,
   small: u8,
 ) {
-  capacity = Size(small % 5 + 1)
+  capacity = Size(small % 12 + 1)
   var recent = Recent {}, by_second = Map<Int, Celsius>()
   for (byte, celsius) in arrivals {
     second = Int(byte % 16)
-    before = copy recent.readings
+    before = copy recent.readings()
     has_changed = recent.add(Reading { celsius, time: noon + 1s * second }, capacity)
-    expect has_changed == (recent.readings != before)
+    expect has_changed == (recent.readings() != before)
     by_second[second] = max(celsius, by_second.get(second) else celsius)
   }
 
@@ -62,7 +62,7 @@ fn kept_of(arrivals: [(Second, Celsius)], capacity: Capacity) -> List<Reading> {
     _ = recent.add(Reading { celsius, time: noon + 1s * second }, capacity)
   }
 
-  recent.readings
+  recent.readings()
 }
 
 test "neither the order of readings nor reading them again changes which ones count" (
