@@ -127,7 +127,7 @@ These proofs are about the tables that get saved. None says that a hot core gets
 
 **Floors**
 - A core that's at or above its floor is never saved below it, and nor is any of its bands, whether by a forecast or by a move to a new ladder.
-- A core that's saved below its floor is never saved at a lower frequency than its file had, or with a slower band, by a forecast or by a move. A table from before its floor keeps its bands until then.
+- A core that's saved below its floor is never saved at a lower frequency than its file had, or with a band that's slower than that, by a forecast or by a move. A table from before its floor keeps its bands until then.
 - The floors that are used are just the ones that were read from the policy's JSON.
 - A core with no floor gets the step that it would if no core had one. That its whole table and its alarms are the same too, and that a floor moves no band's beginning, is only tested.
 
@@ -145,8 +145,9 @@ These proofs are about the tables that get saved. None says that a hot core gets
 
 **A check**
 - It only exits with 0 if every log that it tried was read without an error, and it found no alarm for any core that it covers. It covers just the cores with the prefix for which it found a reading, a table, a floor or limits.
+- Each core is judged by the table that was found for it and by the latest of its readings that were parsed, unless that table comes from later ones.
 - A core with no alarm has a table that's recent and on the ladder, and is saved at or above its floor. If it has a reading, then it also has a forecast for which the daemon wouldn't slow it, and it's at full speed only if both are below its throttle limit.
-- A core whose latest reading is 10 °C or more above its throttle limit is `hot` or `maxed`, whatever its step and its forecast. That's the latest reading that was parsed, unless its table comes from later ones.
+- A core whose latest reading is 10 °C or more above its throttle limit is `hot` or `maxed`, whatever its step and its forecast.
 - A core with no alarm has neither a table nor a latest reading that's dated more than 1 minute ahead. Readings that were skipped don't count.
 - A core has no alarm if its table is recent and on the ladder, it isn't below its floor, its reading and its forecast are both below its throttle limit, and neither its reading nor its table is dated more than 1 minute ahead.
 - A core that has a floor, and is saved at or below it, is `maxed` just when its latest reading would send a full-speed core to that floor.
@@ -161,7 +162,7 @@ These proofs are about the tables that get saved. None says that a hot core gets
 - The Python model, choosing the weights, reading the policy's JSON, and naming each table's file.
 - Finding a log's lines and parsing them, that their order doesn't matter, and that every new reading leads to a forecast.
 - Converting temperatures to and from Python's numbers, which is tried on every hundredth of a degree.
-- In a check: reading its options, finding the logs and the tables, and pairing each core with its table, latest reading and forecast. So are the report's text, just which alarms a core gets apart from the cases above, and that a new daemon makes the same forecasts.
+- In a check: reading its options, finding the logs and the tables, and pairing each core with its forecast. So are the report's text, just which alarms a core gets apart from the cases above, and that a new daemon makes the same forecasts.
 - That the model comes back with the same weights if its process dies while it's idle, reading weights or making a forecast. The last is tried on a copy of the model that aborts on one reading.
 - Noticing logs and weights, even when the system loses file events or sends none, and the exit codes.
 - That a check still reports an alarm if a reading lands, or a log is renamed or rotated, while it runs. It looks at the logs twice, so it could miss a log that's renamed during both looks.

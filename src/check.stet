@@ -33,6 +33,16 @@ pub fn run(setup: Setup, readable: grants.Readable, prefix: Str, period: Period)
       and every i in 0..cores.size { statuses[i].core == cores[i] }
   }
 
+  // It's judged by its own table and readings.
+  claim before Report.new(statuses, _, _) {
+    last tables.load_all returned saved
+      and last read_logs returned (history, _)
+      and every status in statuses {
+        status.table == (saved.get(status.core) else :missing)
+          and has_latest_reading(status, history, period.now)
+      }
+  }
+
   // The cores keep as many readings as the weights need.
   claim before read_logs(_, window_size, now) {
     now == period.now
@@ -121,13 +131,15 @@ fn covered_cores(
   cores.keys().filter(core => core.starts_with(prefix))
 }
 
-fn status_of(core: Core, table: Previous, history: History, loaded: Model?, now: Moment) -> Status {
-  claim result.core == core and result.table == table
+// A core is judged by its latest reading, unless its table comes from later ones.
+spec fn has_latest_reading(status: Status, history: History, now: Moment) -> Bool {
+  newest = history.by_core.get(status.core)?.readings().last()
+  status.latest
+    == if newest is some(own) and status.table.is_later_than(own.time, now) { none } else { newest }
+}
 
-  // The core is judged by its latest reading, unless its table comes from later ones.
-  spec newest = history.by_core.get(core)?.readings().last()
-  claim result.latest
-    == if newest is some(own) and table.is_later_than(own.time, now) { none } else { newest }
+fn status_of(core: Core, table: Previous, history: History, loaded: Model?, now: Moment) -> Status {
+  claim result.core == core and result.table == table and has_latest_reading(result, history, now)
 
   latest = history.by_core.get(core)?.readings().last()
   if latest is some(reading) and not table.is_later_than(reading.time, now) {
