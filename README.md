@@ -11,9 +11,13 @@ It logs each change of frequency to standard error:
     "node1-cpu0": 2400 MHz for a forecast of 87.90 C
     "node1-cpu1": 3000 MHz for a forecast of 61.60 C
 
-It exits with 0 at SIGINT, SIGTERM or SIGHUP, with 2 for a bad option or policy or a core that a change of ladder has stranded, and with 1 if it can't start or if the watched folder or the tables folder is moved, removed or replaced.
+It exits with 0 at SIGINT, SIGTERM or SIGHUP, and otherwise with:
+- 2 for a bad option or policy, a core that a change of ladder has stranded, or a watched folder under /dev/shm. It's also 2 if Python can't be started, as when main.foreign is missing.
+- 1 if it can't start for another reason, or if the watched folder or the tables folder is moved, removed or replaced. One disk error in listing the watched folder can end it with 1 too, as when new weights land.
 
 **Run it under something that restarts it.** It exits with 101 if Python dies just as it's handed new weights, or if the helper process that starts Python is killed. No table changes until it's started again.
+
+**Send its standard error somewhere safe.** If that's a pipe that nobody reads, the daemon stops throttling once the pipe is full. If it's a `*.csv` in the watched folder, the daemon reports its own messages as bad lines until the disk is full.
 
 ## Checking which cores aren't protected
 Add `--check` to print a report and exit, whether or not a daemon is running. It changes nothing and takes no lock, so monitoring can run it every minute. Once the daemon has run on the example:
@@ -49,7 +53,7 @@ Alarms are listed in that order, and lines go by their first alarm and then by t
 |-|-|
 | 0 | No core has an alarm. Skipped lines don't count |
 | 3 | Some core has an alarm |
-| 2 | An option or the policy is bad |
+| 2 | An option or the policy is bad, the watched folder is under /dev/shm, or Python can't be started |
 | 1, with no report | A folder can't be listed, the two folders are the same, or it covers no core |
 | 1, with a report | A log can't be read. It's named on standard error, and the report comes from the rest |
 
@@ -58,7 +62,7 @@ Treat any other ending as a failed check too, such as a signal, or 101 if Python
 ## The files
 **Sensor logs** are the files named `*.csv` in the watched folder. They can land whole, keep growing, or be filled in after their size is set, as through a memory map, in which case a reading can take about 30 seconds to count. Each line is `core,celsius,time`, with no quotes and an RFC 3339 time, as in `node1-cpu0,83,2027-01-06T12:02:00Z`. The sensor's range is -40 to 125 °C. Of two readings of a core with the same time, the hotter counts, so a log can't correct a reading downward.
 
-**Weights** are the files named `weights*.json` in the same folder. The most recently modified one that loads is used, so drop a new one beside the old to retrain, and remove it to go back. The daemon needs one to start.
+**Weights** are the files named `weights*.json` in the same folder. The most recently modified one that loads is used, so drop a new one beside the old to retrain, and remove it to go back. A file that's dated in the future shuts out all retraining until then, with no message. The daemon needs one to start.
 
     {"intercept": 0.5, "coefficients": [-0.6, 0.2, 1.4]}
 
@@ -81,10 +85,12 @@ The forecast is the intercept plus each coefficient times one of the core's late
 | From the throttle limit up | One step below the top, and another for each `band_width` degrees as far as its floor, but never more than it was before |
 
 **A floor** is the lowest frequency that a core is throttled to, in MHz, for a soak test that's void below a set speed. `floors` is optional, and a core can have one with or without limits of its own. A floor is any step of the ladder but the top one. For any other number the policy is refused with exit code 2, and standard error names the core.
-- Where a core would get a step below its floor, it gets its floor. That goes for its frequency and for each band, and the bands begin where they would without one. If that isn't enough to cool it, a check reports it as `maxed`.
-- A floor that's added, changed or removed counts from the core's next forecast after a restart.
+- Where a core would get a step below its floor, it gets its floor. That goes for its frequency and for each band, and the bands begin where they would without one.
+- A check reports a core at its floor as `maxed` once its reading would send a full-speed core there. Until then it can be over its throttle limit with no alarm, by less than 10 °C: with the policy above, node4-cpu0 passes at 89.99.
+- On a fine ladder or with wide bands, no forecast in the sensor's range may reach a core's floor or the slowest step. Such a policy is accepted, and that core is never `maxed`, but it's `hot` from 10 °C above its throttle limit.
+- A floor that's added, changed or removed counts from the core's next forecast after a restart, or sooner if its table is moved to a new ladder. So removing a floor along with a change of ladder can slow its core at the start.
 - **A floor doesn't lift a core that's already below it.** That core stays where it is until its forecast is below its release limit, and a check reports it as `below-floor`. So run one before you start a soak test.
-- A core whose table is damaged counts as being at its floor.
+- A core whose table is damaged counts as being at its floor. So one that was below its floor can be raised to it, even between its limits.
 
 **A table** is saved as `CORE.json` in the tables folder, and is replaced atomically. `table.mhz` is the cap to apply now. Each band runs up to the next, and gives the step that a forecast in it would get. This is the example's node1-cpu0.json, on fewer lines:
 
@@ -154,7 +160,7 @@ These proofs are about the tables that get saved. None says that a hot core gets
 - For each forecast, the model is given one core's latest window of the readings that were parsed.
 - The check's own code only reads files, and it never takes the daemon's lock.
 
-**Exit code 0 doesn't prove that each core is cool.** A check can't go by a reading that was skipped, such as one above 125 °C, or whose log is gone. So a core can be hot and pass, for as long as its table is recent.
+**Exit code 0 doesn't prove that each core is cool.** A check can't go by a reading that was skipped, such as one above 125 °C, or whose log is gone. So a core can be hot and pass, for as long as its table is recent. `hot` and `maxed` go away with its log, whatever forecast its table has. A wrong time can also hide its heat, as "If a clock was wrong" says.
 
 **Checked as it runs:** a forecast from Python is discarded unless it's a number in the sensor's range. The policy is refused unless each release limit is below its throttle limit, and each floor is a step of the ladder other than the top one.
 
@@ -164,6 +170,7 @@ These proofs are about the tables that get saved. None says that a hot core gets
 - Converting temperatures to and from Python's numbers, which is tried on every hundredth of a degree.
 - In a check: reading its options, finding the logs and the tables, and pairing each core with its forecast. So are the report's text, just which alarms a core gets apart from the cases above, and that a new daemon makes the same forecasts.
 - That the model comes back with the same weights if its process dies while it's idle, reading weights or making a forecast. The last is tried on a copy of the model that aborts on one reading.
-- Noticing logs and weights, even when the system loses file events or sends none, and the exit codes.
+- Noticing logs and weights, even when the system loses file events or sends none, as for a write through a memory map, and the exit codes.
+- How long wrong times can hide heat, and that a window of 3,600 readings takes at most twice as long as one of 60.
 - That a check still reports an alarm if a reading lands, or a log is renamed or rotated, while it runs. It looks at the logs twice, so it could miss a log that's renamed during both looks.
 - Surviving a kill, a failing disk or a power cut.
