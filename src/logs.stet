@@ -68,10 +68,11 @@ fn Bookmark.is_up_to_date(self, path: Path) -> Bool {
   if io.stat(path) != @stat { return false }
   if not @may_be_mapped { return true }
 
+  // Counting is several times faster than stopping at the first byte that isn't zero.
   file = io.open(path)
-  var is_unused = true
-  file.read_with(at: @place.offset, chunk => is_unused = is_unused and chunk.all(byte => byte == 0))
-  is_unused and @tail_in(file) is not none
+  var written = 0
+  file.read_with(at: @place.offset, chunk => written += chunk.count(byte => byte != 0))
+  written == 0 and @tail_in(file) is not none
 }
 
 // Returns the place and its tail, or none if the file no longer has what was read from it. If it
