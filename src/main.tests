@@ -1,14 +1,11 @@
-// These tests run the real main and the real Python on a simulated machine. Python can't see the
-// simulated disk, so it reads each weights file from the real testdata/lab, by the same name.
 import file_details
 import glue
 import io
 import json
 import sim
-import unix
 import server/scenarios {
-  CommandResult, HostProcess, main_host, move_clock, read_file, remove_file, run_command,
-  set_disk_fault, start_command, wait, write_file,
+  HostProcess, main_host, move_clock, read_file, remove_file, run_command, set_disk_fault,
+  start_command, wait, write_file,
 }
 import ./policy { Limits, Mhz }
 import ./readings
@@ -16,47 +13,11 @@ import ./ridge { Ridge }
 import ./sensor { Celsius }
 import ./tables
 import ./throttle
-
-const policy_json: Str = embed "../example/policy.json"
-const arguments = "--watch testdata/lab --tables out --policy policy.json"
-
-// The weights start as `latest`, which forecasts that nothing will change.
-fn in_lab(scene: fn()) {
-  files: [(Str, [u8])] = [("policy.json", policy_json), ("testdata/lab/weights-latest.json", "-")]
-  scenarios.run(main, autostart: false, files: files, scene)
-}
-
-fn start_daemon() -> HostProcess {
-  daemon = start_command(arguments)
-  wait(5s)
-  daemon
-}
-
-fn stop(daemon: HostProcess) {
-  daemon.signal(:kill)
-  wait(1s)
-}
-
-fn land(name: Str, contents: Str) {
-  write_file("testdata/lab/{name}", contents)
-  wait(5s)
-}
-
-fn line(core: Str, celsius: Int, minute: Int) -> Text {
-  "{core},{celsius},1970-01-01T00:{minute.zero_pad(2)}:00Z\n"
-}
-
-fn saved_of(core: Str) -> tables.Saved? {
-  json.try_decode<tables.Saved>(try read_file("out/{core}.json")) else panic("a table is valid")
-}
-
-fn mhz_of(core: Str) -> Int? { saved_of(core)?.table.mhz }
-fn forecast_of(core: Str) -> Celsius? { saved_of(core)?.table.forecast }
-
-// Lands a log with one reading of cpu0, and returns that core's frequency.
-fn mhz_after(celsius: Int, minute: Int) -> Int? {
-  land("{minute}.csv", line("cpu0", celsius, minute))
-  mhz_of("cpu0")
+import ./scenes/lab {
+  all_calm, arguments, at_time, check_with, daemon_time, expect_report, forecast_of, in_lab, land,
+  land_unseen, line, mhz_after, mhz_of, policy_json, refusal, report_lost_events, saved_of,
+  set_floors, set_ladder, set_own_limits, start_daemon, steps_of, stop, table_json, with_own_limits,
+  write_log, write_table, write_tables,
 }
 
 test "a core is throttled, held between its limits and then released" with scenarios {
@@ -353,12 +314,6 @@ test "weights that are a link are chosen again when their file is replaced" with
   })
 }
 
-// Changes a file without the watch hearing of it.
-fn land_unseen(name: Str, contents: Str) {
-  main_host().edit_disk(disk => disk.write_file("testdata/lab/{name}", contents))
-  wait(5s)
-}
-
 test "a reading that's written through a memory map counts within about 30 seconds" with scenarios {
   in_lab(() => {
     first = line("cpu0", 60, 1)
@@ -372,12 +327,6 @@ test "a reading that's written through a memory map counts within about 30 secon
     wait(31s)
     expect mhz_of("cpu0") == 1200
   })
-}
-
-// The watch is already waiting in a read, so it takes some other change to bring on the next one.
-fn report_lost_events() {
-  Watch.read.answer_next(:ok([unix.Change { id: -1, kind: :events_lost }]))
-  land("other.txt", "-")
 }
 
 test "new and grown logs are found after the watch has lost events" with scenarios {
@@ -436,10 +385,6 @@ test "it doesn't keep tables in a new folder, which it hasn't locked" with scena
   })
 }
 
-fn refusal(exit_code: Int, message: Str) -> CommandResult {
-  CommandResult { exit_code, stderr: "throttle-forecaster: {message}\n" }
-}
-
 test "a second daemon can't keep the same tables" with scenarios {
   in_lab(() => {
     _ = start_daemon()
@@ -461,13 +406,6 @@ test "it doesn't start without weights, a valid policy and a folder of its own" 
     result = run_command(arguments)
     expect result.exit_code == 2 and result.stderr.contains("must be below the throttle limit")
   })
-}
-
-// Gives the policy these floors, in place of any that it has.
-fn set_floors(floors: Str) {
-  text = read_file("policy.json") else panic("the lab has a policy")
-  (rest, _) = text.trim().trim_suffix("}").cut_text(`, "floors"`)
-  write_file("policy.json", "{rest}, \"floors\": \{{floors}}}")
 }
 
 test "it doesn't start if a floor is off the ladder, and names that core" with scenarios {
@@ -500,35 +438,7 @@ test "the daemon and a check refuse any number that isn't a step below the top o
   })
 }
 
-// The table that the example's policy gives a core that has been held at `mhz`.
-fn table_json(forecast: Celsius, mhz: Int, dated: Str, floor: Int = 1200) -> Text {
-  hot = [(85, 2400), (90, 1800), (95, 1200)].map(((from, cap)) => (from, min(mhz, max(cap, floor))))
-  steps = [(-40, 3000), (75, mhz)] + hot
-  bands = steps.map(((from, step)) => "\{\"from\": {from}, \"mhz\": {step}}")
-  """
-    \{"latest_reading": "{dated}", "table": \{
-      "forecast": {forecast}, "mhz": {mhz}, "limits": \{"release": 75, "throttle": 85},
-      "bands": [{bands.join(", ")}]}}
-    """
-}
-
-fn write_table(core: Str, forecast: Int, mhz: Int, year: Int = 1970) {
-  write_file("out/{core}.json", table_json(Celsius(forecast), mhz, "{year}-01-01T00:00:00.000Z"))
-}
-
-fn set_ladder(steps: [Int]) {
-  write_file(
-    "policy.json",
-    policy_json.replace("[1200, 1800, 2400, 3000]", json.encode(copy steps)),
-  )
-}
-
 fn files_of(cores: [Str]) -> List<Text?> { cores.map(core => read_file("out/{core}.json")) }
-
-fn steps_of(core: Str) -> List<Int> {
-  saved = saved_of(core) else return []
-  saved.table.bands.map(band => Int(band.mhz))
-}
 
 // Starts the daemon on another ladder, and checks that the forecasts and times stay as they were.
 fn start_three_cores_on(ladder: [Int]) {
@@ -747,10 +657,6 @@ test "a core that turns out to be below its floor and off the ladder keeps its f
     expect mhz_after(80, 1) == 1800 and mhz_after(97, 2) == 1800
     expect mhz_after(70, 3) == 3000 and mhz_after(97, 4) == 1900
   })
-}
-
-fn daemon_time() -> Moment {
-  Moment.from_seconds(main_host().run_function(() => Clock.now()).seconds())
 }
 
 test "a table that's dated far ahead doesn't hold back a reading, but still holds its step"
@@ -1064,18 +970,6 @@ test "whatever fails, a table is on the old ladder or the new one, and a restart
   })
 }
 
-fn check_with(options: Str = "") -> CommandResult {
-  run_command("{arguments} --check {options}".trim())
-}
-
-// The example's policy has limits for a core that these tests don't use.
-fn set_own_limits(cores: Str = "") {
-  common = `"ladder_mhz": [1200, 1800, 2400, 3000], "band_width": 5, "limits": {"release": 75, "throttle": 85}`
-  write_file("policy.json", "\{{common}, \"cores\": \{{cores}}}")
-}
-
-const all_calm = CommandResult { stdout: "alarms: 0 of 1 cores\n" }
-
 test "a check reports a core that runs away under a daemon, which goes on working" with scenarios {
   sim.allow_panics(2)
   in_lab(() => {
@@ -1213,14 +1107,6 @@ test "--only leaves out other cores' readings, tables and limits, but not an unr
   })
 }
 
-// These cases are checked at noon on this day.
-fn at_time(time: Str) -> Text { "2026-01-01T{time}Z" }
-
-fn write_log(name: Str, rows: [(Str, Celsius, Str)]) {
-  lines = rows.map(((core, celsius, time)) => "{core},{celsius},{at_time(time)}\n")
-  write_file("testdata/lab/{name}", lines.join(""))
-}
-
 // Each core has a reading at each of the last three minutes.
 fn write_trends(trends: [(Str, Celsius, Celsius, Celsius)]) {
   for (core, first, second, third) in trends {
@@ -1230,34 +1116,6 @@ fn write_trends(trends: [(Str, Celsius, Celsius, Celsius)]) {
       (core, third, "11:59:00"),
     ])
   }
-}
-
-fn write_tables(rows: [(Str, Celsius, Int, Str)], floor: Int = 1200) {
-  for (core, forecast, mhz, time) in rows {
-    write_file("out/{core}.json", table_json(forecast, mhz, at_time(time), floor))
-  }
-}
-
-// Moves a table's limits to 60 and 70.5, and its bands with them.
-fn with_own_limits(table: Str) -> Text {
-  table.replace("75", "60").replace("85", "70.5").replace("90", "75.5").replace("95", "80.5")
-}
-
-fn whole_disk() -> (Map<Text, List<u8>>, Map<Text, Bool>) {
-  var files = Map<Text, List<u8>>(), folders = Map<Text, Bool>()
-  main_host().edit_disk(disk => {
-    files = disk.files
-    folders = disk.folders
-  })
-
-  (files, folders)
-}
-
-fn expect_report(exit_code: Int, lines: [Str], options: Str = "") {
-  before = whole_disk()
-  result = check_with("--at {at_time("12:00:00")} {options}")
-  expect result.stdout == lines.map(text => "{text}\n").join("")
-  expect result.exit_code == exit_code and whole_disk() == before
 }
 
 test "a check passes cores that are cool, warm or held, despite a skipped line" with scenarios {
