@@ -15,9 +15,8 @@ import ./tables
 import ./throttle
 import ./scenes/lab {
   all_calm, arguments, at_time, check_with, daemon_time, expect_report, forecast_of, in_lab, land,
-  land_unseen, line, mhz_after, mhz_of, policy_json, refusal, report_lost_events, saved_of,
-  set_floors, set_ladder, set_own_limits, start_daemon, steps_of, stop, table_json, with_own_limits,
-  write_log, write_table, write_tables,
+  land_unseen, line, mhz_after, mhz_of, refusal, report_lost_events, saved_of, start_daemon,
+  steps_of, stop, table_json, with_own_limits, write_log, write_policy, write_table, write_tables,
 }
 
 test "a core is throttled, held between its limits and then released" with scenarios {
@@ -30,8 +29,11 @@ test "a core is throttled, held between its limits and then released" with scena
   })
 }
 
+const example_policy: Str = embed "../example/policy.json"
+
 test "logs that were already there are read, and each core has its own limits" with scenarios {
   in_lab(() => {
+    write_file("policy.json", example_policy)
     land("a.csv", line("node1-cpu0", 72, 1) + line("node9-cpu0", 72, 1))
     land(each("b.txt", ".b.csv", "old/b.csv"), line("ignored", 72, 1))
     _ = start_daemon()
@@ -402,7 +404,7 @@ test "it doesn't start without weights, a valid policy and a folder of its own" 
     remove_file("testdata/lab/weights-latest.json")
     expect run_command(arguments) == refusal(1, "the watched folder has no usable weights*.json")
 
-    write_file("policy.json", policy_json.replace("75", "85"))
+    write_policy(limits: `"release": 85, "throttle": 85`)
     result = run_command(arguments)
     expect result.exit_code == 2 and result.stderr.contains("must be below the throttle limit")
   })
@@ -410,7 +412,7 @@ test "it doesn't start without weights, a valid policy and a folder of its own" 
 
 test "it doesn't start if a floor is off the ladder, and names that core" with scenarios {
   in_lab(() => {
-    set_floors(`"node4-cpu0": 1800, "node4-cpu1": 2000`)
+    write_policy(floors: `"node4-cpu0": 1800, "node4-cpu1": 2000`)
     message = `the floor of node4-cpu1 must be a step of the ladder other than the top one`
     expect run_command(arguments) == refusal(2, message)
   })
@@ -430,7 +432,7 @@ test "the daemon and a check refuse any number that isn't a step below the top o
       "1e999",
       "9".repeat(30),
     ] {
-      set_floors("\"{core}\": {number}")
+      write_policy(floors: "\"{core}\": {number}")
       for result in [run_command(arguments), check_with("--at {at_time("12:00:00")}")] {
         expect result.exit_code == 2 and result.stdout == "" and result.stderr.contains(core)
       }
@@ -444,7 +446,7 @@ fn files_of(cores: [Str]) -> List<Text?> { cores.map(core => read_file("out/{cor
 fn start_three_cores_on(ladder: [Int]) {
   cores: [(Str, Int, Int)] = [("a", 60, 3000), ("b", 87, 2400), ("c", 80, 1800)]
   for (core, forecast, mhz) in cores { write_table(core, forecast, mhz) }
-  set_ladder(ladder)
+  write_policy(ladder)
   _ = start_daemon()
   for (core, forecast, _) in cores {
     expect forecast_of(core)?.units == forecast * 100
@@ -478,7 +480,7 @@ test "a table that couldn't be moved is tried at its core's next reading, and ho
     write_table("cpu0", 87, 2400)
     write_file("out/cpu1.json", "damaged")
     write_table("cpu2", 60, 3000)
-    set_ladder([1000, 1600, 2400])
+    write_policy(ladder: [1000, 1600, 2400])
     main_host().edit_disk(disk => disk.denied = ["out/cpu0.json"])
     _ = start_daemon()
     main_host().edit_disk(disk => disk.denied = [])
@@ -493,7 +495,7 @@ test "a table that couldn't be moved is tried at its core's next reading, and ho
 
 test "a core stops at its floor, and one with none goes on down" with scenarios {
   in_lab(() => {
-    set_floors(`"a": 1800`)
+    write_policy(floors: `"a": 1800`)
     _ = start_daemon()
     var steps = List<(Int?, Int?)>()
     for minute, celsius in [87, 97, 80, 70] {
@@ -511,12 +513,12 @@ test "a core stops at its floor, and one with none goes on down" with scenarios 
 
 test "a floor that's removed stops counting at the core's next forecast" with scenarios {
   in_lab(() => {
-    set_floors(`"a": 2400`)
+    write_policy(floors: `"a": 2400`)
     first = start_daemon()
     land("1.csv", line("a", 97, 1))
     expect mhz_of("a") == 2400
     stop(first)
-    write_file("policy.json", policy_json)
+    write_policy()
     _ = start_daemon()
     expect mhz_of("a") == 1200
   })
@@ -527,7 +529,7 @@ test "a new floor changes no table without a forecast, and raises no core that i
   in_lab(() => {
     write_table("cpu0", 97, 1200)
     before = read_file("out/cpu0.json")
-    set_floors(`"cpu0": 1800`)
+    write_policy(floors: `"cpu0": 1800`)
     _ = start_daemon()
     expect read_file("out/cpu0.json") == before
     expect mhz_after(97, 1) == 1200 and mhz_after(86, 2) == 1200 and mhz_after(80, 3) == 1200
@@ -540,8 +542,7 @@ test "a move to a new ladder stops at a core's floor, and doesn't raise one that
   in_lab(() => {
     write_file("out/at.json", table_json(97, 1800, "1970-01-01T00:00:00Z", floor: 1800))
     write_table("below", 97, 1200)
-    set_ladder([1200, 1800, 2400, 3600])
-    set_floors(`"at": 1800, "below": 1800`)
+    write_policy(ladder: [1200, 1800, 2400, 3600], floors: `"at": 1800, "below": 1800`)
     _ = start_daemon()
     expect mhz_of("at") == 1800 and steps_of("at") == [3600, 1800, 1800, 1800, 1800]
     expect mhz_of("below") == 1200 and steps_of("below") == [3600, 1200, 1200, 1200, 1200]
@@ -551,8 +552,7 @@ test "a move to a new ladder stops at a core's floor, and doesn't raise one that
 fn expect_refusal(ladder: [Int], core: Str, mhz: Int, floors: Str = "") {
   cores: [Str] = ["node1-cpu0", "node2-cpu0", "node3-cpu0", "node4-cpu0", "node5-cpu0"]
   before = files_of(cores)
-  set_ladder(ladder)
-  set_floors(floors)
+  write_policy(ladder, floors: floors)
   daemon = start_daemon()
   expect daemon.wait_for_exit(1s) == 2 and files_of(cores) == before
   place = if mhz < ladder[0] {
@@ -622,17 +622,15 @@ test "it names the core that's both below its floor and off the ladder, even if 
 test "with its step put back, a core stays below its floor and is reported until it's released"
     with scenarios {
   in_lab(() => {
-    set_floors(`"cpu0": 1800`)
+    write_policy(floors: `"cpu0": 1800`)
     first = start_daemon()
     expect mhz_after(97, 1) == 1800 and mhz_after(80, 2) == 1800
     stop(first)
 
-    set_ladder([1200, 1900, 2400, 3000])
-    set_floors(`"cpu0": 1900`)
+    write_policy(ladder: [1200, 1900, 2400, 3000], floors: `"cpu0": 1900`)
     expect start_daemon().wait_for_exit(1s) == 2
 
-    set_ladder([1200, 1800, 1900, 2400, 3000])
-    set_floors(`"cpu0": 1900`)
+    write_policy(ladder: [1200, 1800, 1900, 2400, 3000], floors: `"cpu0": 1900`)
     expect start_daemon().wait_for_exit(1s) is none and mhz_of("cpu0") == 1800
     options = "--only cpu0 --at 1970-01-01T00:03:00Z"
     expect check_with(options).stdout.starts_with("cpu0 below-floor ")
@@ -644,8 +642,7 @@ test "a core that turns out to be below its floor and off the ladder keeps its f
     with scenarios {
   in_lab(() => {
     write_table("cpu0", 80, 1800)
-    set_ladder([1200, 1900, 2400, 3000])
-    set_floors(`"cpu0": 1900`)
+    write_policy(ladder: [1200, 1900, 2400, 3000], floors: `"cpu0": 1900`)
     main_host().edit_disk(disk => disk.denied = ["out/cpu0.json"])
     daemon = start_daemon()
     main_host().edit_disk(disk => disk.denied = [])
@@ -692,6 +689,8 @@ table Chip | core: Str    | release: Int | throttle: F64 {
   special  | "node9-cpu0" | 60           | 70.5
 }
 
+const special_limits = `"node9-cpu0": {"release": 60, "throttle": 70.5}`
+
 table Floor | mhz: Int? {
   no_floor  | none
   slowest   | 1200
@@ -702,9 +701,9 @@ table Floor | mhz: Int? {
 // One for each chip.
 type Floors = [Floor; 2]
 
-fn set_chip_floors(floors: Floors) {
+fn write_chip_policy(floors: Floors) {
   entries = Chip.all.filter_map(chip => floors[Int(chip)].mhz.map(mhz => "\"{chip.core}\": {mhz}"))
-  set_floors(entries.join(", "))
+  write_policy(cores: special_limits, floors: entries.join(", "))
 }
 
 type Temperature = Int where 55 <= it <= 105
@@ -779,7 +778,7 @@ test "the daemon agrees with a plain model" (first_floors: Floors, events: Event
   // Each event may bring an impossible forecast for each core.
   sim.allow_panics(2 * events.size)
   in_lab(() => {
-    set_chip_floors(first_floors)
+    write_chip_policy(first_floors)
     var daemon = start_daemon(), log = "", follows_trend = false
     var plain = first_floors.map(floor => PlainCore { floor: floor.mhz })
     for minute, event in events {
@@ -800,7 +799,7 @@ test "the daemon agrees with a plain model" (first_floors: Floors, events: Event
         }
         :restart(keeps_log, floors) => {
           stop(daemon)
-          set_chip_floors(floors)
+          write_chip_policy(floors)
           for index, floor in floors { plain[index].floor = floor.mhz }
           if not keeps_log {
             log = ""
@@ -901,8 +900,8 @@ test "after any change of ladder, a table is on it and no faster, or the daemon 
 
   in_lab(() => {
     write_file(path, text)
-    set_ladder(ladder)
-    if floor is some(mhz) { set_floors("\"{chip.core}\": {mhz}") }
+    floors = floor.map(mhz => "\"{chip.core}\": {mhz}") else ""
+    write_policy(ladder, cores: special_limits, floors: floors)
     if trouble is :unreadable { main_host().edit_disk(disk => disk.denied = [path]) }
     if trouble is :full_disk { set_disk_fault(:full, optional: true) }
     daemon = start_daemon()
@@ -958,7 +957,7 @@ test "whatever fails, a table is on the old ladder or the new one, and a restart
     with scenarios {
   in_lab(() => {
     write_table("cpu0", 60, 3000)
-    set_ladder([1200, 2400, 3600])
+    write_policy(ladder: [1200, 2400, 3600])
     main_host().run_function(() => io.sync_tree("."))
 
     first = simulate(() => start_daemon())
@@ -973,7 +972,6 @@ test "whatever fails, a table is on the old ladder or the new one, and a restart
 test "a check reports a core that runs away under a daemon, which goes on working" with scenarios {
   sim.allow_panics(2)
   in_lab(() => {
-    set_own_limits()
     land("weights-three.json", "-")
     _ = start_daemon()
     start = daemon_time()
@@ -993,7 +991,6 @@ test "a check reports a core that runs away under a daemon, which goes on workin
 
 // Starts a daemon, which gives cpu0 a recent table.
 fn start_calm_daemon() -> HostProcess {
-  set_own_limits()
   land("calm.csv", "cpu0,60,{daemon_time()}\n")
   start_daemon()
 }
@@ -1036,7 +1033,6 @@ test "a check has no forecasts if the weights can't be handed to Python" with sc
 
 test "a check prints no report if a folder can't be listed, or it covers no core" with scenarios {
   in_lab(() => {
-    set_own_limits()
     expect check_with() == refusal(1, "there are no cores to check")
     stop(start_calm_daemon())
     expect run_command("{arguments.replace("out", "testdata/lab")} --check")
@@ -1073,14 +1069,13 @@ test "a check exits with 2 for a bad option or policy" with scenarios {
       expect (options, check_with(options).exit_code) == (options, 2)
     }
 
-    write_file("policy.json", policy_json.replace("75", "85"))
+    write_policy(limits: `"release": 85, "throttle": 85`)
     expect check_with().exit_code == 2
   })
 }
 
 test "--within and --at set which times are recent" with scenarios {
   in_lab(() => {
-    set_own_limits()
     write_table("cpu0", 60, 3000)
     (within, last_moment) = each(
       ("", "1970-01-01T00:10:00"),
@@ -1096,6 +1091,7 @@ test "--within and --at set which times are recent" with scenarios {
 test "--only leaves out other cores' readings, tables and limits, but not an unreadable log"
     with scenarios {
   in_lab(() => {
+    write_policy(cores: `"d": {"release": 60, "throttle": 70.5}`)
     write_table("-a", 60, 3000)
     write_file("out/b-a.json", "damaged")
     land("c.csv", line("c", 99, 0))
@@ -1120,7 +1116,6 @@ fn write_trends(trends: [(Str, Celsius, Celsius, Celsius)]) {
 
 test "a check passes cores that are cool, warm or held, despite a skipped line" with scenarios {
   in_lab(() => {
-    set_own_limits()
     land("weights-three.json", "-")
     write_trends([("cool", 60, 61, 62), ("warm", 80, 81, 83), ("held", 84, 86, 87)])
     land("row1.csv", "junk\n")
@@ -1136,7 +1131,7 @@ test "a check passes cores that are cool, warm or held, despite a skipped line" 
 test "a check reports cores that are hot, maxed, behind or without a forecast" with scenarios {
   sim.allow_panics(1)
   in_lab(() => {
-    set_own_limits(`"own": {"release": 60, "throttle": 70.5}`)
+    write_policy(cores: `"own": {"release": 60, "throttle": 70.5}`)
     land("weights-three.json", "-")
     write_trends([
       ("runaway", 110, 120, 124),
@@ -1168,7 +1163,7 @@ test "a check reports cores that are hot, maxed, behind or without a forecast" w
 test "a check reports stale and silent cores, and ignores readings that a table is past"
     with scenarios {
   in_lab(() => {
-    set_own_limits(`"f": {"release": 60, "throttle": 70}`)
+    write_policy(cores: `"f": {"release": 60, "throttle": 70}`)
     write_log("row1.csv", [
       ("a", 60, "11:50:00"),
       ("b", 60, "11:49:59"),
@@ -1198,7 +1193,6 @@ test "a check reports stale and silent cores, and ignores readings that a table 
 
 test "a check of one node over an hour has alarms from readings of any age" with scenarios {
   in_lab(() => {
-    set_own_limits()
     write_log("row1.csv", [
       ("node1-cpu0", 60, "11:00:00"),
       ("node1-cpu2", 62, "10:59:59"),
@@ -1227,7 +1221,6 @@ test "a check of one node over an hour has alarms from readings of any age" with
 
 test "a check reports tables that are damaged, off the ladder or far ahead" with scenarios {
   in_lab(() => {
-    set_own_limits()
     write_log("row1.csv", [
       ("a", 90, "11:59:00"),
       ("b", 80, "11:59:00"),
@@ -1251,7 +1244,6 @@ test "a check reports tables that are damaged, off the ladder or far ahead" with
 test "a check forecasts by the daemon's rules, and doesn't make a missing tables folder"
     with scenarios {
   in_lab(() => {
-    set_own_limits()
     land("weights-three.json", "-")
     land("weights-cut.json", "-")
     write_log("a.csv", [
@@ -1271,7 +1263,6 @@ test "a check forecasts by the daemon's rules, and doesn't make a missing tables
 
 test "a check still reports if no weights are usable" with scenarios {
   in_lab(() => {
-    set_own_limits()
     remove_file("testdata/lab/weights-latest.json")
     land("weights-cut.json", "-")
     write_log("row1.csv", [("a", 60, "11:59:00"), ("b", 70, "11:58:00"), ("b", 90, "11:59:00")])
@@ -1290,7 +1281,6 @@ test "a check still reports if no weights are usable" with scenarios {
 
 test "a check exits with 1 if --only leaves it no core" with scenarios {
   in_lab(() => {
-    set_own_limits()
     write_log("row1.csv", [("node1-cpu0", 60, "11:59:00")])
     write_tables([("node1-cpu0", 60, 3000, "11:59:00")])
     expect_report(1, [], "--only node2-")
@@ -1299,8 +1289,7 @@ test "a check exits with 1 if --only leaves it no core" with scenarios {
 
 test "a check reports a core that's maxed at its floor, and not as behind" with scenarios {
   in_lab(() => {
-    set_own_limits()
-    set_floors(`"above": 1800, "edge": 1800, "full": 1800, "held": 1800, "near": 1800`)
+    write_policy(floors: `"above": 1800, "edge": 1800, "full": 1800, "held": 1800, "near": 1800`)
     write_log("row1.csv", [
       ("above", 97, "11:59:00"),
       ("edge", 90, "11:59:00"),
@@ -1334,8 +1323,10 @@ test "a check reports a core that's maxed at its floor, and not as behind" with 
 test "a check covers each core that has a floor, and goes by its own limits" with scenarios {
   in_lab(() => {
     limits = `{"release": 60, "throttle": 70.5}`
-    set_own_limits("\"own\": {limits}, \"own2\": {limits}")
-    set_floors(`"own": 2400, "own2": 2400, "low": 1200, "tpyo": 1800`)
+    write_policy(
+      cores: "\"own\": {limits}, \"own2\": {limits}",
+      floors: `"own": 2400, "own2": 2400, "low": 1200, "tpyo": 1800`,
+    )
     write_log("row1.csv", [
       ("own", 70.5, "11:59:00"),
       ("own2", 70.49, "11:59:00"),
@@ -1356,8 +1347,7 @@ test "a check covers each core that has a floor, and goes by its own limits" wit
 
 test "a check passes a core at its floor if only its forecast is hotter than that" with scenarios {
   in_lab(() => {
-    set_own_limits()
-    set_floors(`"rising": 1800`)
+    write_policy(floors: `"rising": 1800`)
     land("weights-three.json", "-")
     write_trends([("rising", 78, 84, 89)])
     write_tables([("rising", 95.1, 1800, "11:59:00")], floor: 1800)
@@ -1368,7 +1358,7 @@ test "a check passes a core at its floor if only its forecast is hotter than tha
 test "a check reports a core that's 10 degrees over its limit, whatever the weights forecast"
     with scenarios {
   in_lab(() => {
-    set_own_limits(`"own": {"release": 60, "throttle": 70.5}`)
+    write_policy(cores: `"own": {"release": 60, "throttle": 70.5}`)
     land("weights-flat.json", "-")
     write_log("row1.csv", [
       ("burning", 124, "11:59:00"),
@@ -1398,11 +1388,10 @@ test "a check reports a core that's 10 degrees over its limit, whatever the weig
 test "a check reports a core that's far too hot on a ladder that's too fine to max it"
     with scenarios {
   in_lab(() => {
-    set_own_limits()
-    policy = read_file("policy.json") else panic("it was just written")
-    steps = List.filled_by(19, rung => 1200 + 100 * rung)
-    write_file("policy.json", policy.replace("[1200, 1800, 2400, 3000]", json.encode(steps)))
-    set_floors(`"a": 1800, "b": 2800`)
+    write_policy(
+      ladder: List.filled_by(19, rung => 1200 + 100 * rung),
+      floors: `"a": 1800, "b": 2800`,
+    )
     write_log("row1.csv", [
       ("a", 125, "11:59:00"),
       ("b", 100, "11:59:00"),
@@ -1423,7 +1412,6 @@ test "a check reports a core that's far too hot on a ladder that's too fine to m
 
 test "a check reports a core whose wrong times hide its heat" with scenarios {
   in_lab(() => {
-    set_own_limits()
     noon = readings.parse_time(at_time("12:00:00")) else panic("it's a time")
     wrong = List.filled_by(10, minute => "a,60,{noon - 30s + 1m * minute}\n")
     right = List.filled_by(7, minute => "a,110,{noon - 6m + 1m * minute}\n")
@@ -1436,7 +1424,6 @@ test "a check reports a core whose wrong times hide its heat" with scenarios {
 test "a check reports a reading or a table that's over 1 minute ahead, and at most 5"
     with scenarios {
   in_lab(() => {
-    set_own_limits()
     write_log("row1.csv", [
       ("edge", 60, "12:01:00"),
       ("past", 61, "12:01:01"),
@@ -1463,8 +1450,7 @@ test "a check reports a reading or a table that's over 1 minute ahead, and at mo
 
 test "a check reports each core that's saved below its floor" with scenarios {
   in_lab(() => {
-    set_own_limits()
-    set_floors(`"all": 1800, "at": 1800, "cut": 1800, "held": 1800, "warm": 1800`)
+    write_policy(floors: `"all": 1800, "at": 1800, "cut": 1800, "held": 1800, "warm": 1800`)
     write_log("row1.csv", [
       ("all", 80, "12:02:00"),
       ("at", 80, "11:59:00"),
@@ -1496,7 +1482,6 @@ type WrongLines = in_growing_log | in_rolling_log | removed
 test "wrong times hide a hot core for as long as README.md says, and a check tells of them"
     with scenarios {
   in_lab(() => {
-    set_own_limits()
     kept = each(WrongLines.all)
     start = daemon_time()
 
@@ -1540,7 +1525,6 @@ type Upheaval = new_reading | log_renamed | log_rotated
 
 test "a maxed core is reported, whenever its files change during the check" with scenarios {
   in_lab(() => {
-    set_own_limits()
     write_log("b.csv", [("cpu0", 96, "11:58:00")])
     write_tables([("cpu0", 96, 1200, "11:58:00")])
     upheaval = each(Upheaval.all)
@@ -1678,7 +1662,7 @@ test "a check agrees with a plain model, and a new daemon makes the same forecas
   sim.allow_panics(4)
   in_lab(() => {
     land("weights-trend.json", "-")
-    set_chip_floors(floors)
+    write_chip_policy(floors)
     now = daemon_time()
     var logs: [Text; 2] = ["", ""]
     for sample in samples {

@@ -10,33 +10,30 @@ import ../main
 import ../sensor { Celsius }
 import ../tables
 
-pub const policy_json: Str = embed "../../example/policy.json"
 pub const arguments = "--watch testdata/lab --tables out --policy policy.json"
 
-// The weights start as `latest`, which forecasts that nothing will change.
+// The lab starts with `write_policy`'s defaults, and weights that forecast the latest reading.
 pub fn in_lab(scene: fn()) {
-  files: [(Str, [u8])] = [("policy.json", policy_json), ("testdata/lab/weights-latest.json", "-")]
-  scenarios.run(main.main, autostart: false, files: files, scene)
+  files: [(Str, [u8])] = [("testdata/lab/weights-latest.json", "-")]
+  scenarios.run(main.main, autostart: false, files: files, () => {
+    write_policy()
+    scene()
+  })
 }
 
-pub fn set_ladder(steps: [Int]) {
-  write_file(
-    "policy.json",
-    policy_json.replace("[1200, 1800, 2400, 3000]", json.encode(copy steps)),
-  )
-}
-
-// The example's policy has limits for a core that these tests don't use.
-pub fn set_own_limits(cores: Str = "") {
-  common = `"ladder_mhz": [1200, 1800, 2400, 3000], "band_width": 5, "limits": {"release": 75, "throttle": 85}`
-  write_file("policy.json", "\{{common}, \"cores\": \{{cores}}}")
-}
-
-// Gives the policy these floors, in place of any that it has.
-pub fn set_floors(floors: Str) {
-  text = read_file("policy.json") else panic("the lab has a policy")
-  (rest, _) = text.trim().trim_suffix("}").cut_text(`, "floors"`)
-  write_file("policy.json", "{rest}, \"floors\": \{{floors}}}")
+// Replaces the whole policy. `limits`, `cores` and `floors` are what goes between those objects'
+// braces in its JSON.
+pub fn write_policy(
+  ladder: [Int] = [1200, 1800, 2400, 3000],
+  limits: Str = `"release": 75, "throttle": 85`,
+  cores: Str = "",
+  floors: Str = "",
+) {
+  text = """
+    \{"ladder_mhz": {json.encode(copy ladder)}, "band_width": 5, "limits": \{{limits}},
+      "cores": \{{cores}}, "floors": \{{floors}}}
+    """
+  write_file("policy.json", text)
 }
 
 pub fn land(name: Str, contents: Str) {
@@ -68,7 +65,7 @@ pub fn write_log(name: Str, rows: [(Str, Celsius, Str)]) {
   write_file("testdata/lab/{name}", lines.join(""))
 }
 
-// The table that the example's policy gives a core that has been held at `mhz`.
+// The table that the default policy gives a core that has been held at `mhz`.
 pub fn table_json(forecast: Celsius, mhz: Int, dated: Str, floor: Int = 1200) -> Text {
   hot = [(85, 2400), (90, 1800), (95, 1200)].map(((from, cap)) => (from, min(mhz, max(cap, floor))))
   steps = [(-40, 3000), (75, mhz)] + hot
