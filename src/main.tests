@@ -8,15 +8,14 @@ import server/scenarios {
   start_command, wait, write_file,
 }
 import ./policy { Limits, Mhz }
-import ./readings
 import ./ridge { Ridge }
 import ./sensor { Celsius }
 import ./tables
 import ./throttle
 import ./scenes/lab {
-  all_calm, arguments, at_time, check_with, daemon_time, expect_report, forecast_of, in_lab, land,
-  land_unseen, line, mhz_after, mhz_of, refusal, report_lost_events, saved_of, start_daemon,
-  steps_of, stop, table_json, with_own_limits, write_log, write_policy, write_table, write_tables,
+  all_calm, arguments, check_with, daemon_time, expect_report, far_ahead, forecast_of, in_lab, land,
+  land_unseen, line, mhz_after, mhz_of, noon, refusal, report_lost_events, saved_of, start_daemon,
+  steps_of, stop, write_log, write_policy, write_table,
 }
 
 test "a core is throttled, held between its limits and then released" with scenarios {
@@ -34,10 +33,10 @@ const example_policy: Str = embed "../example/policy.json"
 test "logs that were already there are read, and each core has its own limits" with scenarios {
   in_lab(() => {
     write_file("policy.json", example_policy)
-    land("a.csv", line("node1-cpu0", 72, 1) + line("node9-cpu0", 72, 1))
-    land(each("b.txt", ".b.csv", "old/b.csv"), line("ignored", 72, 1))
+    land("a.csv", line("node1-cpu0", 72, noon + 1m) + line("node9-cpu0", 72, noon + 1m))
+    land(each("b.txt", ".b.csv", "old/b.csv"), line("ignored", 72, noon + 1m))
     _ = start_daemon()
-    land(each("c.txt", "old/c.csv"), line("ignored", 72, 1))
+    land(each("c.txt", "old/c.csv"), line("ignored", 72, noon + 1m))
     expect mhz_of("node1-cpu0") == 3000 and mhz_of("node9-cpu0") == 2400
     expect mhz_of("ignored") is none
   })
@@ -57,14 +56,14 @@ test "a restart doesn't release a core, even if only its cool log is left" with 
 test "of two readings with the same time the hotter counts, even after a restart" with scenarios {
   in_lab(() => {
     first = start_daemon()
-    land("z.csv", line("cpu0", 50, 1))
-    land("a.csv", line("cpu0", 95, 1))
+    land("z.csv", line("cpu0", 50, noon + 1m))
+    land("a.csv", line("cpu0", 95, noon + 1m))
     expect table_of(:common) == :saved(95, 1200)
 
     stop(first)
     _ = start_daemon()
     expect table_of(:common) == :saved(95, 1200)
-    land("m.csv", line("cpu0", 60, 1))
+    land("m.csv", line("cpu0", 60, noon + 1m))
     expect table_of(:common) == :saved(95, 1200) and mhz_after(60, 2) == 3000
   })
 }
@@ -95,7 +94,10 @@ test "an impossible forecast leaves the table alone, and other cores go on" with
     daemon = start_daemon()
     expect mhz_after(80, 1) == 3000 and mhz_after(83, 2) == 2400
     before = read_file("out/cpu0.json")
-    land("3.csv", line("cpu0", 120, 3) + line("cpu1", 50, 2) + line("cpu1", 50, 3))
+    land(
+      "3.csv",
+      line("cpu0", 120, noon + 3m) + line("cpu1", 50, noon + 2m) + line("cpu1", 50, noon + 3m),
+    )
     expect read_file("out/cpu0.json") == before and mhz_of("cpu1") == 3000
     expect daemon.stderr().contains("the forecast isn't a number in the sensor's range")
     expect mhz_after(110, 4) == 1200
@@ -114,7 +116,7 @@ test "a core keeps its table if the model raises or is late, until its next read
       (:failed(glue.LibraryError { message: "overflow" }), "the model said overflow"),
     )
     Ridge.forecast.answer_next(answer)
-    land("2.csv", line("cpu0", 50, 2) + line("cpu1", 86, 2))
+    land("2.csv", line("cpu0", 50, noon + 2m) + line("cpu1", 86, noon + 2m))
     wait(1m)
     expect read_file("out/cpu0.json") == before and mhz_of("cpu1") == 2400
     expect daemon.stderr().contains(`"cpu0": keeping its table, since ` + reason)
@@ -124,8 +126,8 @@ test "a core keeps its table if the model raises or is late, until its next read
 
 test "a log or a table that can't be read doesn't hold up the other cores" with scenarios {
   in_lab(() => {
-    land("a.csv", line("cpu0", 91, 1))
-    land("b.csv", line("cpu1", 91, 1) + line("cpu2", 91, 1))
+    land("a.csv", line("cpu0", 91, noon + 1m))
+    land("b.csv", line("cpu1", 91, noon + 1m) + line("cpu2", 91, noon + 1m))
     main_host().edit_disk(disk => disk.denied = ["testdata/lab/a.csv", "out/cpu1.json"])
     _ = start_daemon()
     main_host().edit_disk(disk => disk.denied = [])
@@ -134,14 +136,14 @@ test "a log or a table that can't be read doesn't hold up the other cores" with 
     // The table is tried again after a while, and the log when it next changes.
     wait(10s)
     expect mhz_of("cpu1") == 1800
-    land("a.csv", line("cpu0", 91, 1))
+    land("a.csv", line("cpu0", 91, noon + 1m))
     expect mhz_of("cpu0") == 1800
   })
 }
 
 test "a log that couldn't be read is tried again, even if it doesn't change" with scenarios {
   in_lab(() => {
-    land("a.csv", line("cpu0", 91, 1))
+    land("a.csv", line("cpu0", 91, noon + 1m))
     main_host().edit_disk(disk => disk.denied = ["testdata/lab/a.csv"])
     _ = start_daemon()
     main_host().edit_disk(disk => disk.denied = [])
@@ -155,7 +157,7 @@ test "a table that couldn't be saved is saved once the disk has room" with scena
   in_lab(() => {
     _ = start_daemon()
     expect mhz_after(50, 1) == 3000
-    write_file("testdata/lab/2.csv", line("cpu0", 91, 2))
+    write_file("testdata/lab/2.csv", line("cpu0", 91, noon + 2m))
     set_disk_fault(:full)
     wait(25s)
     expect mhz_of("cpu0") == 3000
@@ -167,7 +169,7 @@ test "a table that couldn't be saved is saved once the disk has room" with scena
 
 // Starts a daemon that can't get at cpu0's table, and has just tried to.
 fn start_with_stuck_table() -> HostProcess {
-  land("1.csv", line("cpu0", 91, 1))
+  land("1.csv", line("cpu0", 91, noon + 1m))
   main_host().edit_disk(disk => disk.denied = ["out/cpu0.json"])
   start_daemon()
 }
@@ -195,7 +197,7 @@ test "a table is tried again every 10 seconds, however busy the folder is" (nois
       match noises[second % noises.size] {
         :quiet => {}
         :other_file => write_file("testdata/lab/notes.txt", "-")
-        :other_core => write_file("testdata/lab/2.csv", line("cpu1", 50, second))
+        :other_core => write_file("testdata/lab/2.csv", line("cpu1", 50, noon + 1m * second))
         :same_weights => write_file("testdata/lab/weights-latest.json", "-")
       }
 
@@ -294,10 +296,10 @@ fn link(name: Str, target: Path) {
 test "a log that's a link is followed as its file grows" with scenarios {
   in_lab(() => {
     _ = start_daemon()
-    land("run-7.log", line("cpu0", 50, 1))
+    land("run-7.log", line("cpu0", 50, noon + 1m))
     link("current.csv", "run-7.log")
     expect mhz_of("cpu0") == 3000
-    land("run-7.log", line("cpu0", 50, 1) + line("cpu0", 91, 2))
+    land("run-7.log", line("cpu0", 50, noon + 1m) + line("cpu0", 91, noon + 2m))
     wait(30s)
     expect mhz_of("cpu0") == 1800
   })
@@ -318,13 +320,13 @@ test "weights that are a link are chosen again when their file is replaced" with
 
 test "a reading that's written through a memory map counts within about 30 seconds" with scenarios {
   in_lab(() => {
-    first = line("cpu0", 60, 1)
+    first = line("cpu0", 60, noon + 1m)
     land("a.csv", first.pad_end(1 << 20, '\u{0}'))
     _ = start_daemon()
     expect mhz_of("cpu0") == 3000
 
     // This changes neither its size nor its date.
-    both = (first + line("cpu0", 97, 2)).pad_end(1 << 20, '\u{0}')
+    both = (first + line("cpu0", 97, noon + 2m)).pad_end(1 << 20, '\u{0}')
     main_host().edit_disk(disk => disk.files["testdata/lab/a.csv"] = copy both.bytes)
     wait(31s)
     expect mhz_of("cpu0") == 1200
@@ -335,8 +337,8 @@ test "new and grown logs are found after the watch has lost events" with scenari
   in_lab(() => {
     _ = start_daemon()
     expect mhz_after(50, 1) == 3000
-    land_unseen("1.csv", line("cpu0", 50, 1) + line("cpu0", 91, 2))
-    land_unseen("new.csv", line("cpu1", 86, 2))
+    land_unseen("1.csv", line("cpu0", 50, noon + 1m) + line("cpu0", 91, noon + 2m))
+    land_unseen("new.csv", line("cpu1", 86, noon + 2m))
     expect mhz_of("cpu0") == 3000 and mhz_of("cpu1") is none
     report_lost_events()
     expect mhz_of("cpu0") == 1800 and mhz_of("cpu1") == 2400
@@ -369,7 +371,7 @@ test "it exits with 1 if the folder above the watched one is moved" with scenari
   in_lab(() => {
     daemon = start_daemon()
     main_host().run_function(() => io.rename("testdata", "moved"))
-    land("1.csv", line("cpu0", 91, 1))
+    land("1.csv", line("cpu0", 91, noon + 1m))
     expect daemon.wait_for_exit(5s) == 1
   })
 }
@@ -433,7 +435,7 @@ test "the daemon and a check refuse any number that isn't a step below the top o
       "9".repeat(30),
     ] {
       write_policy(floors: "\"{core}\": {number}")
-      for result in [run_command(arguments), check_with("--at {at_time("12:00:00")}")] {
+      for result in [run_command(arguments), check_with("--at {noon}")] {
         expect result.exit_code == 2 and result.stdout == "" and result.stderr.contains(core)
       }
     }
@@ -444,13 +446,13 @@ fn files_of(cores: [Str]) -> List<Text?> { cores.map(core => read_file("out/{cor
 
 // Starts the daemon on another ladder, and checks that the forecasts and times stay as they were.
 fn start_three_cores_on(ladder: [Int]) {
-  cores: [(Str, Int, Int)] = [("a", 60, 3000), ("b", 87, 2400), ("c", 80, 1800)]
+  cores: [(Str, Celsius, Int)] = [("a", 60, 3000), ("b", 87, 2400), ("c", 80, 1800)]
   for (core, forecast, mhz) in cores { write_table(core, forecast, mhz) }
   write_policy(ladder)
   _ = start_daemon()
   for (core, forecast, _) in cores {
-    expect forecast_of(core)?.units == forecast * 100
-    expect saved_of(core)?.latest_reading == Moment.epoch()
+    expect forecast_of(core) == forecast
+    expect saved_of(core)?.latest_reading == noon
   }
 }
 
@@ -469,7 +471,7 @@ test "a faster top step raises no core until it has a reading" with scenarios {
     expect mhz_of("a") == 2400 and steps_of("a") == [2400, 2400, 2400, 1800, 1200]
     expect mhz_of("b") == 2400 and steps_of("b") == [3600, 2400, 2400, 1800, 1200]
     expect mhz_of("c") == 1800 and steps_of("c") == [3600, 1800, 1800, 1800, 1200]
-    land("1.csv", line("a", 60, 1))
+    land("1.csv", line("a", 60, noon + 1m))
     expect mhz_of("a") == 3600
   })
 }
@@ -487,7 +489,7 @@ test "a table that couldn't be moved is tried at its core's next reading, and ho
     expect read_file("out/cpu1.json") == "damaged" and mhz_of("cpu2") == 2400
 
     // It's held at the step that it was moved to.
-    write_file("testdata/lab/1.csv", line("cpu0", 80, 1))
+    write_file("testdata/lab/1.csv", line("cpu0", 80, noon + 1m))
     wait(1s)
     expect table_of(:common) == :saved(80, 1600)
   })
@@ -498,8 +500,10 @@ test "a core stops at its floor, and one with none goes on down" with scenarios 
     write_policy(floors: `"a": 1800`)
     _ = start_daemon()
     var steps = List<(Int?, Int?)>()
-    for minute, celsius in [87, 97, 80, 70] {
-      land("{minute}.csv", line("a", celsius, minute) + line("b", celsius, minute))
+    temperatures: [Celsius] = [87, 97, 80, 70]
+    for minute, celsius in temperatures {
+      taken = noon + 1m * minute
+      land("{minute}.csv", line("a", celsius, taken) + line("b", celsius, taken))
       steps.push((mhz_of("a"), mhz_of("b")))
       if minute > 0 { continue }
       expect saved_of("a")?.table.bands.map(band => "{band.from}").join(" ")
@@ -515,7 +519,7 @@ test "a floor that's removed stops counting at the core's next forecast" with sc
   in_lab(() => {
     write_policy(floors: `"a": 2400`)
     first = start_daemon()
-    land("1.csv", line("a", 97, 1))
+    land("1.csv", line("a", 97, noon + 1m))
     expect mhz_of("a") == 2400
     stop(first)
     write_policy()
@@ -540,7 +544,7 @@ test "a new floor changes no table without a forecast, and raises no core that i
 test "a move to a new ladder stops at a core's floor, and doesn't raise one that's below it"
     with scenarios {
   in_lab(() => {
-    write_file("out/at.json", table_json(97, 1800, "1970-01-01T00:00:00Z", floor: 1800))
+    write_table("at", 97, 1800, floor: 1800)
     write_table("below", 97, 1200)
     write_policy(ladder: [1200, 1800, 2400, 3600], floors: `"at": 1800, "below": 1800`)
     _ = start_daemon()
@@ -568,7 +572,7 @@ fn expect_refusal(ladder: [Int], core: Str, mhz: Int, floors: Str = "") {
 
 test "it doesn't start if a held core is below the ladder" with scenarios {
   in_lab(() => {
-    write_table("node1-cpu0", 80, 1800, year: 2026)
+    write_table("node1-cpu0", 80, 1800)
     expect_refusal([2000, 2400, 3000], "node1-cpu0", 1800)
   })
 }
@@ -577,32 +581,32 @@ test "it doesn't start if a core is below the ladder, even if a log would releas
     with scenarios {
   in_lab(() => {
     write_table("node2-cpu0", 92, 1800)
-    land("cool.csv", line("node2-cpu0", 50, 5))
+    land("cool.csv", line("node2-cpu0", 50, noon + 5m))
     expect_refusal([2000, 2400, 3000], "node2-cpu0", 1800)
   })
 }
 
 test "no table is moved if any core is below the ladder" with scenarios {
   in_lab(() => {
-    write_table("node1-cpu0", 60, 3000, year: 2026)
+    write_table("node1-cpu0", 60, 3000)
     write_file("out/node2-cpu0.json", "\{\n")
-    write_table("node3-cpu0", 97, 1200, year: 2026)
-    write_table("node4-cpu0", 80, 1800, year: 2026)
+    write_table("node3-cpu0", 97, 1200)
+    write_table("node4-cpu0", 80, 1800)
     expect_refusal([1201, 1800, 2400], "node3-cpu0", 1200)
   })
 }
 
 test "it doesn't start if a core is below the ladder, whatever its table's date" with scenarios {
   in_lab(() => {
-    write_table("node5-cpu0", 95, 1200, year: 2099)
+    write_table("node5-cpu0", 95, 1200, far_ahead)
     expect_refusal([1800, 2400, 3000], "node5-cpu0", 1200)
   })
 }
 
 test "it doesn't start if a core's step and its floor have both been raised" with scenarios {
   in_lab(() => {
-    write_tables([("node1-cpu0", 80, 1800, "11:59:00")])
-    write_tables([("node4-cpu0", 80, 1800, "11:59:00")], floor: 1800)
+    write_table("node1-cpu0", 80, 1800, noon - 1m)
+    write_table("node4-cpu0", 80, 1800, noon - 1m, floor: 1800)
     expect_refusal([1200, 1900, 2400, 3000], "node4-cpu0", 1800, `"node4-cpu0": 1900`)
   })
 }
@@ -610,10 +614,10 @@ test "it doesn't start if a core's step and its floor have both been raised" wit
 test "it names the core that's both below its floor and off the ladder, even if a log would release it"
     with scenarios {
   in_lab(() => {
-    write_log("cool.csv", [("node5-cpu0", 50, "12:00:00")])
-    write_tables([("node2-cpu0", 80, 2400, "11:59:00")], floor: 1800)
-    write_tables([("node3-cpu0", 80, 1800, "11:59:00")])
-    write_tables([("node5-cpu0", 76, 2400, "11:59:00")], floor: 2400)
+    write_log("cool.csv", [("node5-cpu0", 50, noon)])
+    write_table("node2-cpu0", 80, 2400, noon - 1m, floor: 1800)
+    write_table("node3-cpu0", 80, 1800, noon - 1m)
+    write_table("node5-cpu0", 76, 2400, noon - 1m, floor: 2400)
     floors = `"node2-cpu0": 1800, "node3-cpu0": 2500, "node5-cpu0": 2500`
     expect_refusal([1200, 1800, 2500, 3000], "node5-cpu0", 2400, floors)
   })
@@ -632,7 +636,7 @@ test "with its step put back, a core stays below its floor and is reported until
 
     write_policy(ladder: [1200, 1800, 1900, 2400, 3000], floors: `"cpu0": 1900`)
     expect start_daemon().wait_for_exit(1s) is none and mhz_of("cpu0") == 1800
-    options = "--only cpu0 --at 1970-01-01T00:03:00Z"
+    options = "--at {noon + 3m}"
     expect check_with(options).stdout.starts_with("cpu0 below-floor ")
     expect mhz_after(70, 3) == 3000 and check_with(options) == all_calm
   })
@@ -659,11 +663,11 @@ test "a core that turns out to be below its floor and off the ladder keeps its f
 test "a table that's dated far ahead doesn't hold back a reading, but still holds its step"
     with scenarios {
   in_lab(() => {
-    write_table("a", 50, 3000, year: 2099)
-    write_table("b", 95, 1200, year: 2099)
+    write_table("a", 50, 3000, far_ahead)
+    write_table("b", 95, 1200, far_ahead)
     _ = start_daemon()
     taken = daemon_time() - 1m
-    land("1.csv", "a,95,{taken}\nb,80,{taken}\n")
+    land("1.csv", line("a", 95, taken) + line("b", 80, taken))
     expect forecast_of("a") == 95 and mhz_of("a") == 1200
     expect forecast_of("b") == 80 and mhz_of("b") == 1200
     expect saved_of("a")?.latest_reading == taken and saved_of("b")?.latest_reading == taken
@@ -674,11 +678,11 @@ test "a reading from before the clock was put right doesn't hold back a newer on
   in_lab(() => {
     move_clock(24h)
     _ = start_daemon()
-    land("1.csv", "cpu0,50,{daemon_time()}\n")
+    land("1.csv", line("cpu0", 50, daemon_time()))
     expect table_of(:common) == :saved(50, 3000)
 
     move_clock(-24h)
-    land("2.csv", "cpu0,95,{daemon_time()}\n")
+    land("2.csv", line("cpu0", 95, daemon_time()))
     expect table_of(:common) == :saved(95, 1200)
   })
 }
@@ -784,7 +788,7 @@ test "the daemon agrees with a plain model" (first_floors: Floors, events: Event
     for minute, event in events {
       match event {
         :reading(chip, celsius, report) => {
-          log.add(line(chip.core, celsius, minute))
+          log.add(line(chip.core, Celsius(celsius), noon + 1m * minute))
           change_file("soak.csv", log, report)
           plain[Int(chip)].readings.push(celsius)
           plain[Int(chip)].update(chip, follows_trend)
@@ -849,7 +853,7 @@ test "however the clock is set, only a time up to 5 minutes ahead holds back a r
 
       now = daemon_time()
       dated = saved_of("cpu0")?.latest_reading else now
-      land("{index}.csv", "cpu0,{tick.celsius},{now}\n")
+      land("{index}.csv", line("cpu0", Celsius(tick.celsius), now))
 
       before = copy window
       window.retain(((time, _)) => time <= now + 5m)
@@ -894,7 +898,7 @@ test "after any change of ladder, a table is on it and no faster, or the daemon 
     old_ladder[previous % old_ladder.size],
     Celsius(forecast),
   ) else panic("it's one ladder")
-  text = json.encode(tables.Saved { latest_reading: Moment.epoch() + 1m, table: was })
+  text = json.encode(tables.Saved { latest_reading: noon + 1m, table: was })
   path = "out/{chip.core}.json"
   floor = floor_rung.map(rung => ladder[rung % (ladder.size - 1)])
 
@@ -928,7 +932,7 @@ test "after any change of ladder, a table is on it and no faster, or the daemon 
     moved = saved_of(chip.core) else panic("no table is removed")
     expect moved.table.mhz == allowed.last_where(step => step <= was.mhz)
     expect moved.table.bands.all(band => ladder.has(band.mhz))
-    expect moved.table.forecast == was.forecast and moved.latest_reading == Moment.epoch() + 1m
+    expect moved.table.forecast == was.forecast and moved.latest_reading == noon + 1m
     expect moved.table.limits.release.units == chip.release * 100
   })
 }
@@ -940,7 +944,7 @@ test "whatever fails, a held core isn't raised, and a restart brings its table u
     expect mhz_after(91, 1) == 1800
     first.signal(:kill)
     remove_file("testdata/lab/1.csv")
-    land("2.csv", line("cpu0", 80, 2))
+    land("2.csv", line("cpu0", 80, noon + 2m))
     main_host().run_function(() => io.sync_tree("testdata"))
 
     second = simulate(() => start_daemon())
@@ -975,23 +979,26 @@ test "a check reports a core that runs away under a daemon, which goes on workin
     land("weights-three.json", "-")
     _ = start_daemon()
     start = daemon_time()
-    land("1.csv", "cpu0,60,{start}\n")
+    land("1.csv", line("cpu0", 60, start))
     expect check_with() == all_calm
 
-    land("2.csv", "cpu0,110,{start + 1s}\ncpu0,120,{start + 2s}\ncpu0,124,{start + 3s}\n")
+    land(
+      "2.csv",
+      line("cpu0", 110, start + 1s) + line("cpu0", 120, start + 2s) + line("cpu0", 124, start + 3s),
+    )
     result = check_with()
     expect result.exit_code == 3
     expect result.stdout
       == "cpu0 hot,no-forecast reading=124.00 forecast=- mhz=3000\nalarms: 1 of 1 cores\n"
 
-    land("3.csv", "cpu0,124,{start + 4s}\ncpu0,124,{start + 5s}\n")
+    land("3.csv", line("cpu0", 124, start + 4s) + line("cpu0", 124, start + 5s))
     expect check_with().stdout.starts_with("cpu0 maxed reading=124.00 forecast=124.50 mhz=1200\n")
   })
 }
 
 // Starts a daemon, which gives cpu0 a recent table.
 fn start_calm_daemon() -> HostProcess {
-  land("calm.csv", "cpu0,60,{daemon_time()}\n")
+  land("calm.csv", line("cpu0", 60, daemon_time()))
   start_daemon()
 }
 
@@ -999,7 +1006,7 @@ test "a check names a log that can't be read, reports from the rest and exits wi
     with scenarios {
   in_lab(() => {
     stop(start_calm_daemon())
-    land("a.csv", line("cpu1", 91, 1))
+    land("a.csv", line("cpu1", 91, noon + 1m))
     main_host().edit_disk(disk => disk.denied = ["testdata/lab/a.csv"])
     if each(true, false) { wait(10m) }
     result = check_with()
@@ -1011,7 +1018,7 @@ test "a check names a log that can't be read, reports from the rest and exits wi
 test "a check counts a core whose table can't be read as at full speed" with scenarios {
   in_lab(() => {
     _ = start_calm_daemon()
-    land("1.csv", "cpu0,91,{daemon_time()}\n")
+    land("1.csv", line("cpu0", 91, daemon_time()))
     expect check_with() == all_calm
     main_host().edit_disk(disk => disk.denied = ["out/cpu0.json"])
     result = check_with()
@@ -1078,9 +1085,9 @@ test "--within and --at set which times are recent" with scenarios {
   in_lab(() => {
     write_table("cpu0", 60, 3000)
     (within, last_moment) = each(
-      ("", "1970-01-01T00:10:00"),
-      ("--within 1", "1970-01-01T00:01:00"),
-      ("--within 1440", "1970-01-02T00:00:00"),
+      ("", "2026-01-01T12:10:00"),
+      ("--within 1", "2026-01-01T12:01:00"),
+      ("--within 1440", "2026-01-02T12:00:00"),
     )
     expect check_with("--at {last_moment}Z {within}") == all_calm
     expect check_with("--at {last_moment}.001Z {within}").stdout.starts_with("cpu0 silent ")
@@ -1094,8 +1101,8 @@ test "--only leaves out other cores' readings, tables and limits, but not an unr
     write_policy(cores: `"d": {"release": 60, "throttle": 70.5}`)
     write_table("-a", 60, 3000)
     write_file("out/b-a.json", "damaged")
-    land("c.csv", line("c", 99, 0))
-    options = "--at 1970-01-01T00:00:00Z --only -a"
+    land("c.csv", line("c", 99, noon))
+    options = "--at {noon} --only -a"
     expect check_with(options) == all_calm
     main_host().edit_disk(disk => disk.denied = ["testdata/lab/c.csv"])
     result = check_with(options)
@@ -1107,9 +1114,9 @@ test "--only leaves out other cores' readings, tables and limits, but not an unr
 fn write_trends(trends: [(Str, Celsius, Celsius, Celsius)]) {
   for (core, first, second, third) in trends {
     write_log("{core}.csv", [
-      (core, first, "11:57:00"),
-      (core, second, "11:58:00"),
-      (core, third, "11:59:00"),
+      (core, first, noon - 3m),
+      (core, second, noon - 2m),
+      (core, third, noon - 1m),
     ])
   }
 }
@@ -1119,11 +1126,9 @@ test "a check passes cores that are cool, warm or held, despite a skipped line" 
     land("weights-three.json", "-")
     write_trends([("cool", 60, 61, 62), ("warm", 80, 81, 83), ("held", 84, 86, 87)])
     land("row1.csv", "junk\n")
-    write_tables([
-      ("cool", 63.5, 3000, "11:59:00"),
-      ("warm", 84.9, 3000, "11:59:00"),
-      ("held", 89.1, 2400, "11:59:00"),
-    ])
+    write_table("cool", 63.5, 3000, noon - 1m)
+    write_table("warm", 84.9, 3000, noon - 1m)
+    write_table("held", 89.1, 2400, noon - 1m)
     expect_report(0, ["alarms: 0 of 3 cores"])
   })
 }
@@ -1141,14 +1146,12 @@ test "a check reports cores that are hot, maxed, behind or without a forecast" w
       ("late", 84, 86, 88),
       ("climbing", 76, 80, 84),
     ])
-    write_tables([
-      ("runaway", 60.5, 3000, "11:56:00"),
-      ("fan", 95.5, 1200, "11:59:00"),
-      ("near", 95.49, 1200, "11:59:00"),
-      ("late", 88.1, 2400, "11:58:00"),
-      ("climbing", 82.1, 3000, "11:58:00"),
-    ])
-    write_file("out/own.json", with_own_limits(table_json(65, 3000, at_time("11:56:00"))))
+    write_table("runaway", 60.5, 3000, noon - 4m)
+    write_table("fan", 95.5, 1200, noon - 1m)
+    write_table("near", 95.49, 1200, noon - 1m)
+    write_table("late", 88.1, 2400, noon - 2m)
+    write_table("climbing", 82.1, 3000, noon - 2m)
+    write_table("own", 65, 3000, noon - 4m, limits: (60.0, 70.5))
     expect_report(3, [
       "own hot,behind reading=70.50 forecast=71.00 mhz=3000",
       "runaway hot,no-forecast reading=124.00 forecast=- mhz=3000",
@@ -1165,21 +1168,19 @@ test "a check reports stale and silent cores, and ignores readings that a table 
   in_lab(() => {
     write_policy(cores: `"f": {"release": 60, "throttle": 70}`)
     write_log("row1.csv", [
-      ("a", 60, "11:50:00"),
-      ("b", 60, "11:49:59"),
-      ("c", 61, "11:59:00"),
-      ("d", 95, "11:00:00"),
-      ("e", 60, "12:05:00"),
-      ("e", 99, "12:05:01"),
+      ("a", 60, noon - 10m),
+      ("b", 60, noon - 10m - 1s),
+      ("c", 61, noon - 1m),
+      ("d", 95, noon - 1h),
+      ("e", 60, noon + 5m),
+      ("e", 99, noon + 5m + 1s),
     ])
-    write_tables([
-      ("a", 60, 3000, "11:50:00"),
-      ("b", 60, 3000, "11:49:59"),
-      ("c", 60, 3000, "11:49:59"),
-      ("d", 60, 3000, "11:58:00"),
-      ("e", 60, 3000, "12:05:00"),
-      ("g", 80, 1800, "11:00:00"),
-    ])
+    write_table("a", 60, 3000, noon - 10m)
+    write_table("b", 60, 3000, noon - 10m - 1s)
+    write_table("c", 60, 3000, noon - 10m - 1s)
+    write_table("d", 60, 3000, noon - 2m)
+    write_table("e", 60, 3000, noon + 5m)
+    write_table("g", 80, 1800, noon - 1h)
     expect_report(3, [
       "c stale reading=61.00 forecast=61.00 mhz=3000",
       "b silent reading=60.00 forecast=60.00 mhz=3000",
@@ -1194,18 +1195,16 @@ test "a check reports stale and silent cores, and ignores readings that a table 
 test "a check of one node over an hour has alarms from readings of any age" with scenarios {
   in_lab(() => {
     write_log("row1.csv", [
-      ("node1-cpu0", 60, "11:00:00"),
-      ("node1-cpu2", 62, "10:59:59"),
-      ("node1-cpu10", 63, "10:59:59"),
-      ("node1-cpu3", 85, "09:01:00"),
-      ("node10-cpu0", 99, "11:59:00"),
+      ("node1-cpu0", 60, noon - 1h),
+      ("node1-cpu2", 62, noon - 1h - 1s),
+      ("node1-cpu10", 63, noon - 1h - 1s),
+      ("node1-cpu3", 85, noon - 3h + 1m),
+      ("node10-cpu0", 99, noon - 1m),
     ])
-    write_tables([
-      ("node1-cpu0", 60, 3000, "11:00:00"),
-      ("node1-cpu2", 62, 3000, "10:59:59"),
-      ("node1-cpu10", 63, 3000, "10:59:59"),
-      ("node1-cpu3", 84, 3000, "09:00:00"),
-    ])
+    write_table("node1-cpu0", 60, 3000, noon - 1h)
+    write_table("node1-cpu2", 62, 3000, noon - 1h - 1s)
+    write_table("node1-cpu10", 63, 3000, noon - 1h - 1s)
+    write_table("node1-cpu3", 84, 3000, noon - 3h)
     expect_report(
       3,
       [
@@ -1222,15 +1221,15 @@ test "a check of one node over an hour has alarms from readings of any age" with
 test "a check reports tables that are damaged, off the ladder or far ahead" with scenarios {
   in_lab(() => {
     write_log("row1.csv", [
-      ("a", 90, "11:59:00"),
-      ("b", 80, "11:59:00"),
-      ("c", 96, "11:59:00"),
-      ("d", 95, "11:59:00"),
+      ("a", 90, noon - 1m),
+      ("b", 80, noon - 1m),
+      ("c", 96, noon - 1m),
+      ("d", 95, noon - 1m),
     ])
     write_file("out/a.json", "\{\"latest_reading\": \"2026-01-\n")
-    write_file("out/b.json", table_json(80, 2400, at_time("11:59:00")).replace("3000", "3600"))
-    write_tables([("c", 96, 800, "11:59:00")])
-    write_table("d", 50, 3000, year: 2099)
+    write_table("b", 80, 2400, noon - 1m, top: 3600)
+    write_table("c", 96, 800, noon - 1m)
+    write_table("d", 50, 3000, far_ahead)
     expect_report(3, [
       "a hot,behind,stale,bad-table reading=90.00 forecast=90.00 mhz=-",
       "d hot,behind,stale,bad-table reading=95.00 forecast=95.00 mhz=3000",
@@ -1246,12 +1245,8 @@ test "a check forecasts by the daemon's rules, and doesn't make a missing tables
   in_lab(() => {
     land("weights-three.json", "-")
     land("weights-cut.json", "-")
-    write_log("a.csv", [
-      ("new", 92, "11:59:00"),
-      ("tied", 70, "11:59:00"),
-      ("cold", -5.5, "11:59:00"),
-    ])
-    write_log("z.csv", [("new", 88, "11:58:00"), ("tied", 50, "11:59:00")])
+    write_log("a.csv", [("new", 92, noon - 1m), ("tied", 70, noon - 1m), ("cold", -5.5, noon - 1m)])
+    write_log("z.csv", [("new", 88, noon - 2m), ("tied", 50, noon - 1m)])
     expect_report(3, [
       "new hot,behind,stale reading=92.00 forecast=94.10 mhz=-",
       "cold stale reading=-5.50 forecast=-5.00 mhz=-",
@@ -1265,12 +1260,10 @@ test "a check still reports if no weights are usable" with scenarios {
   in_lab(() => {
     remove_file("testdata/lab/weights-latest.json")
     land("weights-cut.json", "-")
-    write_log("row1.csv", [("a", 60, "11:59:00"), ("b", 70, "11:58:00"), ("b", 90, "11:59:00")])
-    write_tables([
-      ("a", 60, 3000, "11:59:00"),
-      ("b", 70, 3000, "11:58:00"),
-      ("c", 60, 3000, "11:59:00"),
-    ])
+    write_log("row1.csv", [("a", 60, noon - 1m), ("b", 70, noon - 2m), ("b", 90, noon - 1m)])
+    write_table("a", 60, 3000, noon - 1m)
+    write_table("b", 70, 3000, noon - 2m)
+    write_table("c", 60, 3000, noon - 1m)
     expect_report(3, [
       "b hot,no-forecast reading=90.00 forecast=- mhz=3000",
       "a no-forecast reading=60.00 forecast=- mhz=3000",
@@ -1281,8 +1274,8 @@ test "a check still reports if no weights are usable" with scenarios {
 
 test "a check exits with 1 if --only leaves it no core" with scenarios {
   in_lab(() => {
-    write_log("row1.csv", [("node1-cpu0", 60, "11:59:00")])
-    write_tables([("node1-cpu0", 60, 3000, "11:59:00")])
+    write_log("row1.csv", [("node1-cpu0", 60, noon - 1m)])
+    write_table("node1-cpu0", 60, 3000, noon - 1m)
     expect_report(1, [], "--only node2-")
   })
 }
@@ -1291,24 +1284,19 @@ test "a check reports a core that's maxed at its floor, and not as behind" with 
   in_lab(() => {
     write_policy(floors: `"above": 1800, "edge": 1800, "full": 1800, "held": 1800, "near": 1800`)
     write_log("row1.csv", [
-      ("above", 97, "11:59:00"),
-      ("edge", 90, "11:59:00"),
-      ("full", 97, "11:59:00"),
-      ("held", 97, "11:59:00"),
-      ("near", 89.99, "11:59:00"),
-      ("plain", 97, "11:59:00"),
+      ("above", 97, noon - 1m),
+      ("edge", 90, noon - 1m),
+      ("full", 97, noon - 1m),
+      ("held", 97, noon - 1m),
+      ("near", 89.99, noon - 1m),
+      ("plain", 97, noon - 1m),
     ])
-    write_tables([("plain", 92, 1800, "11:59:00")])
-    write_tables(
-      [
-        ("above", 87, 2400, "11:59:00"),
-        ("edge", 90, 1800, "11:59:00"),
-        ("full", 60, 3000, "11:59:00"),
-        ("held", 97, 1800, "11:59:00"),
-        ("near", 89.99, 1800, "11:59:00"),
-      ],
-      floor: 1800,
-    )
+    write_table("plain", 92, 1800, noon - 1m)
+    write_table("above", 87, 2400, noon - 1m, floor: 1800)
+    write_table("edge", 90, 1800, noon - 1m, floor: 1800)
+    write_table("full", 60, 3000, noon - 1m, floor: 1800)
+    write_table("held", 97, 1800, noon - 1m, floor: 1800)
+    write_table("near", 89.99, 1800, noon - 1m, floor: 1800)
     expect_report(3, [
       "above hot,behind reading=97.00 forecast=97.00 mhz=2400",
       "full hot,behind reading=97.00 forecast=97.00 mhz=3000",
@@ -1328,14 +1316,13 @@ test "a check covers each core that has a floor, and goes by its own limits" wit
       floors: `"own": 2400, "own2": 2400, "low": 1200, "tpyo": 1800`,
     )
     write_log("row1.csv", [
-      ("own", 70.5, "11:59:00"),
-      ("own2", 70.49, "11:59:00"),
-      ("low", 94.99, "11:59:00"),
+      ("own", 70.5, noon - 1m),
+      ("own2", 70.49, noon - 1m),
+      ("low", 94.99, noon - 1m),
     ])
-    dated = at_time("11:59:00")
-    write_file("out/own.json", with_own_limits(table_json(70.5, 2400, dated, floor: 2400)))
-    write_file("out/own2.json", with_own_limits(table_json(70.49, 2400, dated, floor: 2400)))
-    write_tables([("low", 94.99, 1200, "11:59:00")])
+    write_table("own", 70.5, 2400, noon - 1m, floor: 2400, limits: (60.0, 70.5))
+    write_table("own2", 70.49, 2400, noon - 1m, floor: 2400, limits: (60.0, 70.5))
+    write_table("low", 94.99, 1200, noon - 1m)
     expect_report(3, [
       "own maxed reading=70.50 forecast=70.50 mhz=2400",
       "tpyo silent reading=- forecast=- mhz=-",
@@ -1350,7 +1337,7 @@ test "a check passes a core at its floor if only its forecast is hotter than tha
     write_policy(floors: `"rising": 1800`)
     land("weights-three.json", "-")
     write_trends([("rising", 78, 84, 89)])
-    write_tables([("rising", 95.1, 1800, "11:59:00")], floor: 1800)
+    write_table("rising", 95.1, 1800, noon - 1m, floor: 1800)
     expect_report(0, ["alarms: 0 of 1 cores"])
   })
 }
@@ -1361,20 +1348,18 @@ test "a check reports a core that's 10 degrees over its limit, whatever the weig
     write_policy(cores: `"own": {"release": 60, "throttle": 70.5}`)
     land("weights-flat.json", "-")
     write_log("row1.csv", [
-      ("burning", 124, "11:59:00"),
-      ("edge", 95, "11:59:00"),
-      ("under", 94.99, "11:59:00"),
-      ("fan", 124, "11:59:00"),
-      ("own", 80.5, "11:59:00"),
-      ("cooled", 124, "11:58:00"),
-      ("cooled", 90, "11:59:00"),
+      ("burning", 124, noon - 1m),
+      ("edge", 95, noon - 1m),
+      ("under", 94.99, noon - 1m),
+      ("fan", 124, noon - 1m),
+      ("own", 80.5, noon - 1m),
+      ("cooled", 124, noon - 2m),
+      ("cooled", 90, noon - 1m),
     ])
-    for core in ["burning", "edge", "under", "cooled"] {
-      write_tables([(core, 80, 2400, "11:59:00")])
-    }
+    for core in ["burning", "edge", "under", "cooled"] { write_table(core, 80, 2400, noon - 1m) }
 
-    write_tables([("fan", 80, 1200, "11:59:00")])
-    write_file("out/own.json", with_own_limits(table_json(80, 1800, at_time("11:59:00"))))
+    write_table("fan", 80, 1200, noon - 1m)
+    write_table("own", 80, 1800, noon - 1m, limits: (60.0, 70.5))
     expect_report(3, [
       "burning hot reading=124.00 forecast=80.00 mhz=2400",
       "edge hot reading=95.00 forecast=80.00 mhz=2400",
@@ -1392,14 +1377,10 @@ test "a check reports a core that's far too hot on a ladder that's too fine to m
       ladder: List.filled_by(19, rung => 1200 + 100 * rung),
       floors: `"a": 1800, "b": 2800`,
     )
-    write_log("row1.csv", [
-      ("a", 125, "11:59:00"),
-      ("b", 100, "11:59:00"),
-      ("c", 94.99, "11:59:00"),
-    ])
+    write_log("row1.csv", [("a", 125, noon - 1m), ("b", 100, noon - 1m), ("c", 94.99, noon - 1m)])
 
     // The daemon saves the tables.
-    move_clock((readings.parse_time(at_time("12:00:00")) else panic("it's a time")) - daemon_time())
+    move_clock(noon - daemon_time())
     stop(start_daemon())
     expect mhz_of("c") == 2800
     expect_report(3, [
@@ -1412,11 +1393,10 @@ test "a check reports a core that's far too hot on a ladder that's too fine to m
 
 test "a check reports a core whose wrong times hide its heat" with scenarios {
   in_lab(() => {
-    noon = readings.parse_time(at_time("12:00:00")) else panic("it's a time")
-    wrong = List.filled_by(10, minute => "a,60,{noon - 30s + 1m * minute}\n")
-    right = List.filled_by(7, minute => "a,110,{noon - 6m + 1m * minute}\n")
+    wrong = List.filled_by(10, minute => line("a", 60, noon - 30s + 1m * minute))
+    right = List.filled_by(7, minute => line("a", 110, noon - 6m + 1m * minute))
     land("row1.csv", (wrong + right).join(""))
-    write_tables([("a", 60, 3000, "12:04:30")])
+    write_table("a", 60, 3000, noon + 4m + 30s)
     expect_report(3, ["a bad-clock reading=60.00 forecast=60.00 mhz=3000", "alarms: 1 of 1 cores"])
   })
 }
@@ -1425,20 +1405,18 @@ test "a check reports a reading or a table that's over 1 minute ahead, and at mo
     with scenarios {
   in_lab(() => {
     write_log("row1.csv", [
-      ("edge", 60, "12:01:00"),
-      ("past", 61, "12:01:01"),
-      ("gone", 110, "11:59:00"),
-      ("skipped", 62, "11:59:00"),
-      ("skipped", 99, "12:05:01"),
-      ("far", 63, "11:59:00"),
+      ("edge", 60, noon + 1m),
+      ("past", 61, noon + 1m + 1s),
+      ("gone", 110, noon - 1m),
+      ("skipped", 62, noon - 1m),
+      ("skipped", 99, noon + 5m + 1s),
+      ("far", 63, noon - 1m),
     ])
-    write_tables([
-      ("edge", 60, 3000, "12:01:00"),
-      ("past", 60, 3000, "11:59:00"),
-      ("gone", 60, 3000, "12:04:00"),
-      ("skipped", 62, 3000, "11:59:00"),
-      ("far", 63, 3000, "12:05:01"),
-    ])
+    write_table("edge", 60, 3000, noon + 1m)
+    write_table("past", 60, 3000, noon - 1m)
+    write_table("gone", 60, 3000, noon + 4m)
+    write_table("skipped", 62, 3000, noon - 1m)
+    write_table("far", 63, 3000, noon + 5m + 1s)
     expect_report(3, [
       "far stale,bad-table reading=63.00 forecast=63.00 mhz=3000",
       "gone bad-clock reading=- forecast=- mhz=3000",
@@ -1452,20 +1430,18 @@ test "a check reports each core that's saved below its floor" with scenarios {
   in_lab(() => {
     write_policy(floors: `"all": 1800, "at": 1800, "cut": 1800, "held": 1800, "warm": 1800`)
     write_log("row1.csv", [
-      ("all", 80, "12:02:00"),
-      ("at", 80, "11:59:00"),
-      ("cut", 80, "11:59:00"),
-      ("held", 80, "11:59:00"),
-      ("warm", 97, "11:59:00"),
-      ("plain", 80, "11:59:00"),
+      ("all", 80, noon + 2m),
+      ("at", 80, noon - 1m),
+      ("cut", 80, noon - 1m),
+      ("held", 80, noon - 1m),
+      ("warm", 97, noon - 1m),
+      ("plain", 80, noon - 1m),
     ])
-    write_tables([
-      ("all", 80, 1700, "12:02:00"),
-      ("held", 80, 1200, "11:59:00"),
-      ("warm", 97, 1200, "11:59:00"),
-      ("plain", 80, 1200, "11:59:00"),
-    ])
-    write_tables([("at", 80, 1800, "11:59:00")], floor: 1800)
+    write_table("all", 80, 1700, noon + 2m)
+    write_table("held", 80, 1200, noon - 1m)
+    write_table("warm", 97, 1200, noon - 1m)
+    write_table("plain", 80, 1200, noon - 1m)
+    write_table("at", 80, 1800, noon - 1m, floor: 1800)
     write_file("out/cut.json", "\{\n")
     expect_report(3, [
       "warm maxed,below-floor reading=97.00 forecast=97.00 mhz=1200",
@@ -1486,14 +1462,14 @@ test "wrong times hide a hot core for as long as README.md says, and a check tel
     start = daemon_time()
 
     // The clock was 12 minutes fast, and has just been put right.
-    var lines = List.filled_by(13, minute => "cpu0,60,{start + 1m * minute}\n")
+    var lines = List.filled_by(13, minute => line("cpu0", 60, start + 1m * minute))
     write_file("testdata/lab/a.csv", lines.join(""))
     _ = start_daemon()
     lines.remove_range(0, if kept is :removed { lines.size } else { 1 })
     for minute in 0..=12 {
       taken = start + 1m * minute + 30s
       wait(taken - daemon_time())
-      reading = "cpu0,110,{taken}\n"
+      reading = line("cpu0", 110, taken)
       lines.push(reading)
       if kept is :in_growing_log {
         main_host().run_function(() => io.append_lines("testdata/lab/a.csv", reading))
@@ -1525,23 +1501,23 @@ type Upheaval = new_reading | log_renamed | log_rotated
 
 test "a maxed core is reported, whenever its files change during the check" with scenarios {
   in_lab(() => {
-    write_log("b.csv", [("cpu0", 96, "11:58:00")])
-    write_tables([("cpu0", 96, 1200, "11:58:00")])
+    write_log("b.csv", [("cpu0", 96, noon - 2m)])
+    write_table("cpu0", 96, 1200, noon - 2m)
     upheaval = each(Upheaval.all)
     operation = each(1..=40)
     (result, change) = sim.pause_at_file_operation(
       operation,
       1m,
-      () => check_with("--at {at_time("12:00:00")}"),
+      () => check_with("--at {noon}"),
       _ => match upheaval {
         :new_reading => {
-          write_log("b.csv", [("cpu0", 96, "11:58:00"), ("cpu0", 96, "11:59:00")])
-          write_tables([("cpu0", 96, 1200, "11:59:00")])
+          write_log("b.csv", [("cpu0", 96, noon - 2m), ("cpu0", 96, noon - 1m)])
+          write_table("cpu0", 96, 1200, noon - 1m)
         }
         :log_renamed =>
           main_host().run_function(() => io.rename("testdata/lab/b.csv", "testdata/lab/a.csv"))
         :log_rotated => {
-          write_log("a.csv", [("cpu0", 96, "11:58:00")])
+          write_log("a.csv", [("cpu0", 96, noon - 2m)])
           write_log("b.csv", [])
         }
       },
@@ -1565,7 +1541,7 @@ test "a maxed core is reported, whenever its files change during the check" with
 test "a daemon starts and works while checks are running" with scenarios {
   in_lab(() => {
     stop(start_calm_daemon())
-    land("1.csv", "cpu0,96,{daemon_time()}\n")
+    land("1.csv", line("cpu0", 96, daemon_time()))
 
     // Otherwise a call to Python can be held up for seconds, and outlast the wait below.
     sim.set_max_delay(50ms)
@@ -1666,17 +1642,16 @@ test "a check agrees with a plain model, and a new daemon makes the same forecas
     now = daemon_time()
     var logs: [Text; 2] = ["", ""]
     for sample in samples {
-      text = "{sample.chip.core},{sample.celsius},{now + 1m * sample.minute}\n"
+      text = line(sample.chip.core, Celsius(sample.celsius), now + 1m * sample.minute)
       logs[if sample.is_in_second_log { 1 } else { 0 }].add(text)
     }
 
     for index, text in logs { write_file("testdata/lab/{index}.csv", text) }
     for chip in Chip.all {
-      path = "out/{chip.core}.json"
       match files[Int(chip)] {
         :missing => {}
-        :damaged => write_file(path, "damaged")
-        :saved(step, minute) => write_file(path, table_json(80, step.mhz, "{now + 1m * minute}"))
+        :damaged => write_file("out/{chip.core}.json", "damaged")
+        :saved(step, minute) => write_table(chip.core, 80, step.mhz, now + 1m * minute)
       }
     }
 

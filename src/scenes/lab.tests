@@ -12,6 +12,10 @@ import ../tables
 
 pub const arguments = "--watch testdata/lab --tables out --policy policy.json"
 
+// Readings and tables are dated from this. It's long before the simulated machine's own clock.
+pub const noon = Moment.from_seconds(1_767_268_800)       // 2026-01-01T12:00:00Z
+pub const far_ahead = Moment.from_seconds(4_070_908_800)  // 2099-01-01T00:00:00Z
+
 // The lab starts with `write_policy`'s defaults, and weights that forecast the latest reading.
 pub fn in_lab(scene: fn()) {
   files: [(Str, [u8])] = [("testdata/lab/weights-latest.json", "-")]
@@ -53,43 +57,37 @@ pub fn report_lost_events() {
   land("other.txt", "-")
 }
 
-pub fn line(core: Str, celsius: Int, minute: Int) -> Text {
-  "{core},{celsius},1970-01-01T00:{minute.zero_pad(2)}:00Z\n"
-}
+pub fn line(core: Str, celsius: Celsius, time: Moment) -> Text { "{core},{celsius},{time}\n" }
 
-// These cases are checked at noon on this day.
-pub fn at_time(time: Str) -> Text { "2026-01-01T{time}Z" }
-
-pub fn write_log(name: Str, rows: [(Str, Celsius, Str)]) {
-  lines = rows.map(((core, celsius, time)) => "{core},{celsius},{at_time(time)}\n")
+pub fn write_log(name: Str, rows: [(Str, Celsius, Moment)]) {
+  lines = rows.map(((core, celsius, time)) => line(core, celsius, time))
   write_file("testdata/lab/{name}", lines.join(""))
 }
 
-// The table that the default policy gives a core that has been held at `mhz`.
-pub fn table_json(forecast: Celsius, mhz: Int, dated: Str, floor: Int = 1200) -> Text {
-  hot = [(85, 2400), (90, 1800), (95, 1200)].map(((from, cap)) => (from, min(mhz, max(cap, floor))))
-  steps = [(-40, 3000), (75, mhz)] + hot
+// Writes the table of a core that has been held at `mhz`, on the default ladder with `top` as its
+// top step. It's written by hand, so that it doesn't share a mistake with the program.
+pub fn write_table(
+  core: Str,
+  forecast: Celsius,
+  mhz: Int,
+  dated: Moment = noon,
+  floor: Int = 1200,
+  limits: (F64, F64) = (75.0, 85.0),
+  top: Int = 3000,
+) {
+  (release, throttle) = limits
+  hot = [(0.0, 2400), (5.0, 1800), (10.0, 1200)].map(
+    ((past, cap)) => (throttle + past, min(mhz, max(cap, floor)))
+  )
+  steps = [(-40.0, top), (release, mhz)] + hot
   bands = steps.map(((from, step)) => "\{\"from\": {from}, \"mhz\": {step}}")
-  """
+  text = """
     \{"latest_reading": "{dated}", "table": \{
-      "forecast": {forecast}, "mhz": {mhz}, "limits": \{"release": 75, "throttle": 85},
+      "forecast": {forecast}, "mhz": {mhz},
+      "limits": \{"release": {release}, "throttle": {throttle}},
       "bands": [{bands.join(", ")}]}}
     """
-}
-
-pub fn write_table(core: Str, forecast: Int, mhz: Int, year: Int = 1970) {
-  write_file("out/{core}.json", table_json(Celsius(forecast), mhz, "{year}-01-01T00:00:00.000Z"))
-}
-
-pub fn write_tables(rows: [(Str, Celsius, Int, Str)], floor: Int = 1200) {
-  for (core, forecast, mhz, time) in rows {
-    write_file("out/{core}.json", table_json(forecast, mhz, at_time(time), floor))
-  }
-}
-
-// Moves a table's limits to 60 and 70.5, and its bands with them.
-pub fn with_own_limits(table: Str) -> Text {
-  table.replace("75", "60").replace("85", "70.5").replace("90", "75.5").replace("95", "80.5")
+  write_file("out/{core}.json", text)
 }
 
 pub fn saved_of(core: Str) -> tables.Saved? {
@@ -104,9 +102,9 @@ pub fn steps_of(core: Str) -> List<Int> {
   saved.table.bands.map(band => Int(band.mhz))
 }
 
-// Lands a log with one reading of cpu0, and returns that core's frequency.
-pub fn mhz_after(celsius: Int, minute: Int) -> Int? {
-  land("{minute}.csv", line("cpu0", celsius, minute))
+// Lands a log with one reading of cpu0 at that minute past noon, and returns that core's frequency.
+pub fn mhz_after(celsius: Celsius, minute: Int) -> Int? {
+  land("{minute}.csv", line("cpu0", celsius, noon + 1m * minute))
   mhz_of("cpu0")
 }
 
@@ -145,9 +143,10 @@ fn whole_disk() -> (Map<Text, List<u8>>, Map<Text, Bool>) {
   (files, folders)
 }
 
+// Runs a check at noon, which must print just these lines and change nothing.
 pub fn expect_report(exit_code: Int, lines: [Str], options: Str = "") {
   before = whole_disk()
-  result = check_with("--at {at_time("12:00:00")} {options}")
+  result = check_with("--at {noon} {options}")
   expect result.stdout == lines.map(text => "{text}\n").join("")
   expect result.exit_code == exit_code and whole_disk() == before
 }
