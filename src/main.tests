@@ -13,9 +13,9 @@ import ./sensor { Celsius }
 import ./tables
 import ./throttle
 import ./scenes/lab {
-  all_calm, arguments, check_with, daemon_time, expect_report, far_ahead, forecast_of, in_lab, land,
-  land_unseen, line, mhz_after, mhz_of, noon, refusal, report_lost_events, saved_of, start_daemon,
-  steps_of, stop, write_log, write_policy, write_table,
+  all_calm, arguments, check_with, daemon_time, deny, expect_report, far_ahead, forecast_of, in_lab,
+  land, land_unseen, line, mhz_after, mhz_of, noon, refusal, report_lost_events, saved_of,
+  start_daemon, start_daemon_without, steps_of, stop, write_log, write_policy, write_table,
 }
 
 test "a core is throttled, held between its limits and then released" with scenarios {
@@ -128,9 +128,7 @@ test "a log or a table that can't be read doesn't hold up the other cores" with 
   in_lab(() => {
     land("a.csv", line("cpu0", 91, noon + 1m))
     land("b.csv", line("cpu1", 91, noon + 1m) + line("cpu2", 91, noon + 1m))
-    main_host().edit_disk(disk => disk.denied = ["testdata/lab/a.csv", "out/cpu1.json"])
-    _ = start_daemon()
-    main_host().edit_disk(disk => disk.denied = [])
+    _ = start_daemon_without(["testdata/lab/a.csv", "out/cpu1.json"])
     expect mhz_of("cpu0") is none and mhz_of("cpu1") is none and mhz_of("cpu2") == 1800
 
     // The table is tried again after a while, and the log when it next changes.
@@ -144,9 +142,7 @@ test "a log or a table that can't be read doesn't hold up the other cores" with 
 test "a log that couldn't be read is tried again, even if it doesn't change" with scenarios {
   in_lab(() => {
     land("a.csv", line("cpu0", 91, noon + 1m))
-    main_host().edit_disk(disk => disk.denied = ["testdata/lab/a.csv"])
-    _ = start_daemon()
-    main_host().edit_disk(disk => disk.denied = [])
+    _ = start_daemon_without(["testdata/lab/a.csv"])
     expect mhz_of("cpu0") is none
     wait(30s)
     expect mhz_of("cpu0") == 1800
@@ -170,7 +166,7 @@ test "a table that couldn't be saved is saved once the disk has room" with scena
 // Starts a daemon that can't get at cpu0's table, and has just tried to.
 fn start_with_stuck_table() -> HostProcess {
   land("1.csv", line("cpu0", 91, noon + 1m))
-  main_host().edit_disk(disk => disk.denied = ["out/cpu0.json"])
+  deny(["out/cpu0.json"])
   start_daemon()
 }
 
@@ -483,9 +479,7 @@ test "a table that couldn't be moved is tried at its core's next reading, and ho
     write_file("out/cpu1.json", "damaged")
     write_table("cpu2", 60, 3000)
     write_policy(ladder: [1000, 1600, 2400])
-    main_host().edit_disk(disk => disk.denied = ["out/cpu0.json"])
-    _ = start_daemon()
-    main_host().edit_disk(disk => disk.denied = [])
+    _ = start_daemon_without(["out/cpu0.json"])
     expect read_file("out/cpu1.json") == "damaged" and mhz_of("cpu2") == 2400
 
     // It's held at the step that it was moved to.
@@ -647,9 +641,7 @@ test "a core that turns out to be below its floor and off the ladder keeps its f
   in_lab(() => {
     write_table("cpu0", 80, 1800)
     write_policy(ladder: [1200, 1900, 2400, 3000], floors: `"cpu0": 1900`)
-    main_host().edit_disk(disk => disk.denied = ["out/cpu0.json"])
-    daemon = start_daemon()
-    main_host().edit_disk(disk => disk.denied = [])
+    daemon = start_daemon_without(["out/cpu0.json"])
     wait(10s)
     expect mhz_of("cpu0") == 1800
     expect daemon.stderr().ends_with(
@@ -906,10 +898,10 @@ test "after any change of ladder, a table is on it and no faster, or the daemon 
     write_file(path, text)
     floors = floor.map(mhz => "\"{chip.core}\": {mhz}") else ""
     write_policy(ladder, cores: special_limits, floors: floors)
-    if trouble is :unreadable { main_host().edit_disk(disk => disk.denied = [path]) }
+    if trouble is :unreadable { deny([path]) }
     if trouble is :full_disk { set_disk_fault(:full, optional: true) }
     daemon = start_daemon()
-    main_host().edit_disk(disk => disk.denied = [])
+    deny([])
     set_disk_fault(:ok)
     if trouble is not :no_trouble { wait(10s) }
 
@@ -1007,7 +999,7 @@ test "a check names a log that can't be read, reports from the rest and exits wi
   in_lab(() => {
     stop(start_calm_daemon())
     land("a.csv", line("cpu1", 91, noon + 1m))
-    main_host().edit_disk(disk => disk.denied = ["testdata/lab/a.csv"])
+    deny(["testdata/lab/a.csv"])
     if each(true, false) { wait(10m) }
     result = check_with()
     expect result.exit_code == 1 and result.stderr.count("a.csv") == 1
@@ -1020,7 +1012,7 @@ test "a check counts a core whose table can't be read as at full speed" with sce
     _ = start_calm_daemon()
     land("1.csv", line("cpu0", 91, daemon_time()))
     expect check_with() == all_calm
-    main_host().edit_disk(disk => disk.denied = ["out/cpu0.json"])
+    deny(["out/cpu0.json"])
     result = check_with()
     expect result.exit_code == 3
     expect result.stdout.starts_with(
@@ -1046,7 +1038,7 @@ test "a check prints no report if a folder can't be listed, or it covers no core
       == refusal(1, "--tables and --watch must be different folders")
 
     folder = each("out", "testdata/lab")
-    main_host().edit_disk(disk => disk.denied = [folder])
+    deny([folder])
     result = check_with()
     expect result.exit_code == 1 and result.stdout == "" and result.stderr.contains(folder)
   })
@@ -1104,7 +1096,7 @@ test "--only leaves out other cores' readings, tables and limits, but not an unr
     land("c.csv", line("c", 99, noon))
     options = "--at {noon} --only -a"
     expect check_with(options) == all_calm
-    main_host().edit_disk(disk => disk.denied = ["testdata/lab/c.csv"])
+    deny(["testdata/lab/c.csv"])
     result = check_with(options)
     expect result.exit_code == 1 and result.stdout == all_calm.stdout
   })

@@ -57,6 +57,9 @@ pub fn report_lost_events() {
   land("other.txt", "-")
 }
 
+// From now on the disk refuses access to these paths, and to no others.
+pub fn deny(paths: List<Text>) { main_host().edit_disk(disk => disk.denied = paths) }
+
 pub fn line(core: Str, celsius: Celsius, time: Moment) -> Text { "{core},{celsius},{time}\n" }
 
 pub fn write_log(name: Str, rows: [(Str, Celsius, Moment)]) {
@@ -111,6 +114,14 @@ pub fn mhz_after(celsius: Celsius, minute: Int) -> Int? {
 pub fn start_daemon() -> HostProcess {
   daemon = start_command(arguments)
   wait(5s)
+  daemon
+}
+
+// Starts the daemon while it can't get at these files, and then lets it.
+pub fn start_daemon_without(paths: List<Text>) -> HostProcess {
+  deny(paths)
+  daemon = start_daemon()
+  deny([])
   daemon
 }
 
