@@ -1,7 +1,6 @@
+import ./fixtures { lab, with_floor }
 import ./policy { Limits }
 
-const limits = Limits { release: 75, throttle: 85 }
-const lab = Policy { ladder_mhz: [1200, 1800, 2400, 3000], band_width: 5, limits }
 const now = Moment.epoch() + 24h
 
 // A table that holds a core at `mhz`, which is added to the ladder if it isn't a step.
@@ -54,7 +53,7 @@ test "a core is behind if it's faster than a hot forecast allows" {
 }
 
 test "a floor stands for the slowest step, and every forecast allows it" {
-  floored = Policy { ..lab, floors: Map.of_pairs([("cpu0", 1800)]) }
+  floored = with_floor(1800)
   expect alarms_of(held_at(1800), 89.99, 125, policy: floored) == []
   expect alarms_of(held_at(1200), 89.99, 125, policy: floored) == [:below_floor]
   expect alarms_of(held_at(1800), each(90, 125), 125, policy: floored) == [:maxed]

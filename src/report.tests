@@ -1,11 +1,9 @@
-import ./policy { Limits }
+import ./fixtures { lab }
 import ./readings { Reading }
 import ./sensor { Celsius, Core }
 import ./tables
 import ./throttle
 
-const limits = Limits { release: 75, throttle: 85 }
-const lab = Policy { ladder_mhz: [1200, 1800, 2400, 3000], band_width: 5, limits }
 const now = Moment.epoch()
 
 fn at_full_speed(core: Core, celsius: Celsius, forecast: Celsius?) -> Status {

@@ -1,14 +1,8 @@
 import io
 import system { FakeDisk, FakeLog }
-import ./policy { Limits }
+import ./fixtures { lab, with_floor }
 
 with Fs, Disk, FileInfo, FileControl = FakeDisk.new(), Log = FakeLog.new()
-
-const lab = Policy {
-  ladder_mhz: [1200, 1800, 2400, 3000],
-  band_width: 5,
-  limits: Limits { release: 75, throttle: 85 },
-}
 
 const now = Moment.epoch() + 1h
 
@@ -56,7 +50,7 @@ test "a core whose table is damaged stays on the slowest step until it's release
 }
 
 test "a core whose table is damaged is held at its floor, and no lower" {
-  floored = Policy { ..lab, floors: Map.of_pairs([("cpu0", 1800)]) }
+  floored = with_floor(1800)
   expect mhz_after(50, 1, floored) == 3000
   io.save("out/cpu0.json", "not json")
   expect mhz_after(each(80, 86, 97), 2, floored, each(false, true)) == 1800

@@ -1,9 +1,5 @@
 import json
-
-const limits = Limits { release: 75, throttle: 85 }
-const lab = Policy { ladder_mhz: [1200, 1800, 2400, 3000], band_width: 5, limits }
-
-fn with_floor(floor: Mhz) -> Policy { Policy { ..lab, floors: Map.of_pairs([("cpu0", floor)]) } }
+import ./fixtures { lab, with_floor }
 
 fn after(previous: Mhz, forecast: Celsius, policy: Policy = lab) -> Table {
   next_table(policy, "cpu0", previous, forecast)
