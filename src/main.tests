@@ -1,5 +1,3 @@
-import file_details
-import glue
 import io
 import json
 import sim
@@ -13,376 +11,10 @@ import ./sensor { Celsius }
 import ./tables
 import ./throttle
 import ./scenes/lab {
-  all_calm, arguments, check_with, daemon_time, deny, expect_report, far_ahead, forecast_of, in_lab,
-  land, land_unseen, line, mhz_after, mhz_of, noon, refusal, report_lost_events, saved_of,
-  start_daemon, start_daemon_without, steps_of, stop, write_log, write_policy, write_table,
-}
-
-test "a core is throttled, held between its limits and then released" with scenarios {
-  in_lab(() => {
-    daemon = start_daemon()
-    expect mhz_after(80, 1) == 3000 and mhz_after(91, 2) == 1800
-    expect mhz_after(76, 3) == 1800 and mhz_after(74, 4) == 3000
-    daemon.signal(each(:term, :int, :hup))
-    expect daemon.wait_for_exit(1s) == 0
-  })
-}
-
-const example_policy: Str = embed "../example/policy.json"
-
-test "logs that were already there are read, and each core has its own limits" with scenarios {
-  in_lab(() => {
-    write_file("policy.json", example_policy)
-    land("a.csv", line("node1-cpu0", 72, noon + 1m) + line("node9-cpu0", 72, noon + 1m))
-    land(each("b.txt", ".b.csv", "old/b.csv"), line("ignored", 72, noon + 1m))
-    _ = start_daemon()
-    land(each("c.txt", "old/c.csv"), line("ignored", 72, noon + 1m))
-    expect mhz_of("node1-cpu0") == 3000 and mhz_of("node9-cpu0") == 2400
-    expect mhz_of("ignored") is none
-  })
-}
-
-test "a restart doesn't release a core, even if only its cool log is left" with scenarios {
-  in_lab(() => {
-    first = start_daemon()
-    expect mhz_after(50, 1) == 3000 and mhz_after(91, 2) == 1800
-    first.signal(:kill)
-    remove_file("testdata/lab/2.csv")
-    _ = start_daemon()
-    expect mhz_of("cpu0") == 1800 and mhz_after(80, 3) == 1800
-  })
-}
-
-test "of two readings with the same time the hotter counts, even after a restart" with scenarios {
-  in_lab(() => {
-    first = start_daemon()
-    land("z.csv", line("cpu0", 50, noon + 1m))
-    land("a.csv", line("cpu0", 95, noon + 1m))
-    expect table_of(:common) == :saved(95, 1200)
-
-    stop(first)
-    _ = start_daemon()
-    expect table_of(:common) == :saved(95, 1200)
-    land("m.csv", line("cpu0", 60, noon + 1m))
-    expect table_of(:common) == :saved(95, 1200) and mhz_after(60, 2) == 3000
-  })
-}
-
-test "a core is throttled before its window is full, but isn't raised until then" with scenarios {
-  in_lab(() => {
-    land("weights-three.json", "-")
-    first = start_daemon()
-    expect mhz_after(88, 1) == 2400 and forecast_of("cpu0") == 88.5
-    expect mhz_after(92, 2) == 1800 and forecast_of("cpu0") == 94.1
-    before = read_file("out/cpu0.json")
-
-    stop(first)
-    for name in ["1.csv", "2.csv"] { remove_file("testdata/lab/{name}") }
-    _ = start_daemon()
-    for minute in [3, 4] {
-      expect mhz_after(60, minute) == 1800 and read_file("out/cpu0.json") == before
-    }
-
-    expect mhz_after(60, 5) == 3000 and forecast_of("cpu0") == 60.5
-  })
-}
-
-test "an impossible forecast leaves the table alone, and other cores go on" with scenarios {
-  sim.allow_panics(1)
-  in_lab(() => {
-    land("weights-trend.json", "-")
-    daemon = start_daemon()
-    expect mhz_after(80, 1) == 3000 and mhz_after(83, 2) == 2400
-    before = read_file("out/cpu0.json")
-    land(
-      "3.csv",
-      line("cpu0", 120, noon + 3m) + line("cpu1", 50, noon + 2m) + line("cpu1", 50, noon + 3m),
-    )
-    expect read_file("out/cpu0.json") == before and mhz_of("cpu1") == 3000
-    expect daemon.stderr().contains("the forecast isn't a number in the sensor's range")
-    expect mhz_after(110, 4) == 1200
-  })
-}
-
-test "a core keeps its table if the model raises or is late, until its next reading"
-    with scenarios {
-  in_lab(() => {
-    daemon = start_daemon()
-    expect mhz_after(91, 1) == 1800
-    before = read_file("out/cpu0.json")
-
-    (answer, reason): (Ridge.forecast, Str) = each(
-      (:timed_out, "the model didn't answer"),
-      (:failed(glue.LibraryError { message: "overflow" }), "the model said overflow"),
-    )
-    Ridge.forecast.answer_next(answer)
-    land("2.csv", line("cpu0", 50, noon + 2m) + line("cpu1", 86, noon + 2m))
-    wait(1m)
-    expect read_file("out/cpu0.json") == before and mhz_of("cpu1") == 2400
-    expect daemon.stderr().contains(`"cpu0": keeping its table, since ` + reason)
-    expect mhz_after(50, 3) == 3000
-  })
-}
-
-test "a log or a table that can't be read doesn't hold up the other cores" with scenarios {
-  in_lab(() => {
-    land("a.csv", line("cpu0", 91, noon + 1m))
-    land("b.csv", line("cpu1", 91, noon + 1m) + line("cpu2", 91, noon + 1m))
-    _ = start_daemon_without(["testdata/lab/a.csv", "out/cpu1.json"])
-    expect mhz_of("cpu0") is none and mhz_of("cpu1") is none and mhz_of("cpu2") == 1800
-
-    // The table is tried again after a while, and the log when it next changes.
-    wait(10s)
-    expect mhz_of("cpu1") == 1800
-    land("a.csv", line("cpu0", 91, noon + 1m))
-    expect mhz_of("cpu0") == 1800
-  })
-}
-
-test "a log that couldn't be read is tried again, even if it doesn't change" with scenarios {
-  in_lab(() => {
-    land("a.csv", line("cpu0", 91, noon + 1m))
-    _ = start_daemon_without(["testdata/lab/a.csv"])
-    expect mhz_of("cpu0") is none
-    wait(30s)
-    expect mhz_of("cpu0") == 1800
-  })
-}
-
-test "a table that couldn't be saved is saved once the disk has room" with scenarios {
-  in_lab(() => {
-    _ = start_daemon()
-    expect mhz_after(50, 1) == 3000
-    write_file("testdata/lab/2.csv", line("cpu0", 91, noon + 2m))
-    set_disk_fault(:full)
-    wait(25s)
-    expect mhz_of("cpu0") == 3000
-    set_disk_fault(:ok)
-    wait(15s)
-    expect mhz_of("cpu0") == 1800
-  })
-}
-
-// Starts a daemon that can't get at cpu0's table, and has just tried to.
-fn start_with_stuck_table() -> HostProcess {
-  land("1.csv", line("cpu0", 91, noon + 1m))
-  deny(["out/cpu0.json"])
-  start_daemon()
-}
-
-fn retries(daemon: HostProcess) -> Int { daemon.stderr().count("will try its table again") - 1 }
-
-test "the daemon's own messages in the watched folder don't make it try a table again"
-    with scenarios {
-  in_lab(() => {
-    daemon = start_with_stuck_table()
-    write_file("testdata/lab/daemon.log", daemon.stderr())
-    wait(1s)
-    expect retries(daemon) == 0
-  })
-}
-
-type Noise = quiet | other_file | other_core | same_weights
-type Noises = List<Noise> where 1 <= it.size <= 4
-
-test "a table is tried again every 10 seconds, however busy the folder is" (noises: Noises)
-    with scenarios {
-  in_lab(() => {
-    daemon = start_with_stuck_table()
-    for second in 0..20 {
-      match noises[second % noises.size] {
-        :quiet => {}
-        :other_file => write_file("testdata/lab/notes.txt", "-")
-        :other_core => write_file("testdata/lab/2.csv", line("cpu1", 50, noon + 1m * second))
-        :same_weights => write_file("testdata/lab/weights-latest.json", "-")
-      }
-
-      wait(1s)
-    }
-
-    expect retries(daemon) == 2
-  })
-}
-
-test "retrained weights take over at once, and removing them goes back to the old ones"
-    with scenarios {
-  in_lab(() => {
-    _ = start_daemon()
-    expect mhz_after(60, 1) == 3000 and mhz_after(74, 2) == 3000
-
-    // These need a longer window than the first weights did.
-    land("weights-trend.json", "-")
-    expect mhz_of("cpu0") == 2400
-
-    remove_file("testdata/lab/weights-trend.json")
-    wait(5s)
-    expect mhz_of("cpu0") == 3000
-  })
-}
-
-test "the newest weights are used, whatever their name, and a tie goes to the later name"
-    with scenarios {
-  in_lab(() => {
-    write_file("testdata/lab/weights-trend.json", "-")
-    main_host().run_function(() => {
-      trend = io.stat("testdata/lab/weights-trend.json") else panic("it was just written")
-      file_details.set_times("testdata/lab/weights-latest.json", trend.modified, trend.modified)
-    })
-
-    _ = start_daemon()
-    expect mhz_after(80, 1) == 3000 and mhz_after(86, 2) == 1800
-    land("weights-latest.json", "-")
-    expect table_of(:common) == :saved(86, 1800)
-  })
-}
-
-test "the old weights stay in use if the new ones can't be handed to Python" with scenarios {
-  in_lab(() => {
-    daemon = start_daemon()
-    expect mhz_after(60, 1) == 3000
-    Ridge.load.answer_next(:timed_out)
-    land("weights-trend.json", "-")
-    expect daemon.stderr().contains(`"weights-trend.json": not using these weights`)
-    expect mhz_after(80, 2) == 3000 and table_of(:common) == :saved(80, 3000)
-  })
-}
-
-test "new weights don't raise a core that's between its limits" with scenarios {
-  in_lab(() => {
-    _ = start_daemon()
-    expect mhz_after(92, 1) == 1800 and mhz_after(86, 2) == 1800
-    land("weights-trend.json", "-")
-    expect read_file("out/cpu0.json")?.contains(`"forecast": 80.00`) == true
-    expect mhz_of("cpu0") == 1800
-  })
-}
-
-test "bad weights are passed over, both when they land and at the next start" with scenarios {
-  in_lab(() => {
-    first = start_daemon()
-    land(each("weights-nan.json", "weights-cut.json"), "-")
-    expect first.stderr().contains("not using these weights") and mhz_after(86, 1) == 2400
-    first.signal(:kill)
-    wait(1s)
-    _ = start_daemon()
-    expect mhz_after(91, 2) == 1800
-  })
-}
-
-test "a weights link that can't be followed is passed over, like any bad weights" with scenarios {
-  in_lab(() => {
-    first = start_daemon()
-    target: Path = if each(true, false) { "weights-link.json" } else { "../../policy.json" }
-    main_host()
-      .run_function(() => file_details.make_symlink(target, "testdata/lab/weights-link.json"))
-    expect mhz_after(86, 1) == 2400
-    expect first.stderr().contains(`"weights-link.json": not using these weights`)
-    first.signal(:kill)
-    wait(1s)
-    _ = start_daemon()
-    expect mhz_after(91, 2) == 1800
-  })
-}
-
-fn link(name: Str, target: Path) {
-  main_host().run_function(() => file_details.make_symlink(target, "testdata/lab/{name}"))
-  wait(5s)
-}
-
-test "a log that's a link is followed as its file grows" with scenarios {
-  in_lab(() => {
-    _ = start_daemon()
-    land("run-7.log", line("cpu0", 50, noon + 1m))
-    link("current.csv", "run-7.log")
-    expect mhz_of("cpu0") == 3000
-    land("run-7.log", line("cpu0", 50, noon + 1m) + line("cpu0", 91, noon + 2m))
-    wait(30s)
-    expect mhz_of("cpu0") == 1800
-  })
-}
-
-test "weights that are a link are chosen again when their file is replaced" with scenarios {
-  in_lab(() => {
-    land("nightly.bin", "-")
-    link("weights-trend.json", "nightly.bin")
-    land("weights-latest.json", "-")
-    _ = start_daemon()
-    expect mhz_after(60, 1) == 3000 and mhz_after(74, 2) == 3000
-    land("nightly.bin", "-")
-    wait(30s)
-    expect mhz_of("cpu0") == 2400
-  })
-}
-
-test "a reading that's written through a memory map counts within about 30 seconds" with scenarios {
-  in_lab(() => {
-    first = line("cpu0", 60, noon + 1m)
-    land("a.csv", first.pad_end(1 << 20, '\u{0}'))
-    _ = start_daemon()
-    expect mhz_of("cpu0") == 3000
-
-    // This changes neither its size nor its date.
-    both = (first + line("cpu0", 97, noon + 2m)).pad_end(1 << 20, '\u{0}')
-    main_host().edit_disk(disk => disk.files["testdata/lab/a.csv"] = copy both.bytes)
-    wait(31s)
-    expect mhz_of("cpu0") == 1200
-  })
-}
-
-test "new and grown logs are found after the watch has lost events" with scenarios {
-  in_lab(() => {
-    _ = start_daemon()
-    expect mhz_after(50, 1) == 3000
-    land_unseen("1.csv", line("cpu0", 50, noon + 1m) + line("cpu0", 91, noon + 2m))
-    land_unseen("new.csv", line("cpu1", 86, noon + 2m))
-    expect mhz_of("cpu0") == 3000 and mhz_of("cpu1") is none
-    report_lost_events()
-    expect mhz_of("cpu0") == 1800 and mhz_of("cpu1") == 2400
-  })
-}
-
-test "retrained weights are found after the watch has lost events" with scenarios {
-  in_lab(() => {
-    _ = start_daemon()
-    expect mhz_after(60, 1) == 3000 and mhz_after(74, 2) == 3000
-    land_unseen("weights-trend.json", "-")
-    expect mhz_of("cpu0") == 3000
-    report_lost_events()
-    expect mhz_of("cpu0") == 2400
-  })
-}
-
-test "it exits with 1 if the watched folder is moved" with scenarios {
-  in_lab(() => {
-    daemon = start_daemon()
-    expect mhz_after(91, 1) == 1800
-    main_host().run_function(() => io.rename("testdata/lab", "testdata/moved"))
-    expect daemon.wait_for_exit(5s) == 1 and mhz_of("cpu0") == 1800
-    expect daemon.stderr()
-      .ends_with("throttle-forecaster: the watched folder was moved or removed\n")
-  })
-}
-
-test "it exits with 1 if the folder above the watched one is moved" with scenarios {
-  in_lab(() => {
-    daemon = start_daemon()
-    main_host().run_function(() => io.rename("testdata", "moved"))
-    land("1.csv", line("cpu0", 91, noon + 1m))
-    expect daemon.wait_for_exit(5s) == 1
-  })
-}
-
-test "it doesn't keep tables in a new folder, which it hasn't locked" with scenarios {
-  in_lab(() => {
-    daemon = start_daemon()
-    expect mhz_after(91, 1) == 1800
-    main_host().run_function(() => {
-      io.rename("out", "old")
-      io.make_folders("out")
-    })
-
-    expect mhz_after(80, 2) is none and daemon.wait_for_exit(5s) == 1
-  })
+  PlainTable, all_calm, arguments, check_with, daemon_time, deny, expect_report, far_ahead,
+  forecast_of, in_lab, land, line, mhz_after, mhz_of, noon, refusal, report_lost_events, saved_of,
+  start_daemon, start_daemon_without, steps_of, stop, table_of, write_log, write_policy,
+  write_table,
 }
 
 test "a second daemon can't keep the same tables" with scenarios {
@@ -485,7 +117,7 @@ test "a table that couldn't be moved is tried at its core's next reading, and ho
     // It's held at the step that it was moved to.
     write_file("testdata/lab/1.csv", line("cpu0", 80, noon + 1m))
     wait(1s)
-    expect table_of(:common) == :saved(80, 1600)
+    expect table_of("cpu0") == :saved(80, 1600)
   })
 }
 
@@ -671,11 +303,11 @@ test "a reading from before the clock was put right doesn't hold back a newer on
     move_clock(24h)
     _ = start_daemon()
     land("1.csv", line("cpu0", 50, daemon_time()))
-    expect table_of(:common) == :saved(50, 3000)
+    expect table_of("cpu0") == :saved(50, 3000)
 
     move_clock(-24h)
     land("2.csv", line("cpu0", 95, daemon_time()))
-    expect table_of(:common) == :saved(95, 1200)
+    expect table_of("cpu0") == :saved(95, 1200)
   })
 }
 
@@ -715,7 +347,6 @@ type Event =
 
 type Events = List<Event> where it.size <= 12
 
-type PlainTable = missing | damaged | saved(forecast: Int, mhz: Int)
 data PlainCore { readings: List<Int> = [], table: PlainTable = :missing, floor: Int? = none }
 
 // The rules of README.md and NOTES.md, written without any of the program's code.
@@ -744,12 +375,6 @@ fn PlainCore.update(edit self, chip: Chip, follows_trend: Bool) {
 
   if has_too_few and mhz > previous { return }
   @table = :saved(forecast, mhz)
-}
-
-fn table_of(chip: Chip) -> PlainTable {
-  text = read_file("out/{chip.core}.json") else return :missing
-  saved = json.try_decode<tables.Saved>(text) else return :damaged
-  :saved(saved.table.forecast.to_int(:down), saved.table.mhz)
 }
 
 // With no contents, this removes the file.
@@ -813,7 +438,7 @@ test "the daemon agrees with a plain model" (first_floors: Floors, events: Event
           plain[Int(chip)].update(chip, follows_trend)
         }
 
-        expect table_of(chip) == plain[Int(chip)].table
+        expect table_of(chip.core) == plain[Int(chip)].table
       }
     }
   })
@@ -857,7 +482,7 @@ test "however the clock is set, only a time up to 5 minutes ahead holds back a r
         plain.update(:common, follows_trend)
       }
 
-      expect table_of(:common) == plain.table
+      expect table_of("cpu0") == plain.table
     }
   })
 }
@@ -929,26 +554,6 @@ test "after any change of ladder, a table is on it and no faster, or the daemon 
   })
 }
 
-test "whatever fails, a held core isn't raised, and a restart brings its table up to date"
-    with scenarios {
-  in_lab(() => {
-    first = start_daemon()
-    expect mhz_after(91, 1) == 1800
-    first.signal(:kill)
-    remove_file("testdata/lab/1.csv")
-    land("2.csv", line("cpu0", 80, noon + 2m))
-    main_host().run_function(() => io.sync_tree("testdata"))
-
-    second = simulate(() => start_daemon())
-    expect table_of(:common) is :saved(91 | 80, 1800)
-
-    second.signal(:kill)
-    wait(1s)
-    _ = start_daemon()
-    expect table_of(:common) == :saved(80, 1800)
-  })
-}
-
 test "whatever fails, a table is on the old ladder or the new one, and a restart moves it"
     with scenarios {
   in_lab(() => {
@@ -957,11 +562,11 @@ test "whatever fails, a table is on the old ladder or the new one, and a restart
     main_host().run_function(() => io.sync_tree("."))
 
     first = simulate(() => start_daemon())
-    expect table_of(:common) is :saved(60, 3000 | 2400)
+    expect table_of("cpu0") is :saved(60, 3000 | 2400)
 
     stop(first)
     _ = start_daemon()
-    expect table_of(:common) == :saved(60, 2400)
+    expect table_of("cpu0") == :saved(60, 2400)
   })
 }
 

@@ -105,6 +105,14 @@ pub fn steps_of(core: Str) -> List<Int> {
   saved.table.bands.map(band => Int(band.mhz))
 }
 
+pub type PlainTable = missing | damaged | saved(forecast: Int, mhz: Int)
+
+pub fn table_of(core: Str) -> PlainTable {
+  text = read_file("out/{core}.json") else return :missing
+  saved = json.try_decode<tables.Saved>(text) else return :damaged
+  :saved(saved.table.forecast.to_int(:down), saved.table.mhz)
+}
+
 // Lands a log with one reading of cpu0 at that minute past noon, and returns that core's frequency.
 pub fn mhz_after(celsius: Celsius, minute: Int) -> Int? {
   land("{minute}.csv", line("cpu0", celsius, noon + 1m * minute))
