@@ -1,20 +1,15 @@
 import io
-import json
 import sim
 import server/scenarios {
-  HostProcess, main_host, move_clock, read_file, remove_file, run_command, set_disk_fault,
-  start_command, wait, write_file,
+  HostProcess, main_host, move_clock, remove_file, run_command, start_command, wait, write_file,
 }
-import ./policy { Limits, Mhz }
 import ./ridge { Ridge }
 import ./sensor { Celsius }
-import ./tables
-import ./throttle
+import ./scenes/chips { Chip, Floor, Floors, Minutes, Temperature, write_chip_policy }
 import ./scenes/lab {
-  PlainTable, all_calm, arguments, check_with, daemon_time, deny, expect_report, far_ahead,
-  forecast_of, in_lab, land, line, mhz_after, mhz_of, noon, refusal, report_lost_events, saved_of,
-  start_daemon, start_daemon_without, steps_of, stop, table_of, write_log, write_policy,
-  write_table,
+  all_calm, arguments, check_with, daemon_time, deny, expect_report, far_ahead, forecast_of, in_lab,
+  land, line, mhz_after, mhz_of, noon, refusal, saved_of, start_daemon, stop, table_of, write_log,
+  write_policy, write_table,
 }
 
 test "a second daemon can't keep the same tables" with scenarios {
@@ -37,250 +32,6 @@ test "it doesn't start without weights, a valid policy and a folder of its own" 
     write_policy(limits: `"release": 85, "throttle": 85`)
     result = run_command(arguments)
     expect result.exit_code == 2 and result.stderr.contains("must be below the throttle limit")
-  })
-}
-
-test "it doesn't start if a floor is off the ladder, and names that core" with scenarios {
-  in_lab(() => {
-    write_policy(floors: `"node4-cpu0": 1800, "node4-cpu1": 2000`)
-    message = `the floor of node4-cpu1 must be a step of the ladder other than the top one`
-    expect run_command(arguments) == refusal(2, message)
-  })
-}
-
-test "the daemon and a check refuse any number that isn't a step below the top one" with scenarios {
-  in_lab(() => {
-    core = each("node5-cpu0", "row.5", "n".repeat(200))
-    for number in [
-      "3000",
-      "3600",
-      "1199",
-      "1801",
-      "1800.5",
-      "0",
-      "-1800",
-      "1e999",
-      "9".repeat(30),
-    ] {
-      write_policy(floors: "\"{core}\": {number}")
-      for result in [run_command(arguments), check_with("--at {noon}")] {
-        expect result.exit_code == 2 and result.stdout == "" and result.stderr.contains(core)
-      }
-    }
-  })
-}
-
-fn files_of(cores: [Str]) -> List<Text?> { cores.map(core => read_file("out/{core}.json")) }
-
-// Starts the daemon on another ladder, and checks that the forecasts and times stay as they were.
-fn start_three_cores_on(ladder: [Int]) {
-  cores: [(Str, Celsius, Int)] = [("a", 60, 3000), ("b", 87, 2400), ("c", 80, 1800)]
-  for (core, forecast, mhz) in cores { write_table(core, forecast, mhz) }
-  write_policy(ladder)
-  _ = start_daemon()
-  for (core, forecast, _) in cores {
-    expect forecast_of(core) == forecast
-    expect saved_of(core)?.latest_reading == noon
-  }
-}
-
-test "tables are moved to a slower ladder at the start, with no readings" with scenarios {
-  in_lab(() => {
-    start_three_cores_on([1000, 1600, 2400])
-    expect mhz_of("a") == 2400 and steps_of("a") == [2400, 2400, 1600, 1000]
-    expect mhz_of("b") == 1600 and steps_of("b") == [2400, 1600, 1600, 1000]
-    expect mhz_of("c") == 1600 and steps_of("c") == [2400, 1600, 1600, 1000]
-  })
-}
-
-test "a faster top step raises no core until it has a reading" with scenarios {
-  in_lab(() => {
-    start_three_cores_on([1200, 1800, 2400, 3600])
-    expect mhz_of("a") == 2400 and steps_of("a") == [2400, 2400, 2400, 1800, 1200]
-    expect mhz_of("b") == 2400 and steps_of("b") == [3600, 2400, 2400, 1800, 1200]
-    expect mhz_of("c") == 1800 and steps_of("c") == [3600, 1800, 1800, 1800, 1200]
-    land("1.csv", line("a", 60, noon + 1m))
-    expect mhz_of("a") == 3600
-  })
-}
-
-test "a table that couldn't be moved is tried at its core's next reading, and holds up no other"
-    with scenarios {
-  in_lab(() => {
-    write_table("cpu0", 87, 2400)
-    write_file("out/cpu1.json", "damaged")
-    write_table("cpu2", 60, 3000)
-    write_policy(ladder: [1000, 1600, 2400])
-    _ = start_daemon_without(["out/cpu0.json"])
-    expect read_file("out/cpu1.json") == "damaged" and mhz_of("cpu2") == 2400
-
-    // It's held at the step that it was moved to.
-    write_file("testdata/lab/1.csv", line("cpu0", 80, noon + 1m))
-    wait(1s)
-    expect table_of("cpu0") == :saved(80, 1600)
-  })
-}
-
-test "a core stops at its floor, and one with none goes on down" with scenarios {
-  in_lab(() => {
-    write_policy(floors: `"a": 1800`)
-    _ = start_daemon()
-    var steps = List<(Int?, Int?)>()
-    temperatures: [Celsius] = [87, 97, 80, 70]
-    for minute, celsius in temperatures {
-      taken = noon + 1m * minute
-      land("{minute}.csv", line("a", celsius, taken) + line("b", celsius, taken))
-      steps.push((mhz_of("a"), mhz_of("b")))
-      if minute > 0 { continue }
-      expect saved_of("a")?.table.bands.map(band => "{band.from}").join(" ")
-        == "-40.00 75.00 85.00 90.00 95.00"
-      expect steps_of("a") == [3000, 2400, 2400, 1800, 1800]
-    }
-
-    expect steps == [(2400, 2400), (1800, 1200), (1800, 1200), (3000, 3000)]
-  })
-}
-
-test "a floor that's removed stops counting at the core's next forecast" with scenarios {
-  in_lab(() => {
-    write_policy(floors: `"a": 2400`)
-    first = start_daemon()
-    land("1.csv", line("a", 97, noon + 1m))
-    expect mhz_of("a") == 2400
-    stop(first)
-    write_policy()
-    _ = start_daemon()
-    expect mhz_of("a") == 1200
-  })
-}
-
-test "a new floor changes no table without a forecast, and raises no core that isn't released"
-    with scenarios {
-  in_lab(() => {
-    write_table("cpu0", 97, 1200)
-    before = read_file("out/cpu0.json")
-    write_policy(floors: `"cpu0": 1800`)
-    _ = start_daemon()
-    expect read_file("out/cpu0.json") == before
-    expect mhz_after(97, 1) == 1200 and mhz_after(86, 2) == 1200 and mhz_after(80, 3) == 1200
-    expect mhz_after(70, 4) == 3000 and mhz_after(97, 5) == 1800
-  })
-}
-
-test "a move to a new ladder stops at a core's floor, and doesn't raise one that's below it"
-    with scenarios {
-  in_lab(() => {
-    write_table("at", 97, 1800, floor: 1800)
-    write_table("below", 97, 1200)
-    write_policy(ladder: [1200, 1800, 2400, 3600], floors: `"at": 1800, "below": 1800`)
-    _ = start_daemon()
-    expect mhz_of("at") == 1800 and steps_of("at") == [3600, 1800, 1800, 1800, 1800]
-    expect mhz_of("below") == 1200 and steps_of("below") == [3600, 1200, 1200, 1200, 1200]
-  })
-}
-
-fn expect_refusal(ladder: [Int], core: Str, mhz: Int, floors: Str = "") {
-  cores: [Str] = ["node1-cpu0", "node2-cpu0", "node3-cpu0", "node4-cpu0", "node5-cpu0"]
-  before = files_of(cores)
-  write_policy(ladder, floors: floors)
-  daemon = start_daemon()
-  expect daemon.wait_for_exit(1s) == 2 and files_of(cores) == before
-  place = if mhz < ladder[0] {
-    "below the ladder's slowest step"
-  } else {
-    "below its floor and off the ladder"
-  }
-
-  expect daemon.stderr()
-    == "throttle-forecaster: \"{core}\" is saved at {mhz} MHz, {place}: "
-      + "put that step back, or remove its table\n"
-}
-
-test "it doesn't start if a held core is below the ladder" with scenarios {
-  in_lab(() => {
-    write_table("node1-cpu0", 80, 1800)
-    expect_refusal([2000, 2400, 3000], "node1-cpu0", 1800)
-  })
-}
-
-test "it doesn't start if a core is below the ladder, even if a log would release it"
-    with scenarios {
-  in_lab(() => {
-    write_table("node2-cpu0", 92, 1800)
-    land("cool.csv", line("node2-cpu0", 50, noon + 5m))
-    expect_refusal([2000, 2400, 3000], "node2-cpu0", 1800)
-  })
-}
-
-test "no table is moved if any core is below the ladder" with scenarios {
-  in_lab(() => {
-    write_table("node1-cpu0", 60, 3000)
-    write_file("out/node2-cpu0.json", "\{\n")
-    write_table("node3-cpu0", 97, 1200)
-    write_table("node4-cpu0", 80, 1800)
-    expect_refusal([1201, 1800, 2400], "node3-cpu0", 1200)
-  })
-}
-
-test "it doesn't start if a core is below the ladder, whatever its table's date" with scenarios {
-  in_lab(() => {
-    write_table("node5-cpu0", 95, 1200, far_ahead)
-    expect_refusal([1800, 2400, 3000], "node5-cpu0", 1200)
-  })
-}
-
-test "it doesn't start if a core's step and its floor have both been raised" with scenarios {
-  in_lab(() => {
-    write_table("node1-cpu0", 80, 1800, noon - 1m)
-    write_table("node4-cpu0", 80, 1800, noon - 1m, floor: 1800)
-    expect_refusal([1200, 1900, 2400, 3000], "node4-cpu0", 1800, `"node4-cpu0": 1900`)
-  })
-}
-
-test "it names the core that's both below its floor and off the ladder, even if a log would release it"
-    with scenarios {
-  in_lab(() => {
-    write_log("cool.csv", [("node5-cpu0", 50, noon)])
-    write_table("node2-cpu0", 80, 2400, noon - 1m, floor: 1800)
-    write_table("node3-cpu0", 80, 1800, noon - 1m)
-    write_table("node5-cpu0", 76, 2400, noon - 1m, floor: 2400)
-    floors = `"node2-cpu0": 1800, "node3-cpu0": 2500, "node5-cpu0": 2500`
-    expect_refusal([1200, 1800, 2500, 3000], "node5-cpu0", 2400, floors)
-  })
-}
-
-test "with its step put back, a core stays below its floor and is reported until it's released"
-    with scenarios {
-  in_lab(() => {
-    write_policy(floors: `"cpu0": 1800`)
-    first = start_daemon()
-    expect mhz_after(97, 1) == 1800 and mhz_after(80, 2) == 1800
-    stop(first)
-
-    write_policy(ladder: [1200, 1900, 2400, 3000], floors: `"cpu0": 1900`)
-    expect start_daemon().wait_for_exit(1s) == 2
-
-    write_policy(ladder: [1200, 1800, 1900, 2400, 3000], floors: `"cpu0": 1900`)
-    expect start_daemon().wait_for_exit(1s) is none and mhz_of("cpu0") == 1800
-    options = "--at {noon + 3m}"
-    expect check_with(options).stdout.starts_with("cpu0 below-floor ")
-    expect mhz_after(70, 3) == 3000 and check_with(options) == all_calm
-  })
-}
-
-test "a core that turns out to be below its floor and off the ladder keeps its frequency"
-    with scenarios {
-  in_lab(() => {
-    write_table("cpu0", 80, 1800)
-    write_policy(ladder: [1200, 1900, 2400, 3000], floors: `"cpu0": 1900`)
-    daemon = start_daemon_without(["out/cpu0.json"])
-    wait(10s)
-    expect mhz_of("cpu0") == 1800
-    expect daemon.stderr().ends_with(
-      "\"cpu0\": keeping its table, since its 1800 MHz is below its floor and off the ladder\n"
-    )
-    expect mhz_after(80, 1) == 1800 and mhz_after(97, 2) == 1800
-    expect mhz_after(70, 3) == 3000 and mhz_after(97, 4) == 1900
   })
 }
 
@@ -308,265 +59,6 @@ test "a reading from before the clock was put right doesn't hold back a newer on
     move_clock(-24h)
     land("2.csv", line("cpu0", 95, daemon_time()))
     expect table_of("cpu0") == :saved(95, 1200)
-  })
-}
-
-// One core has the policy's common limits, and the other has its own.
-table Chip | core: Str    | release: Int | throttle: F64 {
-  common   | "cpu0"       | 75           | 85.0
-  special  | "node9-cpu0" | 60           | 70.5
-}
-
-const special_limits = `"node9-cpu0": {"release": 60, "throttle": 70.5}`
-
-table Floor | mhz: Int? {
-  no_floor  | none
-  slowest   | 1200
-  slow      | 1800
-  fast      | 2400
-}
-
-// One for each chip.
-type Floors = [Floor; 2]
-
-fn write_chip_policy(floors: Floors) {
-  entries = Chip.all.filter_map(chip => floors[Int(chip)].mhz.map(mhz => "\"{chip.core}\": {mhz}"))
-  write_policy(cores: special_limits, floors: entries.join(", "))
-}
-
-type Temperature = Int where 55 <= it <= 105
-
-// What the system says about a change to a file.
-type Report = reported | events_lost | nothing
-
-type Event =
-  | reading(Chip, Temperature, Report)
-  | swap_weights(Report)
-  | damage_table(Chip)
-  | restart(keeps_log: Bool, floors: Floors)
-
-type Events = List<Event> where it.size <= 12
-
-data PlainCore { readings: List<Int> = [], table: PlainTable = :missing, floor: Int? = none }
-
-// The rules of README.md and NOTES.md, written without any of the program's code.
-fn PlainCore.update(edit self, chip: Chip, follows_trend: Bool) {
-  (forecast, has_too_few) = match @readings.reversed() {
-    [] => return
-    [latest, before, ..] if follows_trend => (2 * latest - before, false)
-    [latest, ..] => (latest, follows_trend)
-  }
-
-  if forecast > 125 { return }
-  previous = match @table {
-    :missing => 3000
-    :damaged => @floor else 1200
-    :saved(_, saved) => saved
-  }
-
-  var mhz = previous
-  if forecast < chip.release { mhz = 3000 }
-  for (past, cap) in [(0.0, 2400), (5.0, 1800), (10.0, 1200)] {
-    if F64(forecast) >= chip.throttle + past { mhz = min(mhz, cap) }
-  }
-
-  // It gets its floor instead of a step below it, unless that would raise it before it's released.
-  if @floor is some(floor) and mhz < floor { mhz = min(floor, previous) }
-
-  if has_too_few and mhz > previous { return }
-  @table = :saved(forecast, mhz)
-}
-
-// With no contents, this removes the file.
-fn change_file(name: Str, contents: Str?, report: Report) {
-  path = "testdata/lab/{name}"
-  if report is :reported {
-    return if contents is some(text) { write_file(path, text) } else { remove_file(path) }
-  }
-
-  main_host().edit_disk(disk => {
-    if contents is some(text) {
-      disk.write_file(path, text)
-    } else {
-      _ = disk.files.swap_remove(path)
-    }
-  })
-
-  if report is :events_lost { report_lost_events() } else { wait(30s) }
-}
-
-test "the daemon agrees with a plain model" (first_floors: Floors, events: Events) with scenarios {
-  // Each event may bring an impossible forecast for each core.
-  sim.allow_panics(2 * events.size)
-  in_lab(() => {
-    write_chip_policy(first_floors)
-    var daemon = start_daemon(), log = "", follows_trend = false
-    var plain = first_floors.map(floor => PlainCore { floor: floor.mhz })
-    for minute, event in events {
-      match event {
-        :reading(chip, celsius, report) => {
-          log.add(line(chip.core, Celsius(celsius), noon + 1m * minute))
-          change_file("soak.csv", log, report)
-          plain[Int(chip)].readings.push(celsius)
-          plain[Int(chip)].update(chip, follows_trend)
-        }
-        :swap_weights(report) => {
-          follows_trend = not follows_trend
-          change_file("weights-trend.json", if follows_trend { "-" } else { none }, report)
-        }
-        :damage_table(chip) => {
-          write_file("out/{chip.core}.json", "damaged")
-          plain[Int(chip)].table = :damaged
-        }
-        :restart(keeps_log, floors) => {
-          stop(daemon)
-          write_chip_policy(floors)
-          for index, floor in floors { plain[index].floor = floor.mhz }
-          if not keeps_log {
-            log = ""
-            write_file("testdata/lab/soak.csv", log)
-            for edit core in plain { core.readings.clear() }
-          }
-
-          daemon = start_daemon()
-        }
-      }
-
-      wait(5s)
-      for chip in Chip.all {
-        if event is :swap_weights(_) | :restart(_, _) {
-          plain[Int(chip)].update(chip, follows_trend)
-        }
-
-        expect table_of(chip.core) == plain[Int(chip)].table
-      }
-    }
-  })
-}
-
-type Minutes = Int where -12 <= it <= 12
-
-// The clock is set, the daemon may be restarted without its logs, and then the core has a reading.
-data Tick { clock_error: Minutes, restarts: Bool, celsius: Temperature }
-
-test "however the clock is set, only a time up to 5 minutes ahead holds back a reading" (
-  ticks: [Tick; 6],
-  follows_trend: Bool,
-) with scenarios {
-  sim.allow_panics(ticks.size)
-  in_lab(() => {
-    if follows_trend { land("weights-trend.json", "-") }
-    var daemon = start_daemon(), clock_error = 0
-    var plain = PlainCore {}, window = List<(Moment, Int)>()
-    for index, tick in ticks {
-      move_clock(1m * (tick.clock_error - clock_error))
-      clock_error = tick.clock_error
-      if tick.restarts {
-        stop(daemon)
-        for earlier in 0..index { write_file("testdata/lab/{earlier}.csv", "") }
-        window.clear()
-        daemon = start_daemon()
-      }
-
-      now = daemon_time()
-      dated = saved_of("cpu0")?.latest_reading else now
-      land("{index}.csv", line("cpu0", Celsius(tick.celsius), now))
-
-      before = copy window
-      window.retain(((time, _)) => time <= now + 5m)
-      window.push((now, tick.celsius))
-      window = window.sorted().chunks_by(((time, _)) => time).map(tied => tied[tied.size - 1])
-      window = copy window.last_items(if follows_trend { 2 } else { 1 })
-      if window != before and not (window[window.size - 1].0 < dated <= now + 5m) {
-        plain.readings = window.map(((_, celsius)) => celsius)
-        plain.update(:common, follows_trend)
-      }
-
-      expect table_of("cpu0") == plain.table
-    }
-  })
-}
-
-// Which of the steps from 1000 to 6000 MHz a ladder has.
-type Rungs = [Bool; 6] where it.count(has_step => has_step) >= 2
-
-fn ladder_of(rungs: Rungs) -> List<Int> {
-  [1, 2, 3, 4, 5, 6].filter(rung => rungs[rung - 1]).map(rung => 1000 * rung)
-}
-
-type Trouble = no_trouble | unreadable | full_disk
-
-test "after any change of ladder, a table is on it and no faster, or the daemon doesn't start" (
-  old_rungs: Rungs,
-  new_rungs: Rungs,
-  chip: Chip,
-  previous: u8,
-  forecast: Temperature,
-  trouble: Trouble,
-  floor_rung: u8?,
-) with scenarios {
-  old_ladder = ladder_of(old_rungs)
-  ladder = ladder_of(new_rungs)
-  limits = Limits { release: 80, throttle: 90 }
-  earlier = Policy { ladder_mhz: old_ladder.map(step => Mhz(step)), band_width: 3, limits }
-  was = throttle.next_table(
-    earlier,
-    chip.core,
-    old_ladder[previous % old_ladder.size],
-    Celsius(forecast),
-  ) else panic("it's one ladder")
-  text = json.encode(tables.Saved { latest_reading: noon + 1m, table: was })
-  path = "out/{chip.core}.json"
-  floor = floor_rung.map(rung => ladder[rung % (ladder.size - 1)])
-
-  in_lab(() => {
-    write_file(path, text)
-    floors = floor.map(mhz => "\"{chip.core}\": {mhz}") else ""
-    write_policy(ladder, cores: special_limits, floors: floors)
-    if trouble is :unreadable { deny([path]) }
-    if trouble is :full_disk { set_disk_fault(:full, optional: true) }
-    daemon = start_daemon()
-    deny([])
-    set_disk_fault(:ok)
-    if trouble is not :no_trouble { wait(10s) }
-
-    is_below = was.mhz < ladder[0] or (was.mhz < (floor else 0) and not ladder.has(was.mhz))
-    expect daemon.wait_for_exit(1s)
-      == if is_below and trouble is not :unreadable { 2 } else { none }
-    if is_below or was.bands.all(band => ladder.has(band.mhz)) {
-      expect read_file(path) == text
-      return
-    }
-
-    // Each 5 degrees from the throttle limit up rules out another step, but never the slowest, or
-    // the core's floor.
-    var allowed = copy ladder, heat = chip.throttle
-    while heat <= F64(forecast) and allowed.size > 1 and allowed.last() != floor {
-      _ = allowed.pop()
-      heat += 5.0
-    }
-
-    moved = saved_of(chip.core) else panic("no table is removed")
-    expect moved.table.mhz == allowed.last_where(step => step <= was.mhz)
-    expect moved.table.bands.all(band => ladder.has(band.mhz))
-    expect moved.table.forecast == was.forecast and moved.latest_reading == noon + 1m
-    expect moved.table.limits.release.units == chip.release * 100
-  })
-}
-
-test "whatever fails, a table is on the old ladder or the new one, and a restart moves it"
-    with scenarios {
-  in_lab(() => {
-    write_table("cpu0", 60, 3000)
-    write_policy(ladder: [1200, 2400, 3600])
-    main_host().run_function(() => io.sync_tree("."))
-
-    first = simulate(() => start_daemon())
-    expect table_of("cpu0") is :saved(60, 3000 | 2400)
-
-    stop(first)
-    _ = start_daemon()
-    expect table_of("cpu0") == :saved(60, 2400)
   })
 }
 
