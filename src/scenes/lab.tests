@@ -67,6 +67,17 @@ pub fn write_log(name: Str, rows: [(Str, Celsius, Moment)]) {
   write_file("testdata/lab/{name}", lines.join(""))
 }
 
+// Each core has a reading at each of the last three minutes.
+pub fn write_trends(trends: [(Str, Celsius, Celsius, Celsius)]) {
+  for (core, first, second, third) in trends {
+    write_log("{core}.csv", [
+      (core, first, noon - 3m),
+      (core, second, noon - 2m),
+      (core, third, noon - 1m),
+    ])
+  }
+}
+
 // Writes the table of a core that has been held at `mhz`, on the default ladder with `top` as its
 // top step. It's written by hand, so that it doesn't share a mistake with the program.
 pub fn write_table(
