@@ -1,7 +1,8 @@
 // What the command refuses to start with. Its other scenes are in scenes/, by subject.
 import server/scenarios { remove_file, run_command }
 import ./scenes/lab {
-  arguments, check_with, in_lab, mhz_after, noon, refusal, start_daemon, write_policy,
+  arguments, check_with, in_lab, land, mhz_after, noon, refusal, start_daemon, whole_disk,
+  write_log, write_policy, write_table,
 }
 
 test "a second daemon can't keep the same tables" with scenarios {
@@ -27,11 +28,33 @@ test "it doesn't start without weights, a valid policy and a folder of its own" 
   })
 }
 
+test "it doesn't start if a core's own release limit isn't below its throttle limit"
+    with scenarios {
+  in_lab(() => {
+    write_policy(cores: `"a": {"release": 70, "throttle": 70}`)
+    result = run_command(arguments)
+    expect result.exit_code == 2 and result.stdout == "" and result.stderr.contains("release")
+  })
+}
+
+test "a start that fails for lack of weights moves no table to the ladder" with scenarios {
+  in_lab(() => {
+    remove_file("testdata/lab/weights-latest.json")
+    land("weights-nan.json", "-")
+    write_log("row1.csv", [("a", 97, noon - 1m)])
+    write_table("a", 60, 3600, noon - 2m, top: 3600)
+    before = whole_disk()
+    result = run_command(arguments)
+    expect result.exit_code == 1 and result.stdout == "" and result.stderr.contains("no usable")
+    expect whole_disk() == before
+  })
+}
+
 test "a check's options are refused without --check, even at their defaults" with scenarios {
   in_lab(() => {
     result =
       run_command("{arguments} {each("--within 10", "--only=", "--at 2026-01-01T12:00:00Z")}")
-    expect result.exit_code == 2 and result.stderr.contains("need --check")
+    expect result.exit_code == 2 and result.stdout == "" and result.stderr.contains("need --check")
   })
 }
 

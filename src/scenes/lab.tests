@@ -163,7 +163,7 @@ pub fn check_with(options: Str = "") -> CommandResult {
 
 pub const all_calm = CommandResult { stdout: "alarms: 0 of 1 cores\n" }
 
-fn whole_disk() -> (Map<Text, List<u8>>, Map<Text, Bool>) {
+pub fn whole_disk() -> (Map<Text, List<u8>>, Map<Text, Bool>) {
   var files = Map<Text, List<u8>>(), folders = Map<Text, Bool>()
   main_host().edit_disk(disk => {
     files = disk.files
