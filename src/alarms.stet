@@ -1,4 +1,5 @@
 // The ways in which a check can find a core unprotected.
+import ./clocks
 import ./policy { Mhz, Policy }
 import ./readings { Reading }
 import ./sensor { Celsius, Core, Degrees }
@@ -27,12 +28,7 @@ pub data Period { now: Moment, within: Duration }
 fn Period.has(self, moment: Moment) -> Bool {
   claim result == (@now - @within <= moment <= @now + 5m)
 
-  moment >= @now - @within and not readings.is_far_ahead(moment, @now)
-}
-
-// Whether the time is too far ahead to be right, and yet near enough for the daemon to believe it.
-fn Period.is_misled_by(self, moment: Moment) -> Bool {
-  moment > @now + 1m and not readings.is_far_ahead(moment, @now)
+  moment >= @now - @within and not clocks.is_far_ahead(moment, @now)
 }
 
 // What a check has found out about a core. A table that can't be read counts as damaged.
@@ -70,11 +66,11 @@ fn Status.raises(self, alarm: Alarm, policy: Policy, period: Period) -> Bool {
     :bad_table => match @table {
       :missing => false
       :damaged => true
-      :saved(found) => readings.is_far_ahead(found.latest_reading, period.now)
+      :saved(found) => clocks.is_far_ahead(found.latest_reading, period.now)
         or not found.table.is_on_ladder(policy)
     }
-    :bad_clock => (@latest is some(reading) and period.is_misled_by(reading.time))
-      or (@table is :saved(saved) and period.is_misled_by(saved.latest_reading))
+    :bad_clock => (@latest is some(reading) and clocks.is_misleading(reading.time, period.now))
+      or (@table is :saved(saved) and clocks.is_misleading(saved.latest_reading, period.now))
     :below_floor => policy.floors.has(@core) and mhz < floor
   }
 }

@@ -1,5 +1,6 @@
 // Reads the lines of a sensor log, and keeps each core's latest readings.
 import time
+import ./clocks
 import ./sensor { Celsius, Core }
 
 pub data Reading { celsius: Celsius, time: Moment }
@@ -12,15 +13,6 @@ const byte_order_mark = "\u{feff}"
 
 // This is many times what a reading takes.
 pub const max_line_bytes = 4096
-
-const max_clock_skew = 5m
-
-// Such a time comes from a wrong clock. Trusting it would hold back every reading until then.
-pub fn is_far_ahead(moment: Moment, now: Moment) -> Bool {
-  claim result == (moment > now + 5m)
-
-  moment > now + max_clock_skew
-}
 
 pub table BadLine | message: LogLine {
   too_long        | "the line is too long"
@@ -51,7 +43,7 @@ pub fn parse(line: [u8], now: Moment) -> (Core, Reading)? {
   degrees = number.trim().to_float() else fail BadLine.bad_temperature
   if not sensor.can_read(degrees) { fail BadLine.bad_temperature }
   taken = parse_time(timestamp.trim()) else fail BadLine.bad_time
-  if is_far_ahead(taken, now) { fail BadLine.in_the_future }
+  if clocks.is_far_ahead(taken, now) { fail BadLine.in_the_future }
   (core, Reading { celsius: sensor.from_float(degrees), time: taken })
 }
 
@@ -93,11 +85,11 @@ fn Recent.new() -> Recent { Recent {} }
 fn Recent.credible(self, now: Moment) -> [Reading] {
   claim result.size <= @readings().size and result == @readings()[..result.size]
   claim every i in 0..@readings().size {
-    (i >= result.size) == is_far_ahead(@readings()[i].time, now)
+    (i >= result.size) == clocks.is_far_ahead(@readings()[i].time, now)
   }
 
-  if not is_far_ahead(@readings().last()?.time else now, now) { return @readings() }
-  @readings()[..@readings().partition_point(kept => not is_far_ahead(kept.time, now))]
+  if not clocks.is_far_ahead(@readings().last()?.time else now, now) { return @readings() }
+  @readings()[..@readings().partition_point(kept => not clocks.is_far_ahead(kept.time, now))]
 }
 
 // Returns whether there were any.
@@ -188,7 +180,7 @@ spec fn History.readings_of(self, core: Core) -> [Reading] {
 // Forgets the core's readings that are far ahead, and then adds this one as `Recent.add` does.
 // Returns whether the core's readings changed.
 pub fn History.add(edit self, core: Core, reading: Reading, capacity: Size, now: Moment) -> Bool {
-  require not is_far_ahead(reading.time, now)
+  require not clocks.is_far_ahead(reading.time, now)
   spec before = (old self).readings_of(core)
   claim result == (@readings_of(core) != before)
 
@@ -196,11 +188,11 @@ pub fn History.add(edit self, core: Core, reading: Reading, capacity: Size, now:
   claim @by_core.get(core) is some(recent)
     and recent.accounts_for(reading, capacity)
     and every had in before {
-      is_far_ahead(had.time, now) or recent.accounts_for(had, capacity)
+      clocks.is_far_ahead(had.time, now) or recent.accounts_for(had, capacity)
     }
 
   claim every kept in @readings_of(core) { kept == reading or before.has(kept) }
-  claim every kept in @readings_of(core) { not is_far_ahead(kept.time, now) }
+  claim every kept in @readings_of(core) { not clocks.is_far_ahead(kept.time, now) }
   claim every other: Core {
     other == core or @by_core.get(other) == (old @by_core).get(other)
   }

@@ -2,6 +2,7 @@
 // restart or a save that only seemed to fail can't make the daemon forget that it was throttled.
 import io
 import json { Json }
+import ./clocks
 import ./policy { Mhz, Policy }
 import ./readings { Window }
 import ./sensor { Celsius, Core }
@@ -102,7 +103,7 @@ pub fn Previous.is_later_than(self, moment: Moment, now: Moment) -> Bool {
 
   self is :saved(saved)
     and moment < saved.latest_reading
-    and not readings.is_far_ahead(saved.latest_reading, now)
+    and not clocks.is_far_ahead(saved.latest_reading, now)
 }
 
 // Saves the core's next table, given a forecast from this window of its readings.
