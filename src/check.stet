@@ -4,10 +4,11 @@ import grants
 import io
 import ./alarms { Period, Status }
 import ./daemon { Setup }
+import ./history { History }
 import ./logs { Logs }
 import ./model { Model }
 import ./policy { Policy }
-import ./readings { History }
+import ./readings
 import ./report { Report }
 import ./sensor { Celsius, Core }
 import ./tables { Previous }

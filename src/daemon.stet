@@ -6,10 +6,11 @@ import io
 import system
 import tasks
 import unix
+import ./history { History }
 import ./logs { Logs }
 import ./model { Model }
 import ./policy { Policy }
-import ./readings { History }
+import ./readings
 import ./sensor { Core }
 import ./tables
 import ./weights

@@ -9,6 +9,7 @@ import tasks
 import ./alarms { Period }
 import ./check
 import ./daemon
+import ./history
 import ./model { Model }
 import ./policy { Policy }
 import ./readings
@@ -27,7 +28,7 @@ claim before tables.update(_, _, _, forecast, _, _) { last Model.forecast return
 
 // The claims on these functions cover every reading and every forecast, since there's no other
 // way.
-claim never uses readings.History.add except [daemon.Daemon.read_changed_logs, check.read_logs]
+claim never uses history.History.add except [daemon.Daemon.read_changed_logs, check.read_logs]
 claim never uses tables.update except [daemon.Daemon.update_table]
 
 // The ladder, the limits and the floors are the ones in the policy's file.

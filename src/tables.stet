@@ -3,8 +3,8 @@
 import io
 import json { Json }
 import ./clocks
+import ./history { Window }
 import ./policy { Mhz, Policy }
-import ./readings { Window }
 import ./sensor { Celsius, Core }
 import ./throttle { Table }
 
