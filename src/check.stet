@@ -3,7 +3,6 @@ import error
 import grants
 import io
 import ./alarms { Period, Status }
-import ./daemon { Setup }
 import ./history { History }
 import ./logs { Logs }
 import ./model { Model }
@@ -11,6 +10,7 @@ import ./policy { Policy }
 import ./readings
 import ./report { Report }
 import ./sensor { Celsius, Core }
+import ./setup { Setup }
 import ./tables { Previous }
 import ./weights
 

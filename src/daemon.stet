@@ -9,13 +9,11 @@ import unix
 import ./history { History }
 import ./logs { Logs }
 import ./model { Model }
-import ./policy { Policy }
 import ./readings
 import ./sensor { Core }
+import ./setup { Setup }
 import ./tables
 import ./weights
-
-pub data Setup { watched: Path, tables: Path, policy: Policy }
 
 const retry_delay = 10s
 const survey_delay = 30s

@@ -13,6 +13,7 @@ import ./history
 import ./model { Model }
 import ./policy { Policy }
 import ./readings
+import ./setup { Setup }
 import ./tables
 
 // A table is only written to move it to the ladder, or from a forecast that wasn't discarded.
@@ -75,17 +76,18 @@ Options is cli.Cli {
   at as "--at TIME"
 }
 
-fn report(exit_code: u8, message: LogLine) -> u8 {
+// Says why the command is ending, and returns its exit code.
+fn complain(exit_code: u8, message: LogLine) -> u8 {
   io.report(exit_code, "throttle-forecaster: {message}")
 }
 
-fn refuse_same_folder(setup: daemon.Setup) {
+fn refuse_same_folder(setup: Setup) {
   if io.is_same_file(setup.tables, setup.watched) {
     fail error.other("--tables and --watch must be different folders")
   }
 }
 
-fn serve(setup: daemon.Setup, readable: grants.Readable) {
+fn serve(setup: Setup, readable: grants.Readable) {
   refuse_same_folder(setup)
 
   // Two daemons could each raise a core that the other had just throttled.
@@ -97,7 +99,7 @@ fn serve(setup: daemon.Setup, readable: grants.Readable) {
   daemon.run(setup, readable)
 }
 
-fn run_check(options: Options, setup: daemon.Setup, readable: grants.Readable) -> u8 {
+fn run_check(options: Options, setup: Setup, readable: grants.Readable) -> u8 {
   claim never uses files except [files.read]
 
   refuse_same_folder(setup)
@@ -122,24 +124,24 @@ fn main() -> u8 {
 
   options = cli.read<Options>("throttle-forecaster") catch e { return cli.report(e) }
   if not options.check and (options.within, options.only, options.at) is not (none, none, none) {
-    return report(2, "--within, --only and --at need --check")
+    return complain(2, "--within, --only and --at need --check")
   }
 
-  policy = Policy.read(options.policy.path()) catch e { return report(2, "{e}") }
+  policy = Policy.read(options.policy.path()) catch e { return complain(2, "{e}") }
 
-  setup = daemon.Setup { watched: options.watch.path(), tables: options.tables.path(), policy }
+  setup = Setup { watched: options.watch.path(), tables: options.tables.path(), policy }
   readable = grants.readable(options.watch.path())
 
   // This is outside until_signal, so that a check that's interrupted can't exit with 0.
   if options.check {
-    return run_check(options, setup, readable) catch e { report(1, "{e}") }
+    return run_check(options, setup, readable) catch e { complain(1, "{e}") }
   }
 
   (exit_code, _) = sockets.until_signal([:int, :term, :hup], 10s, () => {
     serve(setup, readable) catch e {
       // A signal makes the call that's in progress fail, which isn't worth reporting.
       if not tasks.is_canceled() {
-        return report(if e is tables.Stranded(_) { 2 } else { 1 }, "{e}")
+        return complain(if e is tables.Stranded(_) { 2 } else { 1 }, "{e}")
       }
     }
 
