@@ -125,7 +125,7 @@ fn covered_cores(
           or policy.floors.has(core)))
   }
 
-  var cores = Set.of(history.by_core.keys())
+  var cores = Set.of(history.cores())
   cores.extend(saved.keys())
   cores.extend(policy.cores.keys())
   cores.extend(policy.floors.keys())
@@ -142,7 +142,7 @@ spec fn has_latest_reading(status: Status, history: History, now: Moment) -> Boo
 fn status_of(core: Core, table: Previous, history: History, loaded: Model?, now: Moment) -> Status {
   claim result.core == core and result.table == table and has_latest_reading(result, history, now)
 
-  latest = history.by_core.get(core)?.readings().last()
+  latest = history.latest(core)
   if latest is some(reading) and not table.is_later_than(reading.time, now) {
     return Status { core, table, latest, forecast: forecast_of(core, history, loaded, now) }
   }
@@ -160,7 +160,7 @@ fn forecast_of(core: Core, history: History, loaded: Model?, now: Moment) -> Cel
   claim if result is some(forecast) { last Model.forecast returned forecast }
 
   usable = try loaded
-  window = try history.by_core.get(core)?.window(usable.window_size, now)
+  window = try history.window(core, usable.window_size, now)
   usable.forecast(window.temperatures) catch problem {
     Log.line("{core}: no forecast, since {problem}")
     none

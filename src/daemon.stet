@@ -151,7 +151,7 @@ fn Daemon.switch_weights(edit self, readable: grants.Readable) {
   }
 
   @choice = choice
-  for core, _ in @history.by_core { @due.add(core) }
+  @due.extend(@history.cores())
 
   // The cores have kept only as many readings as the old model needed.
   if @model.window_size > old_window_size {
@@ -238,7 +238,7 @@ fn Daemon.update_table(self, core: Core, now: Moment) {
   claim if succeeds and latest is not none { tables.update returned _ }
   claim if fails { Model.forecast failed _ or tables.update failed _ }
 
-  window = @history.by_core.get(core)?.window(@model.window_size, now) else return
+  window = @history.window(core, @model.window_size, now) else return
   forecast = @model.forecast(window.temperatures)
   tables.update(@setup.tables, @setup.policy, core, forecast, window, now)
 }

@@ -117,10 +117,30 @@ pub fn Recent.window(self, size: Size, now: Moment) -> Window? {
   }
 }
 
-// Every core's latest readings. Only `add` can change them.
+// Every core's latest readings. Only `add` can change them. `by_core` is public for other modules'
+// claims, and their code goes through the methods.
 pub type History { pub readonly by_core: Map<Core, Recent> = Map() }
 
 pub fn History.new() -> History { History {} }
+
+// The cores that have had a reading.
+pub fn History.cores(self) -> List<Core> {
+  claim every core: Core { result.has(core) == @by_core.has(core) }
+
+  @by_core.keys()
+}
+
+pub fn History.latest(self, core: Core) -> Reading? {
+  claim result == @by_core.get(core)?.readings().last()
+
+  @by_core.get(core)?.readings().last()
+}
+
+pub fn History.window(self, core: Core, size: Size, now: Moment) -> Window? {
+  claim result == @by_core.get(core)?.window(size, now)
+
+  @by_core.get(core)?.window(size, now)
+}
 
 spec fn History.readings_of(self, core: Core) -> [Reading] {
   if @by_core.get(core) is some(recent) { recent.readings() } else { [] }

@@ -58,6 +58,6 @@ test "a reading that's far ahead is in no window, even before its core has anoth
     _ = history.add("cpu0", reading, 3, noon + 1h)
   }
 
-  expect history.by_core["cpu0"].window(2, noon)?.temperatures == [95, 60]
-  expect history.by_core["cpu0"].window(2, noon - 6m) is none
+  expect history.window("cpu0", 2, noon)?.temperatures == [95, 60]
+  expect history.window("cpu0", 2, noon - 6m) is none
 }
