@@ -69,11 +69,7 @@ pub fn run(setup: Setup, readable: grants.Readable, prefix: Str, period: Period)
 }
 
 fn newest_model(watched: Path, readable: grants.Readable) -> Model? {
-  choice = try weights.choose(weights.newest_first(watched), readable)
-  Model.load(choice.weights) catch problem {
-    Log.line("{choice.name}: not using these weights: {problem}")
-    none
-  }
+  weights.choose(weights.newest_first(watched), readable)?.try_load()
 }
 
 // Also returns whether every log could be read.

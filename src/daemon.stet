@@ -79,10 +79,12 @@ pub fn run(setup: Setup, readable: grants.Readable) {
     setup,
     candidates,
     choice,
-    model: load_model(choice),
+    model: Model.load(choice.weights),
     due: unmoved,
     unmoved,
   }
+
+  daemon.log_choice()
 
   // The tables are moved first, since a backlog of logs can take a while to read.
   daemon.update_due_tables()
@@ -135,22 +137,16 @@ fn Daemon.is_being_written(self, name: Str, kind: unix.ChangeKind) -> Bool {
   (io.stat("{@setup.watched}/{name}") catch _ { none })?.size == 0
 }
 
-fn load_model(choice: weights.Choice) -> Model {
-  loaded = Model.load(choice.weights)
-  Log.line("{choice.name}: using these weights")
-  loaded
-}
+fn Daemon.log_choice(self) { Log.line("{@choice.name}: using these weights") }
 
 fn Daemon.switch_weights(edit self, readable: grants.Readable) {
   @candidates = weights.newest_first(@setup.watched)
   choice = weights.choose(@candidates, readable, @choice.name) else return
   if choice == @choice { return }
   old_window_size = @model.window_size
-  @model = load_model(choice) catch problem {
-    return Log.line("{choice.name}: not using these weights: {problem}")
-  }
-
+  @model = choice.try_load() else return
   @choice = choice
+  @log_choice()
   @due.extend(@history.cores())
 
   // The cores have kept only as many readings as the old model needed.

@@ -4,7 +4,7 @@ import grants
 import io
 import system
 import tasks
-import ./model
+import ./model { Model }
 import ./ridge { Weights }
 
 pub fn is_weights_file(name: Str) -> Bool {
@@ -47,7 +47,7 @@ pub fn choose(files: [Candidate], readable: grants.Readable, in_use: Str? = none
     name = file.name
     weights = model.read_weights(readable, name) catch problem {
       if tasks.is_canceled() { return none }
-      Log.line("{name}: not using these weights: {problem}")
+      log_refusal(name, problem)
       if name == in_use { return none }
       continue
     }
@@ -56,4 +56,16 @@ pub fn choose(files: [Candidate], readable: grants.Readable, in_use: Str? = none
   }
 
   none
+}
+
+// Hands the weights to Python. If that fails, this says why and returns none.
+pub fn Choice.try_load(self) -> Model? {
+  Model.load(@weights) catch problem {
+    log_refusal(@name, problem)
+    none
+  }
+}
+
+fn log_refusal(name: Str, problem: model.Problem) {
+  Log.line("{name}: not using these weights: {problem}")
 }
