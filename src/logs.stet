@@ -2,54 +2,19 @@
 import io
 import sha256 { Sha256 }
 import tasks
+import ./places { Cursor, Place, tail_bytes }
 import ./readings { BadLine, Reading }
 import ./sensor { Core }
 
 pub fn is_log(name: Str) -> Bool { name.ends_with(".csv") and not name.starts_with(".") }
-
-// How far a log has been read.
-type Place {
-  offset: Size = 0,
-  hash: Sha256 = Sha256.new(),  // of all the bytes before the offset
-  line_number: Size = 1,
-  // The line that the offset is in, up to there. It's cut off as soon as it's too long to parse.
-  line: List<u8> = [],
-  last_skipped: Size = 0,  // the number of the latest line that has been reported
-}
-
-fn Place.extend_line(edit self, piece: [u8]) {
-  @line.extend(piece.first_items(readings.max_line_bytes + 1 - @line.size))
-}
-
-// Moves past the next bytes of the log, and calls `finish` with each line that they end.
-fn Place.pass(edit self, chunk: [u8], finish: fn(Size, [u8])) {
-  @offset += chunk.size
-  @hash.add(chunk)
-
-  var rest = chunk
-  while rest.cut('\n') is (piece, some(after)) {
-    @extend_line(piece)
-    finish(@line_number, @line)
-    @line.clear()
-    @line_number += 1
-    rest = after
-  }
-
-  @extend_line(rest)
-}
 
 // A place, and what's needed to tell whether the log still has the bytes before it.
 type Bookmark {
   place: Place,
   stat: io.Stat,
   tail_digest: [u8; 32],
+  last_skipped: Size,   // the number of the latest line that has been reported
   may_be_mapped: Bool,  // whether the log has ever had unused space
-}
-
-const tail_bytes = 4096
-
-fn tail_after(tail: [u8], chunk: [u8]) -> List<u8> {
-  concat([tail.last_items(max(tail_bytes - chunk.size, 0)), chunk.last_items(tail_bytes)])
 }
 
 // If a log ends in zeros, they're space that's still to be written, so its place is kept before
@@ -75,9 +40,9 @@ fn Bookmark.is_up_to_date(self, path: Path) -> Bool {
   written == 0 and @tail_in(file) is not none
 }
 
-// Returns the place and its tail, or none if the file no longer has what was read from it. If it
+// Returns the cursor to go on from, or none if the file no longer has what was read from it. If it
 // has only grown, just the tail is compared, or each new line would cost as much as the whole log.
-fn Bookmark.find_in(self, file: io.File, stat: io.Stat) -> (Place, List<u8>)? {
+fn Bookmark.find_in(self, file: io.File, stat: io.Stat) -> Cursor? {
   tail = try @tail_in(file)
   has_grown = stat.is_same_file(@stat) and stat.size > @stat.size
   if @has_unused_space() or not (stat == @stat or has_grown) {
@@ -86,7 +51,7 @@ fn Bookmark.find_in(self, file: io.File, stat: io.Stat) -> (Place, List<u8>)? {
     if hash.digest() != @place.hash.digest() { return none }
   }
 
-  (@place, tail)
+  Cursor { place: @place, tail }
 }
 
 // The bad lines that one look at a log has found.
@@ -123,39 +88,45 @@ pub fn Logs.read_new(edit self, folder: Path, name: Str, now: Moment, add: fn(Co
   file = io.open(path)
   stat = file.stat()
 
-  var (place, tail) = @bookmarks.get(name)?.find_in(file, stat) else (Place {}, List<u8>())
-  var at = place.offset, skipped = Skipped { last: place.last_skipped }
-  var at_first_zero: (Place, List<u8>)? = none
+  resumed = @bookmarks.get(name)?.find_in(file, stat)
+  var skipped = Skipped { last: if resumed is none { 0 } else { @bookmarks[name].last_skipped } }
+  var cursor = resumed else Cursor.at_start()
+  var at = cursor.place.offset, at_first_zero: Cursor? = none
   began_at = at
   while tasks.yield_now() and file.next_at(edit at) is some(chunk) {
     if at_first_zero is none and chunk.cut(0) is (written, some(_)) {
-      var stopped = copy place
+      var stopped = copy cursor
       stopped.pass(written, (_, _) => {})
-      at_first_zero = (stopped, tail_after(tail, written))
+      at_first_zero = stopped
     }
 
-    tail = tail_after(tail, chunk)
-    place.pass(chunk, (line_number, line) => {
+    cursor.pass(chunk, (line_number, line) => {
       read_line(line, now, add) catch problem { skipped.add(line_number, problem) }
     })
   }
 
   // A last line that has no newline may still be growing, so it's parsed again when it does.
   if at > began_at {
-    read_line(place.line.cut(0).0, now, add) catch problem {
-      if not readings.may_be_cut_short(place.line, problem) {
-        skipped.add(place.line_number, problem)
+    read_line(cursor.place.line.cut(0).0, now, add) catch problem {
+      if not readings.may_be_cut_short(cursor.place.line, problem) {
+        skipped.add(cursor.place.line_number, problem)
       }
     }
   }
 
   // The place goes back to the first zero, since the logger may still fill in a gap there.
-  ends_in_zero = tail.last() == 0
-  if ends_in_zero and at_first_zero is some(stop) { (place, tail) = stop }
+  ends_in_zero = cursor.tail.last() == 0
+  if ends_in_zero and at_first_zero is some(stop) { cursor = stop }
 
-  place.last_skipped = skipped.last
   may_be_mapped = ends_in_zero or @bookmarks.get(name)?.may_be_mapped == true
-  @bookmarks[name] = Bookmark { place, stat, tail_digest: sha256.sha256(tail), may_be_mapped }
+  @bookmarks[name] = Bookmark {
+    place: cursor.place,
+    stat,
+    tail_digest: sha256.sha256(cursor.tail),
+    last_skipped: skipped.last,
+    may_be_mapped,
+  }
+
   if skipped.first is some((line_number, problem)) {
     Log.line("{name}: line {line_number}: {problem.message} (lines skipped: {skipped.count})")
   }
