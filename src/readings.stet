@@ -47,9 +47,8 @@ pub fn parse(line: [u8], now: Moment) -> (Core, Reading)? {
   (core, Reading { celsius: sensor.from_float(degrees), time: taken })
 }
 
-// Whether the line's problem may only be that the rest of it is still to be written. Zeros are
-// space that has been set aside for that.
+// Whether the line's problem may only be that the rest of it is still to be written.
 pub fn may_be_cut_short(line: [u8], problem: BadLine) -> Bool {
-  if line.has(0) or header.bytes.starts_with(trim(line)) { return true }
+  if header.bytes.starts_with(trim(line)) { return true }
   problem is :wrong_fields | :bad_time and not trim(line).has('\r')
 }
