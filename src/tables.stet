@@ -197,7 +197,7 @@ pub fn update(
 
   previous_mhz = previous.mhz(policy, core)
   table = throttle.next_table(policy, core, previous_mhz, forecast)
-    else return report_stranded(policy, core, previous_mhz)
+    else return Stranded(policy, core, previous_mhz).log_kept_table()
 
   if window.is_padded and table.mhz > previous_mhz {
     return Log.line("{core}: keeping its table, since it has too few readings to be raised")
@@ -215,18 +215,34 @@ pub fn update(
   }
 }
 
-pub data Stranded { core: Core, mhz: Mhz, is_below_ladder: Bool }
+// A core that the policy has no step to hold on. That stops the daemon if it's found at the start.
+// If it's only found later, the core keeps its table.
+pub data Stranded { core: Core, mhz: Mhz, reason: StrandedReason }
+
+pub type StrandedReason = below_ladder | below_floor
+
+fn Stranded.new(policy: Policy, core: Core, mhz: Mhz) -> Stranded {
+  Stranded { core, mhz, reason: if mhz < policy.slowest() { :below_ladder } else { :below_floor } }
+}
 
 pub Stranded is Shown {
   fn text(self) -> LogLine {
-    place: LogLine = if @is_below_ladder {
-      "below the ladder's slowest step"
-    } else {
-      "below its floor and off the ladder"
+    place: LogLine = match @reason {
+      :below_ladder => "below the ladder's slowest step"
+      :below_floor => "below its floor and off the ladder"
     }
 
     "{@core} is saved at {@mhz} MHz, {place}: put that step back, or remove its table"
   }
+}
+
+fn Stranded.log_kept_table(self) {
+  since: LogLine = match @reason {
+    :below_ladder => "every step is above its {@mhz} MHz"
+    :below_floor => "its {@mhz} MHz is below its floor and off the ladder"
+  }
+
+  Log.line("{@core}: keeping its table, since {since}")
 }
 
 // Returns the cores whose tables are off the ladder, or may be since they can't be read.
@@ -257,10 +273,7 @@ pub fn check_ladder(folder: Path, policy: Policy) -> Set<Core> {
 
     :saved(was) = previous else continue
     mhz = was.table.mhz
-    if policy.strands(core, mhz) {
-      fail Stranded { core, mhz, is_below_ladder: mhz < policy.slowest() }
-    }
-
+    if policy.strands(core, mhz) { fail Stranded(policy, core, mhz) }
     if not was.table.is_on_ladder(policy) { cores.add(core) }
   }
 
@@ -294,15 +307,8 @@ pub fn move_to_ladder(folder: Path, policy: Policy, core: Core) {
 
   :saved(was) = load(folder, core) else return
   if was.table.is_on_ladder(policy) { return }
-  table = was.table.moved_to(policy, core) else return report_stranded(policy, core, was.table.mhz)
+  table = was.table.moved_to(policy, core)
+    else return Stranded(policy, core, was.table.mhz).log_kept_table()
   save(folder, core, Saved { ..was, table })
   Log.line("{core}: {table.mhz} MHz on the new ladder")
-}
-
-fn report_stranded(policy: Policy, core: Core, mhz: Mhz) {
-  if mhz < policy.slowest() {
-    Log.line("{core}: keeping its table, since every step is above its {mhz} MHz")
-  } else {
-    Log.line("{core}: keeping its table, since its {mhz} MHz is below its floor and off the ladder")
-  }
 }

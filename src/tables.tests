@@ -76,6 +76,7 @@ test "a faster ladder doesn't raise a throttled core" {
   faster = Policy { ..lab, ladder_mhz: [2000, 4000] }
   expect mhz_after(91, 1) == 1800
   expect mhz_after(80, 2, faster) == 1800 and mhz_after(70, 3, faster) == 4000
+  expect Log.lines[1] == `"cpu0": keeping its table, since every step is above its 1800 MHz`
 }
 
 test "a power cut leaves the old table or the new one, and the next follows from it" {
