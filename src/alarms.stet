@@ -3,7 +3,7 @@ import ./clocks
 import ./policy { Mhz, Policy }
 import ./readings { Reading }
 import ./sensor { Celsius, Core, Degrees }
-import ./tables { Previous }
+import ./tables { Found }
 import ./throttle
 
 // A report lists them in this order.
@@ -31,8 +31,8 @@ fn Period.has(self, moment: Moment) -> Bool {
   moment >= @now - @within and not clocks.is_far_ahead(moment, @now)
 }
 
-// What a check has found out about a core. A table that can't be read counts as damaged.
-pub data Status { core: Core, table: Previous, latest: Reading?, forecast: Celsius? }
+// What a check has found out about a core.
+pub data Status { core: Core, table: Found, latest: Reading?, forecast: Celsius? }
 
 pub fn Status.saved_mhz(self) -> Mhz? {
   :saved(saved) = @table else return none
@@ -65,7 +65,7 @@ fn Status.raises(self, alarm: Alarm, policy: Policy, period: Period) -> Bool {
     :silent => not has_recent_reading and not has_recent_table
     :bad_table => match @table {
       :missing => false
-      :damaged => true
+      :not_a_file | :unreadable | :damaged => true
       :saved(found) => clocks.is_far_ahead(found.latest_reading, period.now)
         or not found.table.is_on_ladder(policy)
     }

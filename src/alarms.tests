@@ -4,7 +4,7 @@ import ./policy { Limits }
 const now = Moment.epoch() + 24h
 
 // A table that holds a core at `mhz`, which is added to the ladder if it isn't a step.
-fn held_at(mhz: Mhz, dated: Moment = now) -> Previous {
+fn held_at(mhz: Mhz, dated: Moment = now) -> Found {
   var steps: List<Mhz> = copy lab.ladder_mhz
   steps.push_unique(mhz)
   table = throttle.next_table(Policy { ..lab, ladder_mhz: steps.sorted() }, "cpu0", mhz, 80)
@@ -13,7 +13,7 @@ fn held_at(mhz: Mhz, dated: Moment = now) -> Previous {
 }
 
 fn alarms_of(
-  table: Previous,
+  table: Found,
   celsius: Celsius?,
   forecast: Celsius?,
   taken: Moment = now,
@@ -89,6 +89,7 @@ test "a clock is bad from just over 1 minute ahead" {
 
 test "a core with no usable table counts as at full speed" {
   expect alarms_of(:missing, 95, 95) == [:hot, :behind, :stale]
-  expect alarms_of(:damaged, 95, 95) == [:hot, :behind, :stale, :bad_table]
+  expect alarms_of(each(:damaged, :unreadable, :not_a_file), 95, 95)
+    == [:hot, :behind, :stale, :bad_table]
   expect alarms_of(:missing, none, none) == [:silent]
 }

@@ -11,7 +11,7 @@ import ./readings
 import ./report { Report }
 import ./sensor { Celsius, Core }
 import ./setup { Setup }
-import ./tables { Previous }
+import ./tables { Found }
 import ./weights
 
 // Prints the report on the cores whose names begin with the prefix, and returns the exit code.
@@ -108,7 +108,7 @@ fn read_logs(watched: Path, window_size: Size, now: Moment) -> (History, Bool) {
 
 fn covered_cores(
   history: History,
-  saved: Map<Core, Previous>,
+  saved: Map<Core, Found>,
   policy: Policy,
   prefix: Str,
 ) -> List<Core> {
@@ -131,15 +131,18 @@ fn covered_cores(
 // A core is judged by its latest reading, unless its table comes from later ones.
 spec fn has_latest_reading(status: Status, history: History, now: Moment) -> Bool {
   newest = history.by_core.get(status.core)?.readings().last()
-  status.latest
-    == if newest is some(own) and status.table.is_later_than(own.time, now) { none } else { newest }
+  is_table_later = newest is some(own)
+    and status.table is :saved(saved)
+    and own.time < saved.latest_reading <= now + 5m
+  status.latest == if is_table_later { none } else { newest }
 }
 
-fn status_of(core: Core, table: Previous, history: History, loaded: Model?, now: Moment) -> Status {
+fn status_of(core: Core, table: Found, history: History, loaded: Model?, now: Moment) -> Status {
   claim result.core == core and result.table == table and has_latest_reading(result, history, now)
 
   latest = history.latest(core)
-  if latest is some(reading) and not table.is_later_than(reading.time, now) {
+  if latest is some(reading)
+      and not (table is :saved(saved) and saved.is_later_than(reading.time, now)) {
     return Status { core, table, latest, forecast: forecast_of(core, history, loaded, now) }
   }
 

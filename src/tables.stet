@@ -12,15 +12,22 @@ pub data Saved { latest_reading: Moment, table: Table }
 
 Saved is Json { is_saved = true }
 
+// Whether the table comes from readings that are later than this. A date that's far ahead says
+// nothing about that.
+pub fn Saved.is_later_than(self, moment: Moment, now: Moment) -> Bool {
+  claim result == (moment < @latest_reading <= now + 5m)
+
+  moment < @latest_reading and not clocks.is_far_ahead(@latest_reading, now)
+}
+
+// What a core's file held when it was read, which its next table follows from.
 pub type Previous = missing | damaged | saved(Saved)
 
 fn path_of(folder: Path, core: Core) -> Path { "{folder}/{core}.json" }
 
-fn core_of(file_name: Str) -> Core? { Core.of(try file_name.strip_suffix(".json")) }
-
-// Reading a named pipe could block forever. A disk error is left to `load`.
-fn is_not_a_file(folder: Path, core: Core) -> Bool {
-  (io.stat(path_of(folder, core)) catch _ { none }) is some(stat) and stat.kind is not :file
+// The cores that the folder has an entry for, which may be anything.
+fn cores_in(folder: Path) -> List<Core> {
+  io.list_names(folder).filter_map(name => Core.of(try name.strip_suffix(".json")))
 }
 
 // Whether a file with these contents has this table.
@@ -52,27 +59,37 @@ pub fn load(folder: Path, core: Core) -> Previous {
   :saved(json.decode<Saved>(contents) catch _ { return :damaged })
 }
 
-// Returns the tables of the cores whose names begin with the prefix. One that can't be read counts
-// as damaged, and a missing folder as empty.
-pub fn load_all(folder: Path, prefix: Str) -> Map<Core, Previous> {
-  var found = Map<Core, Previous>()
-  names = io.list_names(folder) catch io.Error { reason: :missing, .. } { return found }
-  for name in names {
-    core = core_of(name) else continue
-    if not core.starts_with(prefix) { continue }
-    table = load_or_damaged(folder, core)
-    if table is not :missing { found[core] = table }
-  }
+// What a walk of the folder finds under a core's name.
+pub type Found = missing | not_a_file | unreadable | damaged | saved(Saved)
 
-  found
+// This opens nothing but a file, since reading a named pipe could block forever. It fails as `load`
+// does, and leaves any disk error to that.
+fn find(folder: Path, core: Core) -> Found {
+  stat = io.stat(path_of(folder, core)) catch _ { none }
+  if stat is some(entry) and entry.kind is not :file { return :not_a_file }
+  match load(folder, core) {
+    :missing => :missing
+    :damaged => :damaged
+    :saved(saved) => :saved(saved)
+  }
 }
 
-fn load_or_damaged(folder: Path, core: Core) -> Previous {
-  if is_not_a_file(folder, core) { return :damaged }
-  load(folder, core) catch e {
-    Log.line("{core}: its table can't be read: {e}")
-    :damaged
+// Returns what's there for each core whose name begins with the prefix, for a check. That includes
+// a named pipe or a folder, since it leaves its core without a table. A missing folder is empty.
+pub fn load_all(folder: Path, prefix: Str) -> Map<Core, Found> {
+  var all = Map<Core, Found>()
+  cores = cores_in(folder) catch io.Error { reason: :missing, .. } { return all }
+  for core in cores {
+    if not core.starts_with(prefix) { continue }
+    found = find(folder, core) catch e {
+      Log.line("{core}: its table can't be read: {e}")
+      Found.unreadable
+    }
+
+    if found is not :missing { all[core] = found }
   }
+
+  all
 }
 
 fn save(folder: Path, core: Core, saved: Saved) {
@@ -94,16 +111,6 @@ fn Previous.mhz(self, policy: Policy, core: Core) -> Mhz {
     :damaged => policy.floor_for(core)
     :saved(saved) => saved.table.mhz
   }
-}
-
-// Whether the table comes from readings that are later than this. A date that's far ahead says
-// nothing about that.
-pub fn Previous.is_later_than(self, moment: Moment, now: Moment) -> Bool {
-  claim result == (self is :saved(was) and moment < was.latest_reading <= now + 5m)
-
-  self is :saved(saved)
-    and moment < saved.latest_reading
-    and not clocks.is_far_ahead(saved.latest_reading, now)
 }
 
 // Saves the core's next table, given a forecast from this window of its readings.
@@ -191,7 +198,7 @@ pub fn update(
   previous = load(folder, core)
 
   // Old logs are read again after a restart, and their cool readings mustn't release a hot core.
-  if previous.is_later_than(window.ends, now) {
+  if previous is :saved(was) and was.is_later_than(window.ends, now) {
     return Log.line("{core}: keeping its table, which comes from later readings")
   }
 
@@ -245,7 +252,9 @@ fn Stranded.log_kept_table(self) {
   Log.line("{@core}: keeping its table, since {since}")
 }
 
-// Returns the cores whose tables are off the ladder, or may be since they can't be read.
+// Returns the cores whose tables are off the ladder, or may be since they can't be read. Unlike a
+// check, it passes over a named pipe or a folder. That holds no table to move, and trying to move
+// a pipe would open it.
 pub fn check_ladder(folder: Path, policy: Policy) -> Set<Core> {
   // It fails for a core that's stranded, and passes over no other table that's off the ladder.
   claim if fails Stranded(found) {
@@ -262,16 +271,13 @@ pub fn check_ladder(folder: Path, policy: Policy) -> Set<Core> {
   }
 
   var cores = Set<Core>()
-  for name in io.list_names(folder) {
-    core = core_of(name) else continue
-    if is_not_a_file(folder, core) { continue }
-
-    previous = load(folder, core) catch _ {
+  for core in cores_in(folder) {
+    found = find(folder, core) catch _ {
       cores.add(core)
       continue
     }
 
-    :saved(was) = previous else continue
+    :saved(was) = found else continue
     mhz = was.table.mhz
     if policy.strands(core, mhz) { fail Stranded(policy, core, mhz) }
     if not was.table.is_on_ladder(policy) { cores.add(core) }

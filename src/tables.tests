@@ -89,7 +89,7 @@ test "a power cut leaves the old table or the new one, and the next follows from
   expect mhz_after(80, 3) == survivor
 }
 
-test "all the tables with a prefix are loaded, and one that can't be read counts as damaged" {
+test "all the tables with a prefix are loaded, and each that can't be says why" {
   expect load_all("out", "").is_empty()
   _ = mhz_after(91, 1)
   for name in ["cpu1.json", "cpu2.json", "cpu3.txt", "cpu 4.json", "gpu0.json"] {
@@ -100,7 +100,8 @@ test "all the tables with a prefix are loaded, and one that can't be read counts
   Fs.denied = ["out/cpu2.json"]
   found = load_all("out", "cpu")
   expect found.keys() == ["cpu0", "cpu1", "cpu2", "cpu5"]
-  expect found["cpu0"] == load("out", "cpu0") and found.count((_, table) => table is :damaged) == 3
+  expect found["cpu0"] is :saved(saved) and load("out", "cpu0") == :saved(saved)
+  expect found.values()[1..] == [:damaged, :unreadable, :not_a_file]
 }
 
 test "a folder that can't be listed isn't taken for an empty one" {
