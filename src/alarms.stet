@@ -39,46 +39,59 @@ pub fn Status.saved_mhz(self) -> Mhz? {
   saved.table.mhz
 }
 
-fn Status.raises(self, alarm: Alarm, policy: Policy, period: Period) -> Bool {
-  limits = policy.limits_for(@core)
+// The daemon takes a damaged table for the core's lowest step, so that it can't raise the core.
+// Here it's safer to assume that nothing holds back a core with no usable table.
+fn Status.assumed_mhz(self, policy: Policy) -> Mhz { @saved_mhz() else policy.fastest() }
+
+// A core that's too hot is `maxed` if it can't be slowed any further, and otherwise `hot`.
+fn Status.heat_alarm(self, policy: Policy) -> Alarm? {
+  celsius = (try @latest).celsius
+  mhz = @assumed_mhz(policy)
   floor = policy.floor_for(@core)
+  if mhz <= floor and throttle.allowed_step(policy, @core, celsius) == floor { return :maxed }
 
-  // The daemon takes a damaged table for the core's lowest step, so that it can't raise the core.
-  // Here it's safer to assume that nothing holds the core back.
-  mhz = @saved_mhz() else policy.fastest()
-  has_recent_reading = @latest is some(reading) and period.has(reading.time)
-  has_recent_table = @table is :saved(saved) and period.has(saved.latest_reading)
-  is_maxed = @latest is some(reading)
-    and mhz <= floor
-    and throttle.allowed_step(policy, @core, reading.celsius) == floor
+  limit = policy.limits_for(@core).throttle
+  hot_from = if mhz >= policy.fastest() { limit } else { limit + far_too_hot }
+  if celsius >= hot_from { :hot } else { none }
+}
 
-  match alarm {
-    :hot => @latest is some(reading)
-      and ((reading.celsius >= limits.throttle and mhz >= policy.fastest())
-        or (reading.celsius >= limits.throttle + far_too_hot and not is_maxed))
-    :maxed => is_maxed
-    :behind => @forecast is some(forecast)
-      and forecast >= limits.throttle
-      and mhz > throttle.allowed_step(policy, @core, forecast)
-    :no_forecast => @latest is not none and @forecast is none
-    :stale => has_recent_reading and not has_recent_table
-    :silent => not has_recent_reading and not has_recent_table
-    :bad_table => match @table {
-      :missing => false
-      :not_a_file | :unreadable | :damaged => true
-      :saved(found) => clocks.is_far_ahead(found.latest_reading, period.now)
-        or not found.table.is_on_ladder(policy)
-    }
-    :bad_clock => (@latest is some(reading) and clocks.is_misleading(reading.time, period.now))
-      or (@table is :saved(saved) and clocks.is_misleading(saved.latest_reading, period.now))
-    :below_floor => policy.floors.has(@core) and mhz < floor
+fn Status.is_behind(self, policy: Policy) -> Bool {
+  @forecast is some(forecast)
+    and forecast >= policy.limits_for(@core).throttle
+    and @assumed_mhz(policy) > throttle.allowed_step(policy, @core, forecast)
+}
+
+// A core with no recent table is `stale` if it has a recent reading, and otherwise `silent`.
+fn Status.age_alarm(self, period: Period) -> Alarm? {
+  if @table is :saved(saved) and period.has(saved.latest_reading) { return none }
+  if @latest is some(reading) and period.has(reading.time) { :stale } else { :silent }
+}
+
+fn Status.has_bad_table(self, policy: Policy, now: Moment) -> Bool {
+  match @table {
+    :missing => false
+    :not_a_file | :unreadable | :damaged => true
+    :saved(saved) =>
+      clocks.is_far_ahead(saved.latest_reading, now) or not saved.table.is_on_ladder(policy)
   }
 }
 
+fn Status.has_bad_clock(self, now: Moment) -> Bool {
+  (@latest is some(reading) and clocks.is_misleading(reading.time, now))
+    or (@table is :saved(saved) and clocks.is_misleading(saved.latest_reading, now))
+}
+
+fn Status.is_below_floor(self, policy: Policy) -> Bool {
+  policy.floors.get(@core) is some(floor) and @assumed_mhz(policy) < floor
+}
+
+// Returns the core's alarms, in the order of `Alarm`.
 pub fn Status.alarms(self, policy: Policy, period: Period) -> List<Alarm> {
-  // A core with no alarm has a recent table on the ladder. If it has a reading then it has a
-  // forecast too, and it's at full speed only if both are below its throttle limit.
   spec limits = policy.limits_for(@core)
+
+  // The first four claims say what's true of a core with no alarm. It has a recent table on the
+  // ladder. If it has a reading then it has a forecast too, and it's at full speed only if both are
+  // below its throttle limit.
   claim if result.is_empty() {
     @table is :saved(saved)
       and period.now - period.within <= saved.latest_reading <= period.now + 5m
@@ -90,11 +103,6 @@ pub fn Status.alarms(self, policy: Policy, period: Period) -> List<Alarm> {
       }
   }
 
-  // No step, ladder or forecast lets a core pass at 10 degrees over its throttle limit.
-  claim if @latest is some(reading) and reading.celsius.units >= limits.throttle.units + 1000 {
-    result.has(:hot) or result.has(:maxed)
-  }
-
   // A reading or a table that's dated ahead hides any heat until then, so one that passes can hide
   // a minute at most. A reading that's over 5 minutes ahead is skipped, and hides nothing.
   claim if result.is_empty() {
@@ -102,7 +110,7 @@ pub fn Status.alarms(self, policy: Policy, period: Period) -> List<Alarm> {
       and if @latest is some(reading) { not (period.now + 1m < reading.time <= period.now + 5m) }
   }
 
-  // No core passes below its floor.
+  // It isn't below its floor.
   claim if result.is_empty() and policy.floors.get(@core) is some(floor) {
     @table is :saved(saved) and saved.table.mhz >= floor
   }
@@ -111,6 +119,12 @@ pub fn Status.alarms(self, policy: Policy, period: Period) -> List<Alarm> {
   claim if result.is_empty() and @table is :saved(saved) and @forecast is some(forecast) {
     throttle.next_table(policy, @core, saved.table.mhz, forecast) is some(next)
       and next.mhz >= saved.table.mhz
+  }
+
+  // The rest say which alarms a core gets. No step, ladder or forecast lets it pass at 10 degrees
+  // over its throttle limit.
+  claim if @latest is some(reading) and reading.celsius >= limits.throttle + 10 {
+    result.has(:hot) or result.has(:maxed)
   }
 
   // A core at its floor or below is maxed just when its latest reading calls for that floor.
@@ -133,5 +147,15 @@ pub fn Status.alarms(self, policy: Policy, period: Period) -> List<Alarm> {
       or saved.table.mhz < policy.floor_for(@core)
   }
 
-  Alarm.all.filter(alarm => @raises(alarm, policy, period))
+  claim every i in 1..result.size { Int(result[i - 1]) < Int(result[i]) }
+
+  var found = List<Alarm>()
+  if @heat_alarm(policy) is some(alarm) { found.push(alarm) }
+  if @is_behind(policy) { found.push(:behind) }
+  if @latest is not none and @forecast is none { found.push(:no_forecast) }
+  if @age_alarm(period) is some(alarm) { found.push(alarm) }
+  if @has_bad_table(policy, period.now) { found.push(:bad_table) }
+  if @has_bad_clock(period.now) { found.push(:bad_clock) }
+  if @is_below_floor(policy) { found.push(:below_floor) }
+  found
 }
