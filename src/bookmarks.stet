@@ -4,14 +4,14 @@
 // size first and fill it in later, as through a memory map. The zeros at the end of such a log are
 // its unused space. The logger can write there, or clear the log and start over, without changing
 // its size or date. No other module knows of unused space, and this one does four things about it:
-// - A last line stops where the zeros begin, and more of it may follow (`Look.last_line`).
+// - A last line stops where the zeros begin, and more of it may follow (`Look.take_last_line`).
 // - The bookmark goes before the zeros, and not at the log's end (`Look.bookmark`).
 // - The log is read to see whether it has changed (`Bookmark.is_up_to_date`).
 // - All that was read is compared, to see whether it's still there (`Bookmark.find_in`).
 import io
 import sha256 { Sha256 }
 import tasks
-import ./places { Cursor, Place, tail_bytes }
+import ./places { Cursor, Lines, Place, tail_bytes }
 
 // A place, and what's needed to tell whether the log still has the bytes before it.
 pub type Bookmark {
@@ -63,12 +63,19 @@ fn Bookmark.find_in(self, file: io.File, stat: io.Stat) -> Cursor? {
   Cursor { place: @place, tail }
 }
 
+// A log's last line may have no newline, or may run into zeros that are room for the rest of it.
+pub type LineEnding = newline | end_of_log | room
+
+pub data Line { number: Size, text: [u8], ending: LineEnding }
+
 // One look at a log, from its bookmark or its start to its end.
 pub type Look {
   stat: io.Stat,
   cursor: Cursor = Cursor.at_start(),
   pub readonly last_skipped: Size = 0,
   has_had_unused_space: Bool = false,
+  lines: Lines = Lines.empty(),   // those that have been read, and are being stepped through
+  ending: LineEnding = :newline,  // theirs
   has_read_any: Bool = false,
   first_zero: Cursor? = none,
 }
@@ -82,14 +89,29 @@ pub fn Look.new(file: io.File, bookmark: read Bookmark?) -> Look {
   look
 }
 
-// Reads to the log's end, and calls `finish` with each line that has its newline, and its number.
-pub fn Look.read_lines(edit self, file: io.File, finish: fn(Size, [u8])) {
-  var at = @cursor.place.offset
-  while tasks.yield_now() and file.next_at(edit at) is some(chunk) {
-    @has_read_any = true
-    @note_first_zero(chunk)
-    @cursor.pass(chunk, finish)
+// Moves to the log's next line, or returns false if there's none.
+pub fn Look.advance(edit self, file: io.File) -> Bool {
+  while not @lines.advance() {
+    if @ending is not :newline { return false }
+    if not @read_chunk(file) { @take_last_line() }
   }
+
+  true
+}
+
+pub fn Look.line(self) -> Line {
+  Line { number: @lines.number, text: @lines.current(), ending: @ending }
+}
+
+// Returns false at the log's end, or if the task has been canceled.
+fn Look.read_chunk(edit self, file: io.File) -> Bool {
+  if not tasks.yield_now() { return false }
+  var at = @cursor.place.offset
+  chunk = file.next_at(edit at) else return false
+  @has_read_any = true
+  @note_first_zero(chunk)
+  @lines = @cursor.pass(chunk)
+  true
 }
 
 // Only the log's end shows whether a zero begins its unused space, so reading goes on past it.
@@ -97,18 +119,17 @@ fn Look.note_first_zero(edit self, next_chunk: [u8]) {
   if @first_zero is not none { return }
   (written, some(_)) = next_chunk.cut(0) else return
   var stopped = copy @cursor
-  stopped.pass(written, (_, _) => {})
+  _ = stopped.pass(written)
   @first_zero = stopped
 }
 
-// What follows a log's last newline. If zeros follow it, they're room for the rest of it.
-pub data LastLine { number: Size, written: [u8], has_room: Bool }
-
-// Returns none if there was nothing new to read.
-pub fn Look.last_line(self) -> LastLine? {
-  if not @has_read_any { return none }
+// What follows the last newline counts as a line too. If nothing is new, it's been seen already.
+fn Look.take_last_line(edit self) {
   (written, after_zero) = @cursor.place.line.cut(0)
-  LastLine { number: @cursor.place.line_number, written, has_room: after_zero is not none }
+  @ending = if after_zero is none { :end_of_log } else { :room }
+  if @has_read_any {
+    @lines = Lines(concat([written, "\n"]), @cursor.place.line_number)
+  }
 }
 
 // If the log ends in unused space, its bookmark goes back to the first zero that was read. That may

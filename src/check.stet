@@ -92,7 +92,15 @@ fn read_logs(watched: Path, window_size: Size, now: Moment) -> (History, Bool) {
 
   // The second look finds the logs that were renamed before the first one reached them.
   for _ in 0..2 {
+    invariant after readings.parse returned some((core, reading)) {
+      History.add(core: core, reading: reading) called
+    }
+
     for name in seen.out_of_date(watched) {
+      invariant after readings.parse returned some((core, reading)) {
+        History.add(core: core, reading: reading) called
+      }
+
       if unreadable.has(name) { continue }
       seen.read_new(watched, name, now, (core, reading) => {
         _ = history.add(core, reading, window_size, now)
@@ -125,6 +133,14 @@ fn covered_cores(
   cores.extend(saved.keys())
   cores.extend(policy.cores.keys())
   cores.extend(policy.floors.keys())
+  prove every core: Core {
+    cores.has(core)
+      == (history.by_core.has(core)
+        or saved.has(core)
+        or policy.cores.has(core)
+        or policy.floors.has(core))
+  }
+
   cores.keys().filter(core => core.starts_with(prefix))
 }
 

@@ -176,6 +176,10 @@ fn Daemon.read_changed_logs(edit self) {
   }
 
   for name in replace(edit @changed_logs, Set()) {
+    invariant after readings.parse returned some((core, reading)) {
+      History.add(core: core, reading: reading) called
+    }
+
     now = Clock.now()
     @logs.read_new(@setup.watched, name, now, (core, reading) => {
       if @history.add(core, reading, @model.window_size, now) { @due.add(core) }

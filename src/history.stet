@@ -130,15 +130,9 @@ pub fn History.cores(self) -> List<Core> {
   @by_core.keys()
 }
 
-pub fn History.latest(self, core: Core) -> Reading? {
-  claim result == @by_core.get(core)?.readings().last()
-
-  @by_core.get(core)?.readings().last()
-}
+pub fn History.latest(self, core: Core) -> Reading? { @by_core.get(core)?.readings().last() }
 
 pub fn History.window(self, core: Core, size: Size, now: Moment) -> Window? {
-  claim result == @by_core.get(core)?.window(size, now)
-
   @by_core.get(core)?.window(size, now)
 }
 

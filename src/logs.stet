@@ -1,6 +1,6 @@
 // Follows the sensor logs, so that each look at one reads only what has been added to it.
 import io
-import ./bookmarks { Bookmark, LastLine, Look }
+import ./bookmarks { Bookmark, Line, Look }
 import ./readings { BadLine, Reading }
 import ./sensor { Core }
 
@@ -46,25 +46,25 @@ pub fn Logs.read_new(edit self, folder: Path, name: Str, now: Moment, add: fn(Co
 
   var look = Look(file, @bookmarks.get(name))
   var skipped = Skipped { last: look.last_skipped }
-  look.read_lines(file, (line_number, line) => {
-    read_line(line, now, add) catch problem { skipped.add(line_number, problem) }
-  })
+  while look.advance(file) {
+    line = look.line()
+    parsed = readings.parse(line.text, now) catch problem {
+      if not may_yet_be_mended(line, problem) { skipped.add(line.number, problem) }
+      continue
+    }
 
-  if look.last_line() is some(last) { read_last_line(last, now, add, edit skipped) }
+    if parsed is some((core, reading)) { add(core, reading) }
+  }
+
   @bookmarks[name] = look.bookmark(skipped.last)
   skipped.report(name)
 }
 
-fn read_line(line: [u8], now: Moment, add: fn(Core, Reading)) {
-  if readings.parse(line, now) is some((core, reading)) { add(core, reading) }
-}
-
-// A line that has no newline may still be growing, so it's read again when it does. Until then it's
-// only reported if no more bytes could mend it.
-fn read_last_line(last: LastLine, now: Moment, add: fn(Core, Reading), edit skipped: Skipped) {
-  read_line(last.written, now, add) catch problem {
-    if not last.has_room and not readings.may_be_cut_short(last.written, problem) {
-      skipped.add(last.number, problem)
-    }
+// A line that has no newline may still be growing. It's read again when it does.
+fn may_yet_be_mended(line: Line, problem: BadLine) -> Bool {
+  match line.ending {
+    :newline => false
+    :end_of_log => readings.may_be_cut_short(line.text, problem)
+    :room => true
   }
 }
