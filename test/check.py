@@ -5,10 +5,9 @@ import signal
 import subprocess
 from pathlib import Path
 
-from lab import land, line, running
+from lab import check_command, land, line, run_check, running, set_up
 
-PROGRAM = os.environ["PROGRAM"]
-CHECK = [PROGRAM, *"--watch lab --tables out --policy policy.json --check --at 2020-01-01T00:05:00Z".split()]
+NOW = "00:05:00"
 
 
 def snapshot():
@@ -18,19 +17,19 @@ def snapshot():
 
 def expect_check(exit_code, *lines):
     before = snapshot()
-    result = subprocess.run(CHECK, capture_output=True, text=True, timeout=60)
+    result = run_check(NOW)
     assert (result.returncode, result.stdout.splitlines()) == (exit_code, list(lines)), result
     assert snapshot() == before
     return result.stderr
 
 
-with running(PROGRAM) as daemon:
+set_up()
+with running() as daemon:
     land("1.csv", line("cpu0", 90, 1))
     daemon.table_at("cpu0", 1)
     expect_check(0, "alarms: 0 of 1 cores")
     with open("/dev/full", "w") as full:
-        assert subprocess.run(CHECK, stdout=full, stderr=subprocess.DEVNULL).returncode == 1
-daemon.wait()
+        assert subprocess.run(check_command(NOW), stdout=full, stderr=subprocess.DEVNULL).returncode == 1
 
 # Nothing waits on a named pipe, and one in a table's place is an unreadable table.
 for name in ["lab/pipe.csv", "lab/weights-pipe.json", "out/cpu1.json"]:
@@ -53,14 +52,14 @@ os.remove("lab/loop.csv")
 land("many.csv", "".join(line(f"{core:0200}", 50, 1) for core in range(10_000)))
 causes = [signal.SIGTERM, signal.SIGINT, signal.SIGHUP]
 checks = [
-    subprocess.Popen(CHECK, stdout=subprocess.PIPE, preexec_fn=lambda: signal.signal(cause, signal.SIG_DFL))
+    subprocess.Popen(check_command(NOW), stdout=subprocess.PIPE, preexec_fn=lambda: signal.signal(cause, signal.SIG_DFL))
     for cause in causes
 ]
 try:
     for check in checks:
         assert check.stdout.read(1) == b"0"
     os.remove("lab/many.csv")
-    with running(PROGRAM) as daemon:
+    with running() as daemon:
         land("2.csv", line("cpu0", 95, 2))
         assert daemon.table_at("cpu0", 2) == (96, 1200)
 

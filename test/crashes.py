@@ -5,7 +5,7 @@ import signal
 import subprocess
 from pathlib import Path
 
-from lab import land, line, log, running
+from lab import land, land_weights, line, log, running, set_up
 
 
 def only_child(parent):
@@ -35,7 +35,8 @@ def expect_table(minute, celsius, mhz, intercept=1):
     assert table == (celsius + intercept, mhz), table
 
 
-with running(os.environ["PROGRAM"]) as daemon:
+set_up()
+with running() as daemon:
     expect_table(1, 90, 1800)
 
     # The model comes back with the same weights each time, even though their file is gone.
@@ -53,7 +54,7 @@ with running(os.environ["PROGRAM"]) as daemon:
     expect_table(5, 70, 3000)
 
     # After retraining, it comes back with the new weights.
-    land("weights-3.json", '{"intercept": 3, "coefficients": [1]}')
+    land_weights("weights-3.json", 3, [1])
     daemon.wait_for("the new weights", lambda: '"weights-3.json": using' in log())
     expect_table(6, 60, 3000, intercept=3)
     kill_model(signal.SIGKILL)

@@ -9,7 +9,7 @@ import os
 import shutil
 from pathlib import Path
 
-from lab import land, line, log, running
+from lab import PROGRAM, land, line, log, running, set_up
 
 DEADLY = 66.5
 FAULT = f"""
@@ -28,7 +28,8 @@ def copy_with_fault(program):
     return copy
 
 
-with running(copy_with_fault(os.environ["PROGRAM"])) as daemon:
+set_up()
+with running(copy_with_fault(PROGRAM)) as daemon:
     land("1.csv", line("cpu0", 90, 1))
     assert daemon.table_at("cpu0", 1) == (91, 1800)
     throttled = Path("out/cpu0.json").read_text()

@@ -1,16 +1,12 @@
 #!/usr/bin/env python3
 """Checks that a long window takes the built program, $PROGRAM, at most twice as long as a short one."""
-import json
 import os
 import resource
 import shutil
-import subprocess
-from pathlib import Path
 
-from lab import POLICY, Daemon, log
+from lab import land_weights, log, run_check, running, timestamp, write_policy
 
 CORES, HOURS = 200, 6
-COMMAND = [os.environ["PROGRAM"], *"--watch lab --tables out --policy policy.json".split()]
 
 
 def write_log(name, seconds):
@@ -19,28 +15,24 @@ def write_log(name, seconds):
     with open(f"lab/{name}", "w") as file:
         for second in seconds:
             hour = second // 3600
-            file.write(rows.replace("@", f"{50 + hour},2020-01-01T{hour:02}:{second // 60 % 60:02}:{second % 60:02}Z"))
+            taken = timestamp(f"{hour:02}:{second // 60 % 60:02}:{second % 60:02}")
+            file.write(rows.replace("@", f"{50 + hour},{taken}"))
 
 
-def run_check():
-    at = f"2020-01-01T{HOURS - 1:02}:59:59Z"
-    lines = subprocess.run([*COMMAND, "--check", "--at", at], capture_output=True, text=True).stdout.splitlines()
+def one_check():
+    lines = run_check(f"{HOURS - 1:02}:59:59").stdout.splitlines()
     assert sum(f"forecast={49 + HOURS}.00 " in line for line in lines) == CORES, lines[:3]
 
 
-def run_daemon():
-    daemon = Daemon(COMMAND, stderr=open("log", "w"))
-    try:
+def first_tables():
+    with running() as daemon:
         daemon.wait_for("the first tables", lambda: log().count(f"of {49 + HOURS}.00 C") == CORES, seconds=300)
-    finally:
-        daemon.kill()
-        daemon.wait()
     shutil.rmtree("out")
 
 
 def time_of(run, window):
     """This is processor time, since other scripts run beside this one."""
-    Path("lab/weights.json").write_text(json.dumps({"intercept": 0, "coefficients": [1 / window] * window}))
+    land_weights("weights.json", 0, [1 / window] * window)
     before = resource.getrusage(resource.RUSAGE_CHILDREN)
     run()
     after = resource.getrusage(resource.RUSAGE_CHILDREN)
@@ -62,13 +54,13 @@ LAYOUTS = {
     "lines a little out of order": [[second ^ 3 for second in range(END)]],
 }
 
-Path("policy.json").write_text(json.dumps(POLICY))
+write_policy()
 results = []
 for layout, logs in LAYOUTS.items():
     os.mkdir("lab")
     for number, seconds in enumerate(logs):
         write_log(f"{number}.csv", seconds)
-    results += [compare(layout, run_check), compare(layout, run_daemon)]
+    results += [compare(layout, one_check), compare(layout, first_tables)]
     shutil.rmtree("lab")
 
 assert all(results)

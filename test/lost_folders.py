@@ -8,7 +8,7 @@ import signal
 import tempfile
 from pathlib import Path
 
-from lab import land, line, log, running
+from lab import land, line, log, running, set_up
 
 
 def move(name):
@@ -34,7 +34,8 @@ for (name, role), lose, is_replaced in itertools.product(FOLDERS, [move, remove,
     with tempfile.TemporaryDirectory(dir=os.getcwd()) as place, contextlib.chdir(place):
         os.makedirs(f"{name}-site/run")
         os.symlink(f"{name}-site/run", name)
-        with running(os.environ["PROGRAM"]) as daemon:
+        set_up()
+        with running() as daemon:
             land("1.csv", line("cpu0", 90, 1))
             daemon.wait_for("the table", lambda: "1800 MHz" in log())
 

@@ -2,12 +2,11 @@
 """Starts the built program, $PROGRAM, on a backlog of logs from many cores, and checks every table."""
 import json
 import os
-import subprocess
-import time
 from pathlib import Path
 
+from lab import LADDER, land_weights, line, log, run_check, running, write_policy
+
 CORES, HOURS, WINDOW = 2000, 6, 60
-LADDER = [1200, 1800, 2400, 3000]
 
 
 def floor_index(core):
@@ -15,36 +14,26 @@ def floor_index(core):
     return [0, 0, 1, 2][core // 40 % 4]
 
 
-def write_policy(ladder):
-    floors = {f"cpu{core}": ladder[floor_index(core)] for core in range(CORES) if floor_index(core) > 0}
-    policy = {"ladder_mhz": ladder, "band_width": 5, "limits": {"release": 75, "throttle": 85}, "floors": floors}
-    Path("policy.json").write_text(json.dumps(policy))
+def floors_on(ladder):
+    return {f"cpu{core}": ladder[floor_index(core)] for core in range(CORES) if floor_index(core) > 0}
 
 
 os.mkdir("lab")
-write_policy(LADDER)
-Path("lab/weights.json").write_text(json.dumps({"intercept": 0, "coefficients": [1 / WINDOW] * WINDOW}))
+write_policy(LADDER, floors=floors_on(LADDER))
+land_weights("weights.json", 0, [1 / WINDOW] * WINDOW)
 
 # Each core warms by a degree an hour. The logs' names put the latest first.
 for hour in range(HOURS):
-    with open(f"lab/{HOURS - hour}.csv", "w") as log:
+    with open(f"lab/{HOURS - hour}.csv", "w") as file:
         for minute in range(60):
             for core in range(CORES):
-                log.write(f"cpu{core},{60 + core % 40 + hour},2020-01-01T{hour:02}:{minute:02}:00Z\n")
+                file.write(line(f"cpu{core}", 60 + core % 40 + hour, minute, hour))
 
 
 def run_until(message):
     """Runs the daemon until it has logged this for every core."""
-    arguments = "--watch lab --tables out --policy policy.json".split()
-    daemon = subprocess.Popen([os.environ["PROGRAM"], *arguments], stderr=open("log", "w"))
-    try:
-        deadline = time.monotonic() + 300
-        while Path("log").read_text().count(message) < CORES:
-            assert daemon.poll() is None and time.monotonic() < deadline, Path("log").read_text()[-1000:]
-            time.sleep(0.2)
-    finally:
-        daemon.kill()
-        daemon.wait()
+    with running() as daemon:
+        daemon.wait_for(message, lambda: log().count(message) >= CORES, seconds=300)
 
 
 def check_tables(ladder):
@@ -61,16 +50,15 @@ run_until("MHz")
 check_tables(LADDER)
 
 # A check makes the same forecasts, and only reports the cores that need their floor or the slowest step.
-arguments = f"--watch lab --tables out --policy policy.json --check --at 2020-01-01T{HOURS:02}:00:00Z".split()
-check = subprocess.run([os.environ["PROGRAM"], *arguments], capture_output=True, text=True)
+check = run_check(f"{HOURS:02}:00:00")
 latest = sorted((f"cpu{core}", 60 + core % 40 + HOURS - 1, floor_index(core)) for core in range(CORES))
 maxed = [f"{core} maxed reading={c}.00 forecast={c}.00 mhz={LADDER[i]}" for core, c, i in latest if c >= 95 - 5 * i]
 assert (check.returncode, check.stdout.splitlines()) == (3, [*maxed, f"alarms: {len(maxed)} of {CORES} cores"])
 
 # Every step is lowered, and there are no readings left.
-for log in Path("lab").glob("*.csv"):
-    log.unlink()
+for path in Path("lab").glob("*.csv"):
+    path.unlink()
 slower = [step - 100 for step in LADDER]
-write_policy(slower)
+write_policy(slower, floors=floors_on(slower))
 run_until("on the new ladder")
 check_tables(slower)

@@ -1,12 +1,11 @@
 #!/usr/bin/env python3
 """Writes readings through memory maps under the built program, $PROGRAM. The system reports no such write."""
 import mmap
-import os
 import time
 
-from lab import line, running
+from lab import line, running, set_up
 
-os.mkdir("lab")
+set_up()
 maps = {}
 for core in ["flushed", "unflushed"]:
     with open(f"lab/{core}.csv", "w+b") as log:
@@ -14,7 +13,7 @@ for core in ["flushed", "unflushed"]:
         maps[core] = mmap.mmap(log.fileno(), 0)
     maps[core].write(line(core, 60, 1).encode())
 
-with running(os.environ["PROGRAM"]) as daemon:
+with running() as daemon:
     for core in maps:
         assert daemon.table_at(core, 1) == (61, 3000)
 

@@ -1,9 +1,8 @@
 #!/usr/bin/env python3
 """Checks that the built program, $PROGRAM, reads a large log in little memory, whatever it holds."""
-import os
 from pathlib import Path
 
-from lab import line, running
+from lab import line, running, set_up
 
 MB = 1 << 20
 READING = line("cpu1", 50, 0)
@@ -15,7 +14,8 @@ def peak_bytes(process):
     return int(status["VmHWM"].removesuffix("kB")) * 1024
 
 
-with running(os.environ["PROGRAM"]) as daemon:
+set_up()
+with running() as daemon:
     for minute, filler in enumerate(FILLERS):
         with open("lab/soak.csv", "w") as soak:
             for _ in range(96):

@@ -5,10 +5,11 @@ import signal
 import time
 from pathlib import Path
 
-from lab import land, line, log, running
+from lab import land, land_weights, line, log, running, set_up
 
+set_up()
 started = time.monotonic()
-with running(os.environ["PROGRAM"]) as daemon:
+with running() as daemon:
     land("1.csv", line("cpu0", 50, 1))
     assert daemon.table_at("cpu0", 1) == (51, 3000)
 
@@ -24,7 +25,7 @@ with running(os.environ["PROGRAM"]) as daemon:
 
     # There's no room for the events of these two.
     land("2.csv", line("cpu0", 90, 2))
-    land("weights-2.json", '{"intercept": 3, "coefficients": [1]}')
+    land_weights("weights-2.json", 3, [1])
     daemon.send_signal(signal.SIGCONT)
     assert daemon.table_at("cpu0", 2) == (93, 1800)
     assert time.monotonic() - started < 30, "they were only found by the look that it takes every 30 seconds"
