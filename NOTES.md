@@ -10,61 +10,57 @@ None.
 4. A forecast that isn't a number, or is outside the sensor's range, is discarded, and the core keeps its previous table.
 5. The release limit is always below the throttle limit.
 6. A core whose forecast is in range, and at or above its throttle limit, never gets full speed.
-7. When the model's process dies, it comes back with the same weights, and the daemon keeps going.
+7. When the model's process dies, it comes back with the same weights, and the daemon keeps going. The two exceptions are under exit code 101 in README.md.
 8. A forecast from too few readings never raises a core's frequency, and neither does moving a table to a new ladder.
 9. The order in which logs are read never changes which readings count.
-10. A check never exits with 0 if a core that it covers has an alarm, or a log couldn't be read.
+10. A check never exits with 0 if a log couldn't be read, or a core that it covers has an alarm. A core always has one if it's saved below its floor, or its latest reading is 10 °C or more above its throttle limit. A core whose table comes from later readings than the logs have counts as having no reading, unless that table is dated more than 5 minutes ahead.
 11. A check creates and changes nothing in either folder, and never keeps a daemon from starting or working.
 12. Each forecast that a check makes is the one that a newly started daemon would make from the same files.
-13. No forecast takes a core from its floor, or above it, to below it, and neither does moving its table to a new ladder.
+13. Neither a forecast nor a move to a new ladder takes a core below its floor. A core that's already below it, as when the floor is new, is neither slowed nor lifted until its forecast is below its release limit.
 14. A floor changes no other core's tables or alarms.
 15. A floor is a step of the ladder, and never the top one.
-16. A check never exits with 0 if a core that it covers is saved below its floor, or has a latest reading 10 °C or more above its throttle limit. A core whose table comes from later readings than the logs have counts as having none.
-17. A core that's already below its floor is never slowed any further, even by a change of ladder.
-18. A new floor doesn't lift a core. It stays where it is until its forecast is below its release limit.
-19. A core whose table is damaged counts as being at its floor, or on the slowest step if it has none. That comes before rules 3 and 18, so a core that was below its floor when its file was damaged is lifted to it.
+16. A core whose table is damaged counts as being at its floor, or on the slowest step if it has none. That comes before rules 3 and 13, so a core that was below its floor when its file was damaged is lifted to it.
 
 ## Other rules
-- The sensor's range is -40 to 125 °C. A forecast above it is discarded and logged, so the core keeps its table even at full speed.
-- A core that's cooling isn't raised until its forecast is below its release limit.
-- While the model doesn't answer, cores keep their tables. A Python that's frozen is never replaced, and weights that land meanwhile can be passed over until any weights file next changes.
-- A core with no previous table counts as running at full speed.
-- A core's previous table is whatever its file holds. A core whose table is removed counts as new. If the file is damaged, a cool forecast from too few readings leaves it as it is.
-- At its next forecast, a core that's held below its floor gets its own step in each band from its release limit up.
-- A floor is compared with the steps by its exact value, so 1800.0 is 1800. If several are bad, only the first is named.
-- A change of floors alone moves no table. But a table that's moved to a new ladder goes by the floors that were just read, even if its core has had no forecast since.
-- Tables are checked against the ladder before the weights are read, and moved after. So a start that fails for lack of weights changes no table.
-- A table that couldn't be read at the start, and turns out to be below the ladder, or below its floor and off the ladder, is logged. It keeps its old frequency until the core is released, or the next start refuses it. There, rules 3, 8 and 17 come before rule 1.
-- After a restart, a reading only counts if a log still has it. So if the hotter of two with the same time is removed from its log, a restart goes by the cooler, and can release the core.
-- A window is a core's latest readings by their times, from any logs, however far apart they are, so a hot reading from days ago can make a warm core seem to be cooling, and release it. Only the latest window of a backlog gets a forecast.
-- A table is never replaced by one that comes from older readings, unless it's dated more than 5 minutes ahead of the daemon's clock. A core whose readings stop keeps its table.
-- A table that's dated more than 5 minutes ahead gives way to any readings. So old cool logs that are read again, as at a restart, can release its core.
-- Putting the daemon's clock right doesn't have the logs read again, since old cool readings could release a hot core. Each core's next reading brings its table up to date, from a window that leaves out the wrong times and any readings that they had crowded out.
-- A line that was skipped for being too far ahead counts if its log is read again once it no longer is.
-- Readings and forecasts are rounded to a hundredth of a degree, after they're tested against the sensor's range. So a forecast that should be just 125 can be discarded, as for a sensor that's stuck there.
-- A log's line is skipped and reported if it's malformed, over 4 KB long, outside the sensor's range, or more than 5 minutes ahead of the daemon's clock. A last line that could still grow into a reading isn't reported until it has its newline.
-- If a log is emptied under a writer that doesn't append, as by logrotate's `copytruncate`, the next reading follows a run of zeros and is skipped.
-- If a logger stops partway through a line and then appends another, the two count as one. So the second reading is skipped, or goes to a core whose name joins both.
-- A log that can't be read is tried again when it next changes, and every 30 seconds.
-- A change that the system doesn't report, such as one to a link's target, is noticed within about 30 seconds.
-- Zeros at a log's end are unused space. A line that's written there counts within about 30 seconds, even if the log's size and date don't change, as when it's written through a memory map. An edit that's made in that way can be missed if it's further back, or if the log has had no unused space since the daemon first read it.
-- A log that's replaced or rewritten is read again. But if the same file has grown, only the last 4 KB that were read are checked, so an edit further back that comes with new lines can be missed.
+### Logs
 - A core's name has at most 200 letters, digits, `-`, `_` and `.`, and doesn't begin with a dot.
-- Lines that are still unread when a log is removed, or renamed to something other than `*.csv`, are never read.
-- Subfolders of the watched folder are ignored, and so are logs whose names begin with a dot.
-- Of two weights files with the same time, the one with the later name is used.
-- New weights give every core a new forecast at once. If the file in use is damaged, or no usable file is left, the weights that were loaded stay in use until the daemon stops.
-- Each change of weights keeps its coefficients in memory until the daemon stops.
-- Weights are refused if their path isn't UTF-8, or their folder's name has a newline.
-- If Python dies or takes over 30 seconds while it's reading a weights file, that file is passed over until any weights file next changes.
-- A weights link that loops, or leads out of the watched folder, counts as a damaged file.
-- A forecast that kills the model, raises an exception or takes over 5 seconds is discarded, and the core is tried again at its next reading.
-- The daemon is run by something that restarts it, since rule 7 has two exceptions, in which it exits with 101. One is if Python dies in the instant when it's first handed a new set of weights, which have been read and checked by then. The other is if the helper process that starts Python is killed.
-- A table that can't be read or saved is tried again about every 10 seconds, and at the core's next reading.
+- Subfolders are ignored, and so is a `*.csv` that begins with a dot, or is a folder, a named pipe or a link to nothing. Lines that are still unread when a log is removed, or renamed to something other than `*.csv`, are never read.
+- A log that can't be read, as when it's a link that loops or leaves the watched folder, is tried again when it next changes, and every 30 seconds. It makes a check exit with 1 whatever `--only` says, since it could hold any core's readings.
+- A change that the system doesn't report counts within about 30 seconds. That includes a change to a link's target, and a line that's written through a memory map into the zeros at a log's end, which are its unused space.
+- A log that's replaced or rewritten is read again, but two kinds of edit can be missed. One is over 4 KB back in a log that has also grown, and has no unused space. The other changes neither the size nor the date, and is that far back or in a log that has had no unused space since the daemon first read it.
+- A last line that could still grow into a reading isn't reported until it has its newline. If its logger stops there and then appends another, the two count as one, so the second reading is skipped or goes to a core whose name joins both. A reading is also skipped if it follows a run of zeros, as after logrotate's `copytruncate` under a writer that doesn't append.
+
+### Readings and clocks
+- Readings and forecasts are rounded to a hundredth of a degree, after they're tested against the sensor's range. So a forecast that should be just 125 can be discarded, as for a sensor that's stuck there.
+- A window goes by the readings' times, from any logs, however far apart they are. So a hot reading from days ago can make a warm core seem to be cooling, and release it. Only the latest window of a backlog gets a forecast.
+- A long window only costs little time if each core's lines are roughly in order.
+- A restart can release a core in two ways, since it goes by what the logs still have. The hotter of two readings with the same time may be gone. Or the core's table may be dated more than 5 minutes ahead, so that it gives way to any readings, even old cool ones. Its frequency still counts as the previous one.
+- Putting the daemon's clock right doesn't have the logs read again, since old cool readings could release a hot core. Each core's next reading brings its table up to date, from a window that leaves out the wrong times and any readings that they had crowded out.
+
+### Weights and the model
+- Of two weights files with the same time, the one with the later name is used. A file that's dated in the future shuts out all retraining until then, with no message.
+- New weights give every core a new forecast at once, and each set stays in memory until the daemon stops. If the file in use is damaged, or no usable file is left, the weights that were loaded stay in use.
+- A weights file counts as damaged if it's a link that loops or leaves the watched folder, its path isn't UTF-8, or its folder's name has a newline. If Python dies or takes over 30 seconds while it's reading one, that file is passed over until any weights file next changes.
+- A forecast that kills the model, raises an exception or takes over 5 seconds is discarded, and the core keeps its table until its next reading. A Python that's frozen is never replaced, and weights that land meanwhile can be passed over until any weights file next changes.
+
+### Tables, floors and ladders
 - Only one daemon can use a tables folder, which can't be the watched folder. Any `NAME.json` there is taken for the table of a core with that name and may be replaced, so keep the policy elsewhere.
-- If files change during a check, a passing false alarm is better than a missed one. So a core can be reported as `hot`, `behind` or `stale` for a reading that the daemon is just about to act on. A check takes the time once, as it starts, so a reading that lands over a minute into it, or 1 to 5 minutes after `--at`, gives `bad-clock`.
-- For a check, a `NAME.json` in the tables folder that's a folder or a named pipe is an unreadable table, and a link to nothing is a missing one.
-- A `*.csv` that's a folder, a named pipe or a link to nothing isn't a log, so it doesn't affect a check's exit code. A link that loops or leaves the watched folder is a log that can't be read.
-- A log that can't be read makes a check exit with 1 whatever `--only` says, since it could hold any core's readings.
-- A check exits with 1 if its two folders are the same, as the daemon does, or if its report can't be written. A signal kills it, so it doesn't exit with 0 as the daemon would.
+- A core's previous table is whatever its file holds. If that's damaged, a cool forecast from too few readings leaves it as it is, and so does a change of ladder.
+- A table that can't be read, saved or moved is tried again about every 10 seconds, and at the core's next reading.
+- A floor is compared with the steps by its exact value, so 1800.0 is 1800. Standard error names the core of the first bad one.
+- A floor moves no band's beginning. At its next forecast, a core that's held below its floor gets its own step in each band from its release limit up.
+- A floor that's added, changed or removed counts from the core's next forecast after a restart, or sooner if its table is moved to a new ladder. So removing a floor along with a change of ladder can slow its core at the start.
+- On a fine ladder or with wide bands, no forecast in the sensor's range may reach a core's floor or the slowest step. Such a policy is accepted, and that core is never `maxed`.
+- A table that's moved gets the policy's limits. If the move leaves a cool core below the top step, it has no faster band either, until a new forecast releases it.
+- Tables are checked against the ladder before the weights are read, and moved after. So a start that fails for lack of weights changes no table.
+- A core whose table couldn't be read at the start, and turns out to be stranded, is logged. It keeps its old frequency until it's released, or the next start refuses it. There, rules 3, 8 and 13 come before rule 1.
+
+### Checks
+- A check goes by the policy's limits, and not a table's. For it, a missing tables folder is an empty one, a `NAME.json` that's a folder or a named pipe is an unreadable table, and a link to nothing is a missing one.
 - If the weights that a check chooses can't be handed to Python, no weights are usable.
+- If files change during a check, a passing false alarm is better than a missed one. So a core can be `hot`, `behind` or `stale` for a reading that the daemon is just about to act on. A check takes the time once, as it starts, so a reading that lands over a minute into it, or 1 to 5 minutes after `--at`, gives `bad-clock`. It looks at the logs twice, so it could miss one that's renamed during both looks.
+
+### Running it
+- The daemon and a check exit with 2 if the watched folder is under /dev/shm.
+- One disk error in listing the watched folder can end the daemon with 1, as when new weights land.
+- If the daemon's standard error is a `*.csv` in the watched folder, it reports its own messages as bad lines until the disk is full.
