@@ -74,8 +74,8 @@ pub type Look {
   cursor: Cursor = Cursor.at_start(),
   pub readonly last_skipped: Size = 0,
   has_had_unused_space: Bool = false,
-  lines: Lines = Lines.empty(),   // those that have been read, and are being stepped through
-  ending: LineEnding = :newline,  // theirs
+  lines: Lines = Lines.empty(),   // the ones that were read last
+  ending: LineEnding = :newline,  // how those end
   has_read_any: Bool = false,
   first_zero: Cursor? = none,
 }

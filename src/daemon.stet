@@ -84,7 +84,7 @@ pub fn run(setup: Setup, readable: grants.Readable) {
     unmoved,
   }
 
-  daemon.log_choice()
+  daemon.log_weights_in_use()
 
   // The tables are moved first, since a backlog of logs can take a while to read.
   daemon.update_due_tables()
@@ -137,7 +137,7 @@ fn Daemon.is_being_written(self, name: Str, kind: unix.ChangeKind) -> Bool {
   (io.stat("{@setup.watched}/{name}") catch _ { none })?.size == 0
 }
 
-fn Daemon.log_choice(self) { Log.line("{@choice.name}: using these weights") }
+fn Daemon.log_weights_in_use(self) { Log.line("{@choice.name}: using these weights") }
 
 fn Daemon.switch_weights(edit self, readable: grants.Readable) {
   @candidates = weights.newest_first(@setup.watched)
@@ -146,7 +146,7 @@ fn Daemon.switch_weights(edit self, readable: grants.Readable) {
   old_window_size = @model.window_size
   @model = choice.try_load() else return
   @choice = choice
-  @log_choice()
+  @log_weights_in_use()
   @due.extend(@history.cores())
 
   // The cores have kept only as many readings as the old model needed.

@@ -5,9 +5,9 @@ import ./readings
 // Steps through some of a log's lines, each of which has its newline.
 pub type Lines {
   text: List<u8>,
-  begins: Size = 0,  // where the current line does
+  begins: Size = 0,  // where the current line begins in the text
   next_begins: Size = 0,
-  pub readonly number: Size,  // the current line's, in the log
+  pub readonly number: Size,  // the current line's number in the log
 }
 
 pub fn Lines.new(take text: List<u8>, first_number: Size) -> Lines {
@@ -57,8 +57,7 @@ fn Place.pass(edit self, chunk: [u8]) -> Lines {
 
 pub const tail_bytes = 4096
 
-// A place in a log that's being read. Its tail is the `tail_bytes` before it, or all that there
-// are.
+// A place in a log that's being read, and its tail, which is up to `tail_bytes` just before it.
 pub data Cursor { place: Place, tail: List<u8> }
 
 pub fn Cursor.at_start() -> Cursor { Cursor { place: Place {}, tail: [] } }

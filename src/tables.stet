@@ -25,7 +25,7 @@ pub type Previous = missing | damaged | saved(Saved)
 
 fn path_of(folder: Path, core: Core) -> Path { "{folder}/{core}.json" }
 
-// The cores that the folder has an entry for, which may be anything.
+// The cores that have an entry in the folder, whether or not it's a file.
 fn cores_in(folder: Path) -> List<Core> {
   io.list_names(folder).filter_map(name => Core.of(try name.strip_suffix(".json")))
 }
@@ -252,9 +252,9 @@ fn Stranded.log_kept_table(self) {
   Log.line("{@core}: keeping its table, since {since}")
 }
 
-// Returns the cores whose tables are off the ladder, or may be since they can't be read. Unlike a
-// check, it passes over a named pipe or a folder. That holds no table to move, and trying to move
-// a pipe would open it.
+// Returns the cores whose tables are off the ladder, or may be since they can't be read. Unlike
+// `load_all`, it passes over a named pipe or a folder. Neither holds a table, and the daemon would
+// open it to move one, which for a pipe could block forever.
 pub fn check_ladder(folder: Path, policy: Policy) -> Set<Core> {
   // It fails for a core that's stranded, and passes over no other table that's off the ladder.
   claim if fails Stranded(found) {
